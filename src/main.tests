@@ -1,0 +1,49 @@
+// These tests run the real server beside an empty database, on a simulated network and clock.
+import json
+import keys { FakeKeys }
+import server/db { Schema }
+import server/scenarios { TestClient, anonymous, as_user }
+import server/test_db
+
+with scenarios
+
+const admin_token: Str = "the admin's token for tests"
+
+// The test database accepts any client, so its password is empty.
+with Keys, KeyChecks =
+  FakeKeys.with_keys([("DATABASE_URL", "".bytes), ("ADMIN_TOKEN", admin_token.bytes)])
+
+fn with_server(scene: fn()) { test_db.run(main, database.Migrations.steps, scene) }
+
+// ## Accounts
+
+fn with_token(name: Str, token: Str) -> TestClient {
+  as_user(name).with_header("authorization", "Bearer {token}")
+}
+
+fn admin() -> TestClient { with_token("admin", admin_token) }
+
+fn add_account(handle: Str) -> TestClient {
+  reply = admin().post("/accounts", json.object().put("handle", handle).finish())
+  with_token(handle, reply.text_at("token"))
+}
+
+test "only the admin adds accounts, and each has a handle of its own" {
+  with_server(() => {
+    ann = add_account("ann")
+    expect anonymous().post("/accounts", `{"handle":"bo"}`).status() == 401
+    expect ann.post("/accounts", `{"handle":"bo"}`).status() == 403
+    expect admin().post("/accounts", `{"handle":"ann"}`).text_at("code") == "handle_taken"
+    expect admin().post("/accounts", `{"handle":"service:admin"}`).status() == 400
+  })
+}
+
+test "a new token ends the last one" {
+  with_server(() => {
+    ann = add_account("ann")
+    renewed = with_token("ann", admin().post("/accounts/ann/token", "").text_at("token"))
+    expect ann.post("/accounts/ann/token", "").status() == 401
+    expect renewed.post("/accounts/ann/token", "").status() == 403
+    expect admin().post("/accounts/nobody/token", "").status() == 404
+  })
+}
