@@ -1,0 +1,77 @@
+// What a scene's routing is, and what it means for sound to travel through it. The spec functions
+// here are the terms in which the other modules state their rules.
+import json { Json }
+import sql { Row }
+
+// Whole milliseconds, up to a day.
+pub type Delay = Int where 0 <= it <= 86_400_000
+
+// A guest is both a source and a listener. What leaves that point is their voice, and what arrives
+// is what they hear.
+pub table Kind | is_source: Bool | is_voice: Bool | is_listener: Bool {
+  microphone   | true            | true           | false
+  playback     | true            | false          | false
+  guest        | true            | true           | true
+  mixer        | false           | false          | false
+  headphones   | false           | false          | true
+  broadcast    | false           | false          | true
+}
+
+pub Kind is Json
+pub Kind is Row
+
+// A voice has a `picture_delay_ms` if it has a camera of its own.
+pub data Point is Json, Row {
+  id: Int,
+  kind: Kind,
+  is_private: Bool = false,
+  picture_delay_ms: Delay? = none,
+}
+
+// Sound goes one way through a connection, from one point to another.
+pub data Connection is Json { id: Int, from: Int, to: Int, delay_ms: Delay }
+
+pub Connection is Row {
+  from as "from_id"
+  to as "to_id"
+}
+
+// One scene's view of a rig.
+pub data Routing {
+  points: List<Point>,
+  connections: List<Connection>,
+  muted: Set<Int> = Set(),  // The ids of connections.
+  picture_delay_ms: Delay = 0,
+}
+
+pub data Path is Json { from: Int, to: Int, delay_ms: Int, steps: List<Connection> }
+
+pub spec fn Routing.carries(self, connection: Connection) -> Bool {
+  @connections.has(connection) and not @muted.has(connection.id)
+}
+
+pub spec fn Routing.is_guest(self, id: Int) -> Bool {
+  any point in @points { point.id == id and point.kind is :guest }
+}
+
+// Whether sound can take these steps. Every point passes on what reaches it, except a guest.
+pub spec fn Routing.leads(self, steps: [Connection], from: Int, to: Int) -> Bool {
+  steps.size > 0
+    and steps[0].from == from
+    and steps[steps.size - 1].to == to
+    and (every step in steps { @carries(step) })
+    and every i in 1..steps.size {
+      steps[i - 1].to == steps[i].from and not @is_guest(steps[i].from)
+    }
+}
+
+pub spec fn Routing.reaches(self, from: Int, to: Int) -> Bool {
+  any steps: List<Connection> { @leads(steps, from, to) }
+}
+
+pub spec fn total_delay(steps: [Connection]) -> Int { steps.sum(step => step.delay_ms) }
+
+// Whether sound really takes this path, and its delay is the exact sum of its steps.
+pub spec fn Routing.has_path(self, path: Path) -> Bool {
+  @leads(path.steps, path.from, path.to) and path.delay_ms == total_delay(path.steps)
+}
