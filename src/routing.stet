@@ -46,6 +46,8 @@ pub data Routing {
 
 pub data Path is Json { from: Int, to: Int, delay_ms: Int, steps: List<Connection> }
 
+pub fn Path.passes(self, point: Int) -> Bool { @steps.any(step => step.from == point) }
+
 pub spec fn Routing.carries(self, connection: Connection) -> Bool {
   @connections.has(connection) and not @muted.has(connection.id)
 }
@@ -74,4 +76,18 @@ pub spec fn total_delay(steps: [Connection]) -> Int { steps.sum(step => step.del
 // Whether sound really takes this path, and its delay is the exact sum of its steps.
 pub spec fn Routing.has_path(self, path: Path) -> Bool {
   @leads(path.steps, path.from, path.to) and path.delay_ms == total_delay(path.steps)
+}
+
+pub spec fn Routing.is_broadcast(self, id: Int) -> Bool {
+  any point in @points { point.id == id and point.kind is :broadcast }
+}
+
+pub spec fn Routing.is_on_air(self, id: Int) -> Bool {
+  any point in @points { point.kind is :broadcast and @reaches(id, point.id) }
+}
+
+// No private source reaches a broadcast, and no guest's voice returns to that guest.
+pub spec fn Routing.is_safe(self) -> Bool {
+  (every point in @points { not (point.is_private and @is_on_air(point.id)) })
+    and every point in @points { not (point.kind is :guest and @reaches(point.id, point.id)) }
 }
