@@ -78,6 +78,14 @@ pub spec fn Routing.has_path(self, path: Path) -> Bool {
   @leads(path.steps, path.from, path.to) and path.delay_ms == total_delay(path.steps)
 }
 
+// Whether sound can get there in this time, and no sooner.
+pub spec fn Routing.first_arrives(self, from: Int, to: Int, delay_ms: Int) -> Bool {
+  (any steps: List<Connection> { @leads(steps, from, to) and total_delay(steps) == delay_ms })
+    and every steps: List<Connection> {
+      if @leads(steps, from, to) { total_delay(steps) >= delay_ms }
+    }
+}
+
 pub spec fn Routing.is_broadcast(self, id: Int) -> Bool {
   any point in @points { point.id == id and point.kind is :broadcast }
 }
