@@ -1,11 +1,18 @@
 // Who is calling, and which rows they may reach. A statement takes each table from one of these
 // functions, and the library adds the owner's condition, so a handler can't forget it.
 
+import error
+import json { Json }
 import keys
 import sql { Row }
 import server/auth
-import server/http { Staff }
-import server/tables
+import server/db { Tx }
+import server/http { SignedIn, Staff }
+import server/members_sql
+import server/owned
+import server/row_ids
+import server/tables { Admits, OfTenant }
+import server/verbs
 
 // ## Signing in
 
@@ -44,4 +51,70 @@ Accounts is tables.OfMember {
 
 pub fn accounts_for_admin(admin: Staff<Text>) -> sql.Writable<Accounts, sql.Everyone> {
   Accounts.whole().for_staff(admin)
+}
+
+// ## A rig's crew
+// A handler takes a Member or a Streamer, and so only runs for the crew of the rig in its path.
+// Anyone else gets 404, as if the rig didn't exist.
+
+pub type CrewRole = streamer | helper
+pub CrewRole is Json
+pub CrewRole is Row
+
+data Seat is Row { role: CrewRole }
+type Seats = tables.Seats<Seat>
+
+data InRig { rig: Text }
+
+pub check Member { rig: owned.Tenant, role: CrewRole }
+
+pub Member is verbs.Caller<Text> {
+  checks = ["member"]
+  fn admit(take by: SignedIn<Text>, given: InRig, edit tx: Tx) -> Member {
+    (rig, seat) = Seats.admit_in(edit tx, by.owner(), given.rig)
+    Member { rig, role: seat.role }
+  }
+}
+
+pub check Streamer { pub readonly member: Member }
+
+pub Streamer is verbs.Caller<Text> {
+  checks = ["member", "streamer"]
+  fn admit(take by: SignedIn<Text>, given: InRig, edit tx: Tx) -> Streamer {
+    (rig, seat) = Seats.admit_in(edit tx, by.owner(), given.rig)
+    if seat.role is not :streamer { fail error.forbidden("Only the rig's streamer may do that.") }
+    Streamer { member: Member { rig, role: seat.role } }
+  }
+}
+
+// ## Rigs
+
+pub type Rigs {}
+
+Rigs is tables.OfTenant {
+  name = "rig"
+  tenant_column = "id"
+}
+
+// A change's reply has its row's Id, so that the reply isn't repeated once the row is deleted.
+pub Rigs is row_ids.Table {
+  fn column() -> row_ids.Column { Rigs.whole().ids_in("id") }
+}
+
+pub fn rigs_of(user: SignedIn<Text>) -> sql.Rows<Rigs> {
+  Rigs.readable_in(Seats.tenants_of(user.owner()))
+}
+
+// Makes the user the streamer of a new rig, whose row the caller then has to add.
+pub fn new_rig(edit tx: Tx, user: SignedIn<Text>) -> sql.Writable<Rigs> {
+  Rigs.writable(owned.create_tenant(edit tx, user.owner(), CrewRole.streamer.name))
+}
+
+pub fn Member.own_rig(self) -> sql.Rows<Rigs> { Rigs.readable(@rig) }
+
+pub fn Streamer.own_rig(self) -> sql.Writable<Rigs> { Rigs.writable(@member.rig) }
+
+pub fn Streamer.delete_rig(self, edit tx: Tx) {
+  tx.must_change("delete from {@own_rig()}")
+  members_sql.remove_tenant(edit tx, @member.rig)
 }

@@ -1,6 +1,8 @@
 // The tables. The tests check every statement in the program against them.
 import server/db
+import server/db_rules
 import server/idempotency_sql
+import server/owned
 
 pub type Migrations {}
 
@@ -14,6 +16,14 @@ pub Migrations is db.Schema {
     db.step(
       "create_account",
       "create table account (handle text primary key, token_hash bytea not null unique)",
+    ),
+    owned.create_memberships_table,
+    db.step("create_rig", "create table rig (id text primary key, name text not null)"),
+    db_rules.always(
+      "rig_quota",
+      "account",
+      "(select count(*) from st_seat where who = account.handle and role = 'streamer') <= 50",
+      message: "A streamer can have at most 50 rigs.",
     ),
   ]
 }

@@ -47,3 +47,32 @@ test "a new token ends the last one" {
     expect admin().post("/accounts/nobody/token", "").status() == 404
   })
 }
+
+// ## Rigs
+
+// Returns the rig's path.
+fn add_rig(streamer: TestClient, name: Str = "Studio") -> Text {
+  "/rigs/{streamer.post("/rigs", json.object().put("name", name).finish()).text_at("id")}"
+}
+
+test "a rig is only there for its streamer" {
+  with_server(() => {
+    (ann, bo) = (add_account("ann"), add_account("bo"))
+    rig = add_rig(ann)
+    expect ann.patch(rig, `{"name":"Attic"}`).status() == 200
+    expect ann.patch(rig, `{"name":" "}`).status() == 400
+    expect ann.get("/rigs").text_at("items.0.name") == "Attic"
+    expect bo.get("/rigs").int_at("items.size") == 0
+    expect bo.get(rig).status() == 404 and admin().get(rig).status() == 404
+    expect bo.delete(rig).status() == 404 and ann.delete(rig).status() == 204
+    expect ann.get(rig).status() == 404
+  })
+}
+
+test "a streamer's 51st rig is refused" {
+  with_server(() => {
+    ann = add_account("ann")
+    for _ in 0..50 { _ = add_rig(ann) }
+    expect ann.post("/rigs", `{"name":"More"}`).status() == 409
+  })
+}
