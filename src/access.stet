@@ -66,13 +66,13 @@ type Seats = tables.Seats<Seat>
 
 data InRig { rig: Text }
 
-pub check Member { rig: owned.Tenant, role: CrewRole }
+pub check Member { rig: owned.Tenant, pub readonly handle: Text, role: CrewRole }
 
 pub Member is verbs.Caller<Text> {
   checks = ["member"]
   fn admit(take by: SignedIn<Text>, given: InRig, edit tx: Tx) -> Member {
     (rig, seat) = Seats.admit_in(edit tx, by.owner(), given.rig)
-    Member { rig, role: seat.role }
+    Member { rig, handle: by.id, role: seat.role }
   }
 }
 
@@ -83,8 +83,38 @@ pub Streamer is verbs.Caller<Text> {
   fn admit(take by: SignedIn<Text>, given: InRig, edit tx: Tx) -> Streamer {
     (rig, seat) = Seats.admit_in(edit tx, by.owner(), given.rig)
     if seat.role is not :streamer { fail error.forbidden("Only the rig's streamer may do that.") }
-    Streamer { member: Member { rig, role: seat.role } }
+    Streamer { member: Member { rig, handle: by.id, role: seat.role } }
   }
+}
+
+pub data CrewMember is Json { handle: Text, role: CrewRole }
+pub CrewMember is Row { handle as "who" }
+
+pub fn Member.crew(self, edit tx: Tx) -> List<CrewMember> {
+  tx.all<CrewMember>("select who, role from {Seats.readable(@rig)} order by n")
+}
+
+data Account is Row { handle: Text }
+
+// Someone who's already in the crew keeps their role.
+pub fn Streamer.add_helper(self, edit tx: Tx, handle: Str) {
+  account = Accounts.whole().any_owner_lookup_in<Account>(edit tx, "handle", handle)
+    else fail error.not_found("No account has that handle.")
+  tx.execute("""
+    insert into {Seats.writable(@member.rig)} (who, role) values ({account.handle}, {CrewRole.helper})
+    on conflict (tenant, who) do nothing
+    """)
+}
+
+// The streamer may remove any helper, and a helper may leave.
+pub fn Member.remove_helper(self, edit tx: Tx, handle: Str) {
+  if @role is :helper and handle != @handle {
+    fail error.forbidden("A helper may only remove themselves.")
+  }
+
+  tx.must_change(
+    "delete from {Seats.writable(@rig)} where who = {handle} and role = {CrewRole.helper}"
+  )
 }
 
 // ## Rigs

@@ -25,5 +25,11 @@ pub Migrations is db.Schema {
       "(select count(*) from st_seat where who = account.handle and role = 'streamer') <= 50",
       message: "A streamer can have at most 50 rigs.",
     ),
+    db_rules.always(
+      "helper_quota",
+      "rig",
+      "(select count(*) from st_seat where tenant = rig.id and role = 'helper') <= 20",
+      message: "A rig can have at most 20 helpers.",
+    ),
   ]
 }

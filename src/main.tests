@@ -76,3 +76,49 @@ test "a streamer's 51st rig is refused" {
     expect ann.post("/rigs", `{"name":"More"}`).status() == 409
   })
 }
+
+// ## Helpers
+
+fn add_helper(streamer: TestClient, rig: Str, handle: Str) -> TestClient {
+  helper = add_account(handle)
+  expect streamer.put("{rig}/helpers/{handle}", "").status() == 204
+  helper
+}
+
+test "a helper sees the rig until they leave or are removed" {
+  with_server(() => {
+    ann = add_account("ann")
+    rig = add_rig(ann)
+    (bo, cy) = (add_helper(ann, rig, "bo"), add_helper(ann, rig, "cy"))
+    expect bo.get("/rigs").int_at("items.size") == 1
+    expect bo.get("{rig}/crew").json_at("1") == `{"handle":"bo","role":"helper"}`
+    expect bo.delete("{rig}/helpers/cy").status() == 403
+    expect bo.delete("{rig}/helpers/bo").status() == 204
+    expect ann.delete("{rig}/helpers/cy").status() == 204
+    expect bo.get(rig).status() == 404 and cy.get(rig).status() == 404
+  })
+}
+
+test "the streamer stays in charge" {
+  with_server(() => {
+    ann = add_account("ann")
+    rig = add_rig(ann)
+    bo = add_helper(ann, rig, "bo")
+    expect bo.delete(rig).status() == 403 and bo.delete("{rig}/helpers/ann").status() == 403
+    expect bo.put("{rig}/helpers/bo", "").status() == 403
+    expect ann.put("{rig}/helpers/nobody", "").status() == 404
+    expect ann.put("{rig}/helpers/ann", "").status() == 204
+    expect ann.delete("{rig}/helpers/ann").status() == 404
+    expect ann.get("{rig}/crew").json_at("0") == `{"handle":"ann","role":"streamer"}`
+  })
+}
+
+test "a rig's 21st helper is refused" {
+  with_server(() => {
+    ann = add_account("ann")
+    rig = add_rig(ann)
+    for n in 0..20 { _ = add_helper(ann, rig, "helper-{n}") }
+    _ = add_account("bo")
+    expect ann.put("{rig}/helpers/bo", "").status() == 409
+  })
+}

@@ -8,7 +8,8 @@ import server/owned
 import server/row
 import server/row_ids { Id }
 import server/verbs { Verbs }
-import ./access { Member, Rigs, Streamer }
+import ./access { CrewMember, Member, Rigs, Streamer }
+import ./accounts { Handle }
 import ./names { Name }
 
 pub fn add_routes(edit router: http.Router<Text>) {
@@ -17,6 +18,9 @@ pub fn add_routes(edit router: http.Router<Text>) {
   router.query("GET /rigs/:rig", show)
   router.change("PATCH /rigs/:rig", rename)
   router.change("DELETE /rigs/:rig", remove)
+  router.query("GET /rigs/:rig/crew", list_crew)
+  router.change("PUT /rigs/:rig/helpers/:handle", add_helper)
+  router.change("DELETE /rigs/:rig/helpers/:handle", remove_helper)
 }
 
 data Rig is Json, Row { id: Id<Rigs>, name: Text }
@@ -44,3 +48,13 @@ fn rename(streamer: Streamer, edit tx: Tx, details: Details) -> Rig {
 }
 
 fn remove(streamer: Streamer, edit tx: Tx) { streamer.delete_rig(edit tx) }
+
+fn list_crew(member: Member, edit tx: Tx) -> List<CrewMember> { member.crew(edit tx) }
+
+fn add_helper(streamer: Streamer, edit tx: Tx, handle: Handle) {
+  streamer.add_helper(edit tx, handle)
+}
+
+fn remove_helper(member: Member, edit tx: Tx, handle: Handle) {
+  member.remove_helper(edit tx, handle)
+}
