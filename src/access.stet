@@ -148,3 +148,19 @@ pub fn Streamer.delete_rig(self, edit tx: Tx) {
   tx.must_change("delete from {@own_rig()}")
   members_sql.remove_tenant(edit tx, @member.rig)
 }
+
+// ## What the crew records
+
+pub type Points {}
+
+Points is tables.OfTenant {
+  name = "point"
+  tenant_column = "rig_id"
+}
+
+pub Points is row_ids.Table {
+  Key = Int
+  fn column() -> row_ids.Column { Points.whole().ids_in("id") }
+}
+
+pub fn Member.points(self) -> sql.Writable<Points> { Points.writable(@rig) }

@@ -31,5 +31,25 @@ pub Migrations is db.Schema {
       "(select count(*) from st_seat where tenant = rig.id and role = 'helper') <= 20",
       message: "A rig can have at most 20 helpers.",
     ),
+    db.step(
+      "create_point",
+      """
+        create table point (
+          id bigserial primary key,
+          rig_id text not null references rig on delete cascade,
+          name text not null,
+          kind text not null,
+          is_private boolean not null,
+          picture_delay_ms integer check (picture_delay_ms between 0 and 86400000),
+          unique (rig_id, id),
+          constraint point_name_taken unique (rig_id, name))
+        """,
+    ),
+    db_rules.always(
+      "point_quota",
+      "rig",
+      "(select count(*) from point where rig_id = rig.id) <= 200",
+      message: "A rig can have at most 200 points.",
+    ),
   ]
 }
