@@ -164,3 +164,12 @@ pub Points is row_ids.Table {
 }
 
 pub fn Member.points(self) -> sql.Writable<Points> { Points.writable(@rig) }
+
+pub type Connections {}
+
+Connections is tables.OfTenant {
+  name = "connection"
+  tenant_column = "rig_id"
+}
+
+pub fn Member.connections(self) -> sql.Writable<Connections> { Connections.writable(@rig) }

@@ -51,5 +51,27 @@ pub Migrations is db.Schema {
       "(select count(*) from point where rig_id = rig.id) <= 200",
       message: "A rig can have at most 200 points.",
     ),
+    db.step(
+      "create_connection",
+      """
+        create table connection (
+          id bigserial primary key,
+          rig_id text not null references rig on delete cascade,
+          from_id bigint not null,
+          to_id bigint not null,
+          delay_ms integer not null check (delay_ms between 0 and 86400000),
+          unique (rig_id, id),
+          foreign key (rig_id, from_id) references point (rig_id, id),
+          foreign key (rig_id, to_id) references point (rig_id, id));
+        create index connection_by_start on connection (rig_id, from_id);
+        create index connection_by_end on connection (rig_id, to_id)
+        """,
+    ),
+    db_rules.always(
+      "connection_quota",
+      "rig",
+      "(select count(*) from connection where rig_id = rig.id) <= 1000",
+      message: "A rig can have at most 1000 connections.",
+    ),
   ]
 }

@@ -13,12 +13,14 @@ import ./access { Role }
 import ./accounts
 import ./database
 import ./rigs
+import ./connections
 import ./points
 
 fn add_routes(edit router: http.Router<Text>) {
   accounts.add_routes(edit router)
   rigs.add_routes(edit router)
   points.add_routes(edit router)
+  connections.add_routes(edit router)
   router.health("/healthz", () => true)
 }
 

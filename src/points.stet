@@ -65,6 +65,14 @@ fn change(member: Member, edit tx: Tx, id: Int, patch: http.Patch<Details>) -> N
   row.required(tx.find<NamedPoint>(member.points(), id))
 }
 
+// A point's connections aren't deleted with it, since that could hide a leak that's still there.
 fn remove(member: Member, edit tx: Tx, id: Int) {
+  connection = tx.one<Int>(
+    "select id from {member.connections()} where from_id = {id} or to_id = {id} limit 1"
+  )
+  if connection is not none {
+    fail error.conflict("Delete the point's connections first.", code: "connected")
+  }
+
   tx.must_change("delete from {member.points()} where id = {id}")
 }
