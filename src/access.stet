@@ -173,3 +173,26 @@ Connections is tables.OfTenant {
 }
 
 pub fn Member.connections(self) -> sql.Writable<Connections> { Connections.writable(@rig) }
+
+pub type Scenes {}
+
+Scenes is tables.OfTenant {
+  name = "scene"
+  tenant_column = "rig_id"
+}
+
+pub Scenes is row_ids.Table {
+  Key = Int
+  fn column() -> row_ids.Column { Scenes.whole().ids_in("id") }
+}
+
+pub fn Member.scenes(self) -> sql.Writable<Scenes> { Scenes.writable(@rig) }
+
+pub type Mutes {}
+
+Mutes is tables.OfTenant {
+  name = "mute"
+  tenant_column = "rig_id"
+}
+
+pub fn Member.mutes(self) -> sql.Writable<Mutes> { Mutes.writable(@rig) }

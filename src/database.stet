@@ -73,5 +73,31 @@ pub Migrations is db.Schema {
       "(select count(*) from connection where rig_id = rig.id) <= 1000",
       message: "A rig can have at most 1000 connections.",
     ),
+    db.step(
+      "create_scene",
+      """
+        create table scene (
+          id bigserial primary key,
+          rig_id text not null references rig on delete cascade,
+          name text not null,
+          picture_delay_ms integer not null check (picture_delay_ms between 0 and 86400000),
+          unique (rig_id, id),
+          constraint scene_name_taken unique (rig_id, name));
+        create table mute (
+          rig_id text not null,
+          scene_id bigint not null,
+          connection_id bigint not null,
+          primary key (rig_id, scene_id, connection_id),
+          foreign key (rig_id, scene_id) references scene (rig_id, id) on delete cascade,
+          foreign key (rig_id, connection_id) references connection (rig_id, id) on delete cascade);
+        create index mute_by_connection on mute (rig_id, connection_id)
+        """,
+    ),
+    db_rules.always(
+      "scene_quota",
+      "rig",
+      "(select count(*) from scene where rig_id = rig.id) <= 100",
+      message: "A rig can have at most 100 scenes.",
+    ),
   ]
 }

@@ -13,6 +13,7 @@ import ./access { Role }
 import ./accounts
 import ./database
 import ./rigs
+import ./scenes
 import ./connections
 import ./points
 
@@ -21,6 +22,7 @@ fn add_routes(edit router: http.Router<Text>) {
   rigs.add_routes(edit router)
   points.add_routes(edit router)
   connections.add_routes(edit router)
+  scenes.add_routes(edit router)
   router.health("/healthz", () => true)
 }
 

@@ -223,3 +223,102 @@ test "a retry doesn't record a connection twice, which would look like a doubled
     expect ann.get("{rig}/connections").int_at("size") == 1
   })
 }
+
+// ## Scenes
+
+// Returns the scene's path.
+fn add_scene(client: TestClient, rig: Str, name: Str, muted: [Int] = []) -> Text {
+  body = json.object().put("name", name).put("picture_delay_ms", 120).put("muted", muted)
+  "{rig}/scenes/{client.post("{rig}/scenes", body.finish()).int_at("id")}"
+}
+
+// A talk show. The talkback leaks and the guest has an echo, unless a scene mutes those
+// connections.
+data Show {
+  streamer: TestClient,
+  helper: TestClient,
+  rig: Text,
+  mic: Int,
+  talkback: Int,
+  desk: Int,
+  stream: Int,
+  talkback_to_desk: Int,
+  desk_to_guest: Int,
+  desk_to_stream: Int,
+}
+
+fn add_show(name: Str = "ann") -> Show {
+  streamer = add_account(name)
+  rig = add_rig(streamer, "Studio of {name}")
+  helper = add_helper(streamer, rig, "{name}-helper")
+  mic = add_point(helper, rig, "Mic of {name}", "microphone")
+  talkback = add_point(helper, rig, "Talkback", "microphone", is_private: true)
+  guest = add_point(helper, rig, "Guest", "guest")
+  desk = add_point(helper, rig, "Desk", "mixer")
+  stream = add_point(helper, rig, "Stream", "broadcast")
+  _ = connect(helper, rig, mic, desk, 5)
+  _ = connect(helper, rig, guest, desk, 150)
+  talkback_to_desk = connect(helper, rig, talkback, desk, 2)
+  desk_to_guest = connect(helper, rig, desk, guest, 140)
+  desk_to_stream = connect(helper, rig, desk, stream, 30)
+  Show {
+    streamer,
+    helper,
+    rig,
+    mic,
+    talkback,
+    desk,
+    stream,
+    talkback_to_desk,
+    desk_to_guest,
+    desk_to_stream,
+  }
+}
+
+fn Show.add_safe_scene(self, name: Str) -> Text {
+  add_scene(@helper, @rig, name, muted: [@talkback_to_desk, @desk_to_guest])
+}
+
+test "each scene has its own mutes, which go when their connection does" {
+  with_server(() => {
+    show = add_show()
+    (talk, pause) = (show.add_safe_scene("Talk"), add_scene(show.helper, show.rig, "Pause"))
+    for _ in 0..2 {
+      expect show.helper.put("{pause}/mutes/{show.desk_to_stream}", "").status() == 204
+    }
+
+    expect show.helper.delete("{pause}/mutes/{show.desk_to_guest}").status() == 404
+    expect show.helper.get(talk).json_at("muted") == "[3,4]"
+    expect show.helper.delete("{talk}/mutes/{show.desk_to_guest}").status() == 204
+    expect show.helper.delete("{show.rig}/connections/{show.talkback_to_desk}").status() == 204
+    expect show.helper.patch(pause, `{"name":"Break"}`).status() == 200
+    expect show.streamer.get("{show.rig}/scenes").body
+      == `[{"id":1,"name":"Talk","picture_delay_ms":120,"muted":[]},`
+        + `{"id":2,"name":"Break","picture_delay_ms":120,"muted":[5]}]`
+    expect show.helper.delete(pause).status() == 204 and show.helper.get(pause).status() == 404
+  })
+}
+
+test "a scene can only mute its own rig's connections" {
+  with_server(() => {
+    show = add_show()
+    other_rig = add_rig(show.streamer, "Laptop")
+    body = `{"name":"Talk","picture_delay_ms":0,"muted":[3]}`
+    expect show.streamer.post("{other_rig}/scenes", body).text_at("field") == "muted"
+    expect show.streamer.put("{add_scene(show.streamer, other_rig, "Talk")}/mutes/3", "").status()
+      == 404
+  })
+}
+
+test "deleting a rig deletes all that's in it" {
+  with_server(() => {
+    show = add_show()
+    _ = show.add_safe_scene("Talk")
+    expect show.streamer.delete(show.rig).status() == 204
+    expect test_db.rows("""
+      select rig_id from point union select rig_id from connection union select rig_id from scene
+      union select rig_id from mute union select tenant from st_seat
+      """)
+      .is_empty()
+  })
+}
