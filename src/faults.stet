@@ -1,19 +1,10 @@
 // Finds a scene's leaks, echoes and loops. Each comes with a path, which shows what could be muted.
-import ./routing { Path }
+import ./routing { Path, Routing }
 import ./tracing { Tracer }
 
 // For each private source that's on air, its earliest path to a broadcast.
 pub fn leaks(tracer: Tracer) -> List<Path> {
-  spec scene = tracer.routing
-  claim every path in result {
-    scene.has_path(path)
-      and scene.is_broadcast(path.to)
-      and any point in scene.points { point.id == path.from and point.is_private }
-  }
-
-  claim every point in scene.points {
-    if point.is_private and scene.is_on_air(point.id) { result.any(path => path.from == point.id) }
-  }
+  claim are_leaks_of(tracer.routing, result)
 
   tracer.routing.points
     .filter(point => point.is_private)
@@ -33,16 +24,7 @@ fn way_on_air(tracer: Tracer, source: Int) -> Path? {
 
 // For each guest who hears their own voice, the earliest path that brings it back.
 pub fn echoes(tracer: Tracer) -> List<Path> {
-  spec scene = tracer.routing
-  claim every path in result {
-    scene.has_path(path) and path.to == path.from and scene.is_guest(path.from)
-  }
-
-  claim every point in scene.points {
-    if point.kind is :guest and scene.reaches(point.id, point.id) {
-      result.any(path => path.from == point.id)
-    }
-  }
+  claim are_echoes_of(tracer.routing, result)
 
   tracer.routing.points
     .filter(point => point.kind is :guest)
@@ -52,13 +34,7 @@ pub fn echoes(tracer: Tracer) -> List<Path> {
 // Enough loops to pass through every point that's on one. A few mixers can make far too many to
 // list them all.
 pub fn loops(tracer: Tracer) -> List<Path> {
-  spec scene = tracer.routing
-  claim every path in result { scene.has_path(path) and path.to == path.from }
-  claim every point in scene.points {
-    if point.kind is not :guest and scene.reaches(point.id, point.id) {
-      result.any(path => path.passes(point.id))
-    }
-  }
+  claim are_loops_of(tracer.routing, result)
 
   var found = List<Path>()
   for point in tracer.routing.points {
@@ -76,4 +52,38 @@ fn way_back(tracer: Tracer, point: Int) -> Path? {
   }
 
   tracer.follow(point, 1).first_where(path => path.to == point)
+}
+
+// ## What's proved of each list
+// Every path in it is a real fault, and no point that has such a fault is left out.
+
+pub spec fn are_leaks_of(scene: Routing, paths: [Path]) -> Bool {
+  (every path in paths {
+    scene.has_path(path)
+      and scene.is_broadcast(path.to)
+      and any point in scene.points { point.id == path.from and point.is_private }
+  })
+    and every point in scene.points {
+      if point.is_private and scene.is_on_air(point.id) { paths.any(path => path.from == point.id) }
+    }
+}
+
+pub spec fn are_echoes_of(scene: Routing, paths: [Path]) -> Bool {
+  (every path in paths {
+    scene.has_path(path) and path.to == path.from and scene.is_guest(path.from)
+  })
+    and every point in scene.points {
+      if point.kind is :guest and scene.reaches(point.id, point.id) {
+        paths.any(path => path.from == point.id)
+      }
+    }
+}
+
+pub spec fn are_loops_of(scene: Routing, paths: [Path]) -> Bool {
+  (every path in paths { scene.has_path(path) and path.to == path.from })
+    and every point in scene.points {
+      if point.kind is not :guest and scene.reaches(point.id, point.id) {
+        paths.any(path => path.passes(point.id))
+      }
+    }
 }

@@ -13,6 +13,7 @@ import ./access { Role }
 import ./accounts
 import ./database
 import ./rigs
+import ./checks
 import ./scenes
 import ./connections
 import ./points
@@ -23,6 +24,7 @@ fn add_routes(edit router: http.Router<Text>) {
   points.add_routes(edit router)
   connections.add_routes(edit router)
   scenes.add_routes(edit router)
+  checks.add_routes(edit router)
   router.health("/healthz", () => true)
 }
 

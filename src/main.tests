@@ -322,3 +322,53 @@ test "deleting a rig deletes all that's in it" {
       .is_empty()
   })
 }
+
+// ## Reports
+
+fn status_of(client: TestClient, scene: Str) -> Text {
+  client.get("{scene}/report").text_at("status")
+}
+
+test "a report shows the leak and the echo, with their paths" {
+  with_server(() => {
+    show = add_show()
+    report = show.helper.get("{add_scene(show.helper, show.rig, "Open")}/report")
+    expect report.text_at("status") == "blocked"
+    expect report.json_at("leaks")
+      == `[{"from":2,"to":5,"delay_ms":32,"steps":[`
+        + `{"id":3,"from":2,"to":4,"delay_ms":2},{"id":5,"from":4,"to":5,"delay_ms":30}]}]`
+    expect report.int_at("echoes.size") == 1 and report.int_at("echoes.0.delay_ms") == 290
+  })
+}
+
+test "a report on a safe scene says who hears what, and how to line up the voices" {
+  with_server(() => {
+    show = add_show()
+    talk = show.add_safe_scene("Talk")
+    report = show.helper.get("{talk}/report")
+    expect report.text_at("status") == "ready"
+    for list in ["leaks", "echoes", "loops", "doubled"] { expect report.json_at(list) == "[]" }
+    expect report.json_at("arrivals")
+      == `[{"from":1,"to":5,"delay_ms":35},{"from":3,"to":5,"delay_ms":180}]`
+    expect report.json_at("lip_sync")
+      == `[{"broadcast":5,"delay_picture_ms":60,"voices":[`
+        + `{"point":1,"sound_ms":35,"picture_ms":120,"is_doubled":false,"delay_voice_ms":145},`
+        + `{"point":3,"sound_ms":180,"picture_ms":120,"is_doubled":false,"delay_voice_ms":0}]}]`
+
+    _ = show.helper.patch("{show.rig}/points/{show.mic}", `{"picture_delay_ms":40}`)
+    expect show.helper.get("{talk}/report").int_at("lip_sync.0.voices.0.delay_voice_ms") == 65
+  })
+}
+
+test "a doubled voice and a loop are reported, but don't block the scene" {
+  with_server(() => {
+    show = add_show()
+    talk = show.add_safe_scene("Talk")
+    _ = connect(show.helper, show.rig, show.mic, show.stream, 8)
+    expect show.helper.get("{talk}/report").json_at("doubled")
+      == `[{"from":1,"to":5,"delay_ms":8,"again_ms":35}]`
+    _ = connect(show.helper, show.rig, show.stream, show.desk, 3000)
+    expect show.helper.get("{talk}/report").int_at("loops.0.delay_ms") == 3030
+    expect status_of(show.helper, talk) == "ready"
+  })
+}
