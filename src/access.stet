@@ -13,6 +13,7 @@ import server/owned
 import server/row_ids
 import server/tables { Admits, OfTenant }
 import server/verbs
+import ./approval { Approval }
 
 // ## Signing in
 
@@ -196,3 +197,27 @@ Mutes is tables.OfTenant {
 }
 
 pub fn Member.mutes(self) -> sql.Writable<Mutes> { Mutes.writable(@rig) }
+
+// ## Approvals
+// The crew can read them, and only these two functions write them.
+
+pub type Approvals {}
+
+Approvals is tables.OfTenant {
+  name = "approval"
+  tenant_column = "rig_id"
+}
+
+pub fn Member.approvals(self) -> sql.Rows<Approvals> { Approvals.readable(@rig) }
+
+pub fn Streamer.save_approval(self, edit tx: Tx, scene_id: Int, granted: Approval) {
+  tx.execute("""
+    insert into {Approvals.writable(@member.rig)} (scene_id, fingerprint)
+    values ({scene_id}, {granted.fingerprint})
+    on conflict (rig_id, scene_id) do update set fingerprint = excluded.fingerprint
+    """)
+}
+
+pub fn Streamer.withdraw_approval(self, edit tx: Tx, scene_id: Int) {
+  tx.must_change("delete from {Approvals.writable(@member.rig)} where scene_id = {scene_id}")
+}

@@ -1,9 +1,12 @@
-// The routes that check a scene. Each reads the rig as it was at one moment, and gives its database
-// connection back before it follows the sound.
+// The routes that check a scene and approve it. A read takes the rig as it was at one moment, and
+// gives its database connection back before it follows the sound.
+import error
+import json { Json }
 import server/db { Tx }
 import server/http
 import server/verbs { Verbs }
-import ./access { Member }
+import ./access { Member, Streamer }
+import ./approval { Refusal }
 import ./connections
 import ./report { Report }
 import ./routing { Connection, Point, Routing }
@@ -11,6 +14,8 @@ import ./scenes { Scene }
 
 pub fn add_routes(edit router: http.Router<Text>) {
   router.read("GET /rigs/:rig/scenes/:id/report", report_on_scene)
+  router.change("PUT /rigs/:rig/scenes/:id/approval", approve)
+  router.change("DELETE /rigs/:rig/scenes/:id/approval", withdraw)
 }
 
 // What all of a rig's scenes have in common.
@@ -38,6 +43,29 @@ fn load_routing(member: Member, edit tx: Tx, id: Int) -> Routing {
 }
 
 fn report_on_scene(member: Member, request: http.Request, id: Int) -> Report {
-  scene = db.snapshot(tx => load_routing(member, edit tx, id))
-  request.compute(() => Report.of(scene))
+  (scene, approved) = db.snapshot(
+    tx => (
+      load_routing(member, edit tx, id),
+      tx.one<Text>("select fingerprint from {member.approvals()} where scene_id = {id}"),
+    )
+  )
+  request.compute(() => Report.of(scene, approved))
 }
+
+data Seen is Json { fingerprint: Text }
+
+fn approve(streamer: Streamer, edit tx: Tx, id: Int, seen: Seen) {
+  scene = load_routing(streamer.member, edit tx, id)
+  granted = approval.approve(scene, seen.fingerprint) catch refusal { fail refused(refusal) }
+  streamer.save_approval(edit tx, id, granted)
+}
+
+fn refused(refusal: Refusal) -> error.Error {
+  match refusal {
+    :leak => error.conflict("A private source reaches the broadcast.", code: "leak")
+    :echo => error.conflict("A guest's voice returns to that guest.", code: "echo")
+    :changed => error.conflict("The scene has changed since that report.", code: "changed")
+  }
+}
+
+fn withdraw(streamer: Streamer, edit tx: Tx, id: Int) { streamer.withdraw_approval(edit tx, id) }

@@ -99,5 +99,16 @@ pub Migrations is db.Schema {
       "(select count(*) from scene where rig_id = rig.id) <= 100",
       message: "A rig can have at most 100 scenes.",
     ),
+    db.step(
+      "create_approval",
+      """
+        create table approval (
+          rig_id text not null,
+          scene_id bigint not null,
+          fingerprint text not null,
+          primary key (rig_id, scene_id),
+          foreign key (rig_id, scene_id) references scene (rig_id, id) on delete cascade)
+        """,
+    ),
   ]
 }

@@ -1,15 +1,18 @@
 // All that the service has to say about one scene.
 import json { Json }
+import ./approval { fingerprint_of }
 import ./arrivals { Arrival, is_all_heard }
 import ./faults
 import ./lip_sync { Plan, are_plans_for }
 import ./routing { Path, Routing }
 import ./tracing { Tracer }
 
-pub type Status = blocked | ready
+// A scene has `lapsed` if it could be approved, but its last approval was for another routing.
+pub type Status = blocked | ready | lapsed | approved
 
 pub data Report is Json {
   status: Status,
+  fingerprint: Text,
   leaks: List<Path>,
   echoes: List<Path>,
   loops: List<Path>,
@@ -18,8 +21,11 @@ pub data Report is Json {
   lip_sync: List<Plan>,
 }
 
-pub fn Report.of(scene: Routing) -> Report {
+// `approved` is the fingerprint that was last approved for this scene, if any was.
+pub fn Report.of(scene: Routing, approved: Text?) -> Report {
   claim (result.status is :blocked) == not scene.is_safe()
+  claim (result.status is :approved) == (scene.is_safe() and approved == fingerprint_of(scene))
+  claim result.fingerprint == fingerprint_of(scene)
   claim faults.are_leaks_of(scene, result.leaks)
   claim faults.are_echoes_of(scene, result.echoes)
   claim faults.are_loops_of(scene, result.loops)
@@ -29,8 +35,10 @@ pub fn Report.of(scene: Routing) -> Report {
   tracer = Tracer(scene)
   (leaks, echoes) = (faults.leaks(tracer), faults.echoes(tracer))
   heard = arrivals.find_all(tracer)
+  fingerprint = fingerprint_of(scene)
   Report {
-    status: if leaks.is_empty() and echoes.is_empty() { :ready } else { :blocked },
+    status: status_of(leaks.is_empty() and echoes.is_empty(), fingerprint, approved),
+    fingerprint,
     leaks,
     echoes,
     loops: faults.loops(tracer),
@@ -38,4 +46,10 @@ pub fn Report.of(scene: Routing) -> Report {
     lip_sync: lip_sync.plans(scene, heard),
     arrivals: heard,
   }
+}
+
+fn status_of(is_safe: Bool, fingerprint: Str, approved: Text?) -> Status {
+  if not is_safe { return :blocked }
+  last = approved else return :ready
+  if last == fingerprint { :approved } else { :lapsed }
 }
