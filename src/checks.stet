@@ -2,17 +2,19 @@
 // gives its database connection back before it follows the sound.
 import error
 import json { Json }
+import sql { Row }
 import server/db { Tx }
 import server/http
 import server/verbs { Verbs }
 import ./access { Member, Streamer }
 import ./approval { Refusal }
 import ./connections
-import ./report { Report }
+import ./report { Report, Status }
 import ./routing { Connection, Point, Routing }
 import ./scenes { Scene }
 
 pub fn add_routes(edit router: http.Router<Text>) {
+  router.read("GET /rigs/:rig/report", report_on_rig)
   router.read("GET /rigs/:rig/scenes/:id/report", report_on_scene)
   router.change("PUT /rigs/:rig/scenes/:id/approval", approve)
   router.change("DELETE /rigs/:rig/scenes/:id/approval", withdraw)
@@ -42,6 +44,46 @@ fn load_routing(member: Member, edit tx: Tx, id: Int) -> Routing {
   load_wiring(member, edit tx).in_scene(scene)
 }
 
+// ## Reports
+
+data Summary is Json {
+  id: Int,
+  name: Text,
+  status: Status,
+  leaks: Int,
+  echoes: Int,
+  loops: Int,
+  doubled: Int,
+}
+
+fn summarize(scene: Scene, found: Report) -> Summary {
+  Summary {
+    id: scene.id.value,
+    name: scene.name,
+    status: found.status,
+    leaks: found.leaks.size,
+    echoes: found.echoes.size,
+    loops: found.loops.size,
+    doubled: found.doubled.size,
+  }
+}
+
+data SavedApproval is Row { scene_id: Int, fingerprint: Text }
+
+fn report_on_rig(member: Member, request: http.Request) -> List<Summary> {
+  (wiring, all_scenes, saved) = db.snapshot(
+    tx => (
+      load_wiring(member, edit tx),
+      scenes.list(member, edit tx),
+      tx.all<SavedApproval>("select * from {member.approvals()}"),
+    )
+  )
+  request.compute(() => all_scenes.map(scene => {
+    approved = saved.first_where(each => each.scene_id == scene.id.value)?.fingerprint
+    summarize(scene, Report.of(wiring.in_scene(scene), approved))
+  }))
+}
+
 fn report_on_scene(member: Member, request: http.Request, id: Int) -> Report {
   (scene, approved) = db.snapshot(
     tx => (
@@ -51,6 +93,8 @@ fn report_on_scene(member: Member, request: http.Request, id: Int) -> Report {
   )
   request.compute(() => Report.of(scene, approved))
 }
+
+// ## Approvals
 
 data Seen is Json { fingerprint: Text }
 

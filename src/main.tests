@@ -477,3 +477,20 @@ test "a helper's change that races an approval isn't approved with it" {
       == expected[if statuses[streamer_at] == 204 { 0 } else { 1 }]
   })
 }
+
+// ## Every scene at once
+
+test "a rig's report sums up each of its scenes" {
+  with_server(() => {
+    show = add_show()
+    expect show.helper.get("{show.rig}/report").body == "[]"
+    _ = connect(show.helper, show.rig, show.mic, show.stream, 8)
+    _ = add_scene(show.helper, show.rig, "Open", muted: [show.desk_to_guest])
+    _ = approve(show.streamer, show.add_safe_scene("Talk"))
+    _ = show.add_safe_scene("Spare")
+    expect show.helper.get("{show.rig}/report").body
+      == `[{"id":1,"name":"Open","status":"blocked","leaks":1,"echoes":0,"loops":0,"doubled":1},`
+        + `{"id":2,"name":"Talk","status":"approved","leaks":0,"echoes":0,"loops":0,"doubled":1},`
+        + `{"id":3,"name":"Spare","status":"ready","leaks":0,"echoes":0,"loops":0,"doubled":1}]`
+  })
+}
