@@ -9,13 +9,14 @@ import server/verbs { Verbs }
 import ./access { Member, Streamer }
 import ./approval { Refusal }
 import ./connections
-import ./report { Report, Status }
+import ./report { Paths, Report, Status }
 import ./routing { Connection, Point, Routing }
 import ./scenes { Scene }
 
 pub fn add_routes(edit router: http.Router<Text>) {
   router.read("GET /rigs/:rig/report", report_on_rig)
   router.read("GET /rigs/:rig/scenes/:id/report", report_on_scene)
+  router.read("GET /rigs/:rig/scenes/:id/paths", list_paths)
   router.change("PUT /rigs/:rig/scenes/:id/approval", approve)
   router.change("DELETE /rigs/:rig/scenes/:id/approval", withdraw)
 }
@@ -92,6 +93,18 @@ fn report_on_scene(member: Member, request: http.Request, id: Int) -> Report {
     )
   )
   request.compute(() => Report.of(scene, approved))
+}
+
+data Ends is http.Query { from: Int, to: Int }
+
+fn list_paths(member: Member, request: http.Request, id: Int, ends: Ends) -> Paths {
+  scene = db.snapshot(tx => load_routing(member, edit tx, id))
+  for (field, end) in [("from", ends.from), ("to", ends.to)] {
+    point = scene.points.find_where(each => each.id == end)
+    _ = error.check_field(field, point, "isn't one of this rig's points")
+  }
+
+  request.compute(() => Paths.between(scene, ends.from, ends.to))
 }
 
 // ## Approvals

@@ -494,3 +494,29 @@ test "a rig's report sums up each of its scenes" {
         + `{"id":3,"name":"Spare","status":"ready","leaks":0,"echoes":0,"loops":0,"doubled":1}]`
   })
 }
+
+// ## Paths
+
+test "the paths between two points are listed earliest first, up to ten" {
+  with_server(() => {
+    show = add_show()
+    talk = show.add_safe_scene("Talk")
+    expect show.helper.get("{talk}/paths?from={show.talkback}&to={show.stream}").body
+      == `{"paths":[],"has_more":false}`
+    expect show.helper.get("{talk}/paths?from={show.mic}&to=99").text_at("field") == "to"
+
+    mic_to_stream = "{talk}/paths?from={show.mic}&to={show.stream}"
+    for delay_ms in reverse 1..=9 {
+      _ = connect(show.helper, show.rig, show.mic, show.stream, delay_ms)
+    }
+
+    ten = show.helper.get(mic_to_stream)
+    expect ten.int_at("paths.0.delay_ms") == 1 and ten.json_at("has_more") == "false"
+    expect ten.int_at("paths.9.delay_ms") == 35 and ten.int_at("paths.9.steps.size") == 2
+
+    _ = connect(show.helper, show.rig, show.mic, show.stream, 0)
+    more = show.helper.get(mic_to_stream)
+    expect more.int_at("paths.size") == 10 and more.json_at("has_more") == "true"
+    expect more.int_at("paths.9.delay_ms") == 9
+  })
+}

@@ -53,3 +53,16 @@ fn status_of(is_safe: Bool, fingerprint: Str, approved: Text?) -> Status {
   last = approved else return :ready
   if last == fingerprint { :approved } else { :lapsed }
 }
+
+const most_paths_listed = 10
+
+// The earliest paths from one point to another.
+pub data Paths is Json { paths: List<Path>, has_more: Bool }
+
+pub fn Paths.between(scene: Routing, from: Int, to: Int) -> Paths {
+  claim every path in result.paths { path.from == from and path.to == to and scene.has_path(path) }
+  claim result.paths.is_empty() == not scene.reaches(from, to)
+
+  found = Tracer(scene).follow(from, most_paths_listed + 1).filter(path => path.to == to)
+  Paths { paths: found.first_items(most_paths_listed), has_more: found.size > most_paths_listed }
+}
