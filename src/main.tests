@@ -2,6 +2,7 @@
 import json
 import keys { FakeKeys }
 import tasks
+import server/access_test { Customer }
 import server/db { Schema }
 import server/scenarios { Reply, TestClient, anonymous, as_user, kill, start }
 import server/test_db
@@ -519,4 +520,39 @@ test "the paths between two points are listed earliest first, up to ten" {
     expect more.int_at("paths.size") == 10 and more.json_at("has_more") == "true"
     expect more.int_at("paths.9.delay_ms") == 9
   })
+}
+
+// ## Access
+
+fn set_up_crew(name: Str) -> Customer {
+  show = add_show(name)
+  leaver = add_helper(show.streamer, show.rig, "{name}-leaver")
+  talk = show.add_safe_scene("Talk of {name}")
+  _ = add_point(show.helper, show.rig, "Unconnected", "headphones")
+  _ = show.helper.get("{talk}/paths?from={show.mic}&to={show.stream}")
+  _ = show.helper.put("{talk}/mutes/{show.desk_to_guest}", "")
+  _ = approve(show.streamer, talk)
+  _ = add_rig(show.streamer, "Laptop of {name}")
+  _ = show.streamer.get("/rigs?after={show.streamer.get("/rigs?limit=1").text_at("next")}")
+  Customer {
+    people: [show.streamer, show.helper],
+    refused: [
+      (show.helper, "PUT DELETE /rigs/:rig/scenes/:id/approval"),
+      (show.helper, "PATCH DELETE /rigs/:rig"),
+      (show.helper, "PUT /rigs/:rig/helpers/:handle"),
+    ],
+    leavers: [
+      (leaver, show.streamer.new_request("DELETE", "{show.rig}/helpers/{name}-leaver", "")),
+    ],
+  }
+}
+
+// This finds each route by itself, including any that are added later.
+test "each route keeps crews apart" {
+  set_time_limit(10m)
+  access_test.run(with_server, set_up_crew, [
+    // A streamer may open their own rig to any account, including another streamer's.
+    :shared_input("PUT /rigs/:rig/helpers/:handle", "handle"),
+    :untested("/accounts/*"),  // Only the admin can call these, which the first tests check.
+  ])
 }
