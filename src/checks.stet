@@ -3,8 +3,9 @@
 import error
 import json { Json }
 import sql { Row }
-import server/db { Tx }
+import server/db { Page, Tx }
 import server/http
+import server/owned
 import server/verbs { Verbs }
 import ./access { Member, Streamer }
 import ./approval { Refusal }
@@ -14,9 +15,13 @@ import ./routing { Connection, Point, Routing }
 import ./scenes { Scene }
 
 pub fn add_routes(edit router: http.Router<Text>) {
-  router.read("GET /rigs/:rig/report", report_on_rig)
-  router.read("GET /rigs/:rig/scenes/:id/report", report_on_scene)
-  router.read("GET /rigs/:rig/scenes/:id/paths", list_paths)
+  // The largest rigs can pass the usual CPU limit, and then carry on behind other requests.
+  router.with(http.Options { slow: :cut }, reads => {
+    reads.read("GET /rigs/:rig/report", report_on_rig)
+    reads.read("GET /rigs/:rig/scenes/:id/report", report_on_scene)
+    reads.read("GET /rigs/:rig/scenes/:id/paths", list_paths)
+  })
+
   router.change("PUT /rigs/:rig/scenes/:id/approval", approve)
   router.change("DELETE /rigs/:rig/scenes/:id/approval", withdraw)
 }
@@ -71,18 +76,20 @@ fn summarize(scene: Scene, found: Report) -> Summary {
 
 data SavedApproval is Row { scene_id: Int, fingerprint: Text }
 
-fn report_on_rig(member: Member, request: http.Request) -> List<Summary> {
-  (wiring, all_scenes, saved) = db.snapshot(
+fn report_on_rig(member: Member, request: http.Request, paging: owned.Wanted<20>) -> Page<Summary> {
+  (wiring, page, saved) = db.snapshot(
     tx => (
       load_wiring(member, edit tx),
-      scenes.list(member, edit tx),
+      tx.page<Scene>(scenes.with_mutes(member), "id", paging.page()),
       tx.all<SavedApproval>("select * from {member.approvals()}"),
     )
   )
-  request.compute(() => all_scenes.map(scene => {
+  items = request.compute(() => page.items.map(scene => {
     approved = saved.first_where(each => each.scene_id == scene.id.value)?.fingerprint
     summarize(scene, Report.of(wiring.in_scene(scene), approved))
   }))
+
+  Page { items, next: page.next }
 }
 
 fn report_on_scene(member: Member, request: http.Request, id: Int) -> Report {

@@ -71,10 +71,12 @@ test "a rig is only there for its streamer" {
   })
 }
 
-test "a streamer's 51st rig is refused" {
+test "a streamer's 51st rig is refused, even if several are added at once" {
   with_server(() => {
     ann = add_account("ann")
-    for _ in 0..50 { _ = add_rig(ann) }
+    for _ in 0..49 { _ = add_rig(ann) }
+    statuses = tasks.map_index(3, _ => ann.post("/rigs", `{"name":"Last"}`).status())
+    expect statuses.sorted() == [201, 409, 409]
     expect ann.post("/rigs", `{"name":"More"}`).status() == 409
   })
 }
@@ -484,15 +486,17 @@ test "a helper's change that races an approval isn't approved with it" {
 test "a rig's report sums up each of its scenes" {
   with_server(() => {
     show = add_show()
-    expect show.helper.get("{show.rig}/report").body == "[]"
+    expect show.helper.get("{show.rig}/report").json_at("items") == "[]"
     _ = connect(show.helper, show.rig, show.mic, show.stream, 8)
     _ = add_scene(show.helper, show.rig, "Open", muted: [show.desk_to_guest])
     _ = approve(show.streamer, show.add_safe_scene("Talk"))
     _ = show.add_safe_scene("Spare")
-    expect show.helper.get("{show.rig}/report").body
+    expect show.helper.get("{show.rig}/report").json_at("items")
       == `[{"id":1,"name":"Open","status":"blocked","leaks":1,"echoes":0,"loops":0,"doubled":1},`
         + `{"id":2,"name":"Talk","status":"approved","leaks":0,"echoes":0,"loops":0,"doubled":1},`
         + `{"id":3,"name":"Spare","status":"ready","leaks":0,"echoes":0,"loops":0,"doubled":1}]`
+    next = show.helper.get("{show.rig}/report?limit=2").text_at("next")
+    expect show.helper.get("{show.rig}/report?after={next}").text_at("items.0.name") == "Spare"
   })
 }
 
@@ -531,9 +535,12 @@ fn set_up_crew(name: Str) -> Customer {
   _ = add_point(show.helper, show.rig, "Unconnected", "headphones")
   _ = show.helper.get("{talk}/paths?from={show.mic}&to={show.stream}")
   _ = show.helper.put("{talk}/mutes/{show.desk_to_guest}", "")
-  _ = approve(show.streamer, talk)
+  _ = show.add_safe_scene("Pause of {name}")
+  next_scene = show.helper.get("{show.rig}/report?limit=1").text_at("next")
+  _ = show.helper.get("{show.rig}/report?after={next_scene}")
   _ = add_rig(show.streamer, "Laptop of {name}")
   _ = show.streamer.get("/rigs?after={show.streamer.get("/rigs?limit=1").text_at("next")}")
+  _ = approve(show.streamer, talk)
   Customer {
     people: [show.streamer, show.helper],
     refused: [

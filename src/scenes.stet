@@ -28,7 +28,7 @@ pub data Scene is Json, Row {
   muted: List<Int>,
 }
 
-fn with_mutes(member: Member) -> sql.Rows<Scene> {
+pub fn with_mutes(member: Member) -> sql.Rows<Scene> {
   """
     select id, name, picture_delay_ms,
       array(select mute.connection_id from {member.mutes()} where mute.scene_id = scene.id order by 1) as muted
@@ -36,7 +36,7 @@ fn with_mutes(member: Member) -> sql.Rows<Scene> {
     """
 }
 
-pub fn list(member: Member, edit tx: Tx) -> List<Scene> {
+fn list(member: Member, edit tx: Tx) -> List<Scene> {
   tx.all<Scene>("select * from {with_mutes(member)} order by id")
 }
 

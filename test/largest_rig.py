@@ -1,0 +1,135 @@
+#!/usr/bin/env python3
+# Fills rigs to their quotas through the built server, from several clients at once, and checks its
+# answers on the shapes that take the most work. PROGRAM, PORT and DATABASE_URL have to be set.
+import collections
+import http.client
+import json
+import os
+import socket
+import subprocess
+import time
+from concurrent.futures import ThreadPoolExecutor
+
+PORT = int(os.environ["PORT"])
+ADMIN = "the-admin-token-for-tests"
+POINTS, CONNECTIONS, SCENES, DAY = 200, 1000, 100, 86_400_000
+
+
+def start():
+    env = {**os.environ, "ADMIN_TOKEN": ADMIN}
+    with open("server.log", "w") as log:
+        server = subprocess.Popen([os.environ["PROGRAM"]], env=env, stderr=log)
+    while server.poll() is None:
+        try:
+            socket.create_connection(("127.0.0.1", PORT)).close()
+            return server
+        except ConnectionRefusedError:
+            time.sleep(0.05)
+    raise AssertionError("the server didn't start")
+
+
+def send(token, method, path, body=None):
+    connection = http.client.HTTPConnection("127.0.0.1", PORT, timeout=120)
+    headers = {"Content-Type": "application/json", "Authorization": f"Bearer {token}"}
+    connection.request(method, path, None if body is None else json.dumps(body), headers)
+    response = connection.getresponse()
+    text = response.read()
+    connection.close()
+    return response.status, json.loads(text or "null")
+
+
+class Rig:
+    """Points and connections are given by their places in the lists, and not by their ids."""
+
+    def __init__(self, name, kinds, links):
+        self.name = name
+        self.token = send(ADMIN, "POST", "/accounts", {"handle": name})[1]["token"]
+        self.path = "/rigs/" + send(self.token, "POST", "/rigs", {"name": name})[1]["id"]
+        self.points = self.fill("/points", POINTS, [
+            {"name": f"point {at}", "kind": kind, "is_private": kind == "microphone"}
+            for at, kind in enumerate(kinds)
+        ])
+        self.connections = self.fill("/connections", CONNECTIONS, [
+            {"from": self.points[a], "to": self.points[b], "delay_ms": delay} for a, b, delay in links
+        ])
+
+    def fill(self, path, quota, bodies):
+        """Adds a whole quota of rows, four at a time, and checks that one more is refused."""
+        assert len(bodies) == quota, len(bodies)
+        with ThreadPoolExecutor(4) as pool:
+            ids = list(pool.map(lambda body: self.call("POST", path, body, 201)["id"], bodies))
+        self.call("POST", path, {**bodies[0], **({"name": "more"} if "name" in bodies[0] else {})}, 409)
+        return ids
+
+    def add_scenes(self, muted):
+        bodies = [{"name": f"scene {at}", "picture_delay_ms": 0, "muted": muted(at)} for at in range(SCENES)]
+        return [f"/scenes/{id}" for id in self.fill("/scenes", SCENES, bodies)]
+
+    def call(self, method, path, body=None, status=200):
+        got, reply = send(self.token, method, self.path + path, body)
+        assert got == status, (self.name, method, path, got, reply)
+        return reply
+
+    def get(self, path):
+        began = time.monotonic()
+        reply = self.call("GET", path)
+        print(f"{self.name}: GET {path} took {time.monotonic() - began:.2f} s")
+        return reply
+
+    def summaries(self):
+        page = self.get("/report")
+        found = page["items"]
+        while page.get("next"):
+            page = self.get("/report?after=" + page["next"])
+            found += page["items"]
+        return found
+
+    def approve(self, scene, status):
+        fingerprint = self.get(scene + "/report")["fingerprint"]
+        return self.call("PUT", scene + "/approval", {"fingerprint": fingerprint}, status)
+
+
+def ring():
+    """Every source goes all the way round, by any of five cables at each step."""
+    kinds = ["microphone"] * 100 + ["broadcast"] * 100
+    rig = Rig("ring", kinds, [(at, (at + 1) % POINTS, DAY - n) for at in range(POINTS) for n in range(5)])
+    scenes = rig.add_scenes(lambda at: [])
+    report = rig.get(scenes[0] + "/report")
+    assert max(leak["delay_ms"] for leak in report["leaks"]) == 100 * (DAY - 4)
+    assert [loop["delay_ms"] for loop in report["loops"]] == [POINTS * (DAY - 4)]
+    assert all(len(plan["voices"]) == 100 for plan in report["lip_sync"])
+    assert rig.approve(scenes[0], 409)["code"] == "leak"
+    counts = [(each["status"], each["leaks"], each["doubled"]) for each in rig.summaries()]
+    assert counts == [("blocked", 100, 10_000)] * SCENES
+
+    # With one cable at each step, the tenth path goes round ten times.
+    spares = [id for at, id in enumerate(rig.connections) if at % 5]
+    rig.call("DELETE", scenes[1], status=204)
+    single = rig.call("POST", "/scenes", {"name": "single", "picture_delay_ms": 0, "muted": spares}, 201)
+    found = rig.get(f"/scenes/{single['id']}/paths?from={rig.points[0]}&to={rig.points[0]}")
+    assert [path["delay_ms"] for path in found["paths"]] == [n * POINTS * DAY for n in range(1, 11)]
+    assert found["has_more"]
+
+
+def crowd():
+    """150 guests all hear each other through a row of 50 mixers, and each scene mutes a lot."""
+    links = [(guest, 150, 1) for guest in range(150)] + [(199, guest, 1) for guest in range(150)]
+    links += [(150 + n % 49, 151 + n % 49, 1) for n in range(700)]
+    rig = Rig("crowd", ["guest"] * 150 + ["mixer"] * 50, links)
+    scenes = rig.add_scenes(lambda at: rig.connections if at == 0 else rig.connections[398:])
+    report = rig.get(scenes[1] + "/report")
+    assert [echo["delay_ms"] for echo in report["echoes"]] == [51] * 150
+    assert len(report["arrivals"]) == len(report["doubled"]) == 150 * 150
+    assert rig.approve(scenes[1], 409)["code"] == "echo"
+    rig.approve(scenes[0], 204)
+    assert collections.Counter(each["status"] for each in rig.summaries()) == {"approved": 1, "blocked": 99}
+    assert sum(len(scene["muted"]) for scene in rig.get("/scenes")) == 1000 + 99 * 602
+    rig.call("DELETE", "", status=204)
+
+
+server = start()
+try:
+    ring()
+    crowd()
+finally:
+    server.kill()
