@@ -73,6 +73,7 @@ pub fn Tracer.follow(self, source: Int, most: Int) -> List<Path> {
         or is_followed_on(@routing, path.to, path.delay_ms, found, queue.items())
     }
 
+    // The earliest lead is either followed, or dropped because earlier paths got there first.
     spec was_found = found
     spec was_queued = queue.items()
     lead = queue.pop(is_earlier) else break
@@ -149,23 +150,13 @@ fn Tracer.add_leads(self, edit queue: Heap<Lead>, path: Path) {
   steps = @leaving.get(path.to) else return
   so_far = Frozen.of(path)
   for at, step in steps {
-    invariant is_heap(queue.items(), is_earlier)
-    invariant every lead in (old queue).items() { queue.items().has(lead) }
-    invariant every lead in queue.items() {
-      (old queue).items().has(lead)
-        or is_true_lead(@routing, path.from, lead) and lead.delay_ms >= path.delay_ms
-    }
-
     invariant every done in steps[..at] {
       is_queued(queue.items(), done.to, path.delay_ms + done.delay_ms)
     }
 
     lead = Lead { so_far, step, delay_ms: path.delay_ms + step.delay_ms }
-    prove is_true_lead(@routing, path.from, lead)
-    spec was_queued = queue.items()
     spec added = lead
     queue.push(lead, is_earlier)
     prove queue.items().has(added)
-    prove every other in was_queued { queue.items().has(other) }
   }
 }

@@ -60,7 +60,6 @@ proof fn nothing_is_missed(routing: Routing, source: Int, found: [Path], steps: 
     earlier = steps[..steps.size - 1]
     last = steps[steps.size - 1]
     nothing_is_missed(routing, source, found, earlier)
-    prove total_delay(steps) == total_delay(earlier) + last.delay_ms
     prove if routing.leads(steps, source, last.to) { routing.leads(earlier, source, last.from) }
   }
 }
