@@ -4,6 +4,7 @@
 - **Should a loop or a doubled voice stop an approval too?** SPEC.md gives two reasons to refuse a scene, and these aren't among them. So they're reported, and the scene can still be approved.
 - **May a helper approve a scene?** SPEC.md only says that the helper records things. So only the streamer approves.
 - **Is it a leak if a guest hears a private source?** SPEC.md only forbids the broadcast, and a talkback to a guest is common. So it's listed among the sounds that arrive, and isn't a leak.
+- **Who gets an account?** SPEC.md doesn't say, so an admin hands them out. A streamer can make any account their helper without asking, and the helper can leave.
 
 ## What must always hold
 1. A scene is never approved while a private source can reach the broadcast.
@@ -13,3 +14,17 @@
 5. With the suggested delays added, each voice reaches the audience at the same moment as its picture.
 6. An approval only counts for the routing that the streamer looked at.
 7. Only a rig's streamer and helpers can see or change it.
+
+## Other rules
+- A new connection is live in every scene until that scene mutes it.
+- An approval lapses if the scene's live connections or any of their delays change, if a picture's delay changes, or if a point is added, deleted or has its privacy changed. Names and muted connections don't count.
+- If the routing is put back exactly as it was approved, the approval counts again.
+- Any source can be doubled, even music, and two paths with the same delay count. So does sound that comes round a loop again.
+- A doubled voice is lined up by its earliest path, and marked `is_doubled`.
+- A point can't be deleted while it has connections. Deleting a connection deletes its mutes.
+- Unmuting a connection that isn't muted, or withdrawing an approval that isn't there, gets 404.
+- A delay is 0 to 86,400,000 ms, which is a day.
+- A name has up to 100 characters and isn't blank. No two points in a rig have the same name, and no two scenes do.
+- A handle has up to 40 lower-case letters, digits, hyphens or underscores.
+- A streamer can have 50 rigs. A rig can have 20 helpers, 200 points, 1,000 connections and 100 scenes. One more gets 409.
+- The admin's token doesn't open anyone's rig, though the admin can replace anyone's token.

@@ -1,3 +1,110 @@
 # Stream Audio Paths
 
-An HTTP service that checks a streamer's audio routing, scene by scene. It keeps its data in Postgres.
+An HTTP service that checks a streamer's audio routing, scene by scene. It follows every source to the headphones, guests and audience. It reports leaks, echoes, loops and doubled voices, and works out the delays that line up each voice with the picture. It won't approve a scene in which a private source reaches the broadcast, or a guest hears their own voice come back.
+
+## Running it
+It keeps its data in Postgres 14 or later. This builds it and serves it at http://127.0.0.1:8080, on a development database:
+
+    export ADMIN_TOKEN=$(openssl rand -hex 16)
+    stet run
+
+`stet release` writes a build to out/, which takes `DATABASE_URL`, `ADMIN_TOKEN`, and optionally `HOST`, `PORT` and `HOSTS` (the names that it answers to). Several copies can share one database.
+
+## A first check
+In a shell with the same `ADMIN_TOKEN`, on a new database, so that the ids count from 1:
+
+```sh
+call() { curl -s -X "$1" "127.0.0.1:8080$2" -H "Authorization: Bearer $TOKEN" ${3:+--json "$3"}; }
+field() { python3 -c "import json, sys; print(json.load(sys.stdin)['$1'])"; }
+
+TOKEN=$ADMIN_TOKEN
+TOKEN=$(call POST /accounts '{"handle": "ann"}' | field token)
+RIG=/rigs/$(call POST /rigs '{"name": "Studio"}' | field id)
+
+call POST $RIG/points '{"name": "Mic", "kind": "microphone", "is_private": false}'
+call POST $RIG/points '{"name": "Team call", "kind": "playback", "is_private": true}'
+call POST $RIG/points '{"name": "Desk", "kind": "mixer"}'
+call POST $RIG/points '{"name": "Stream", "kind": "broadcast"}'
+call POST $RIG/connections '{"from": 1, "to": 3, "delay_ms": 5}'
+call POST $RIG/connections '{"from": 2, "to": 3, "delay_ms": 2}'
+call POST $RIG/connections '{"from": 3, "to": 4, "delay_ms": 30}'
+call POST $RIG/scenes '{"name": "Live", "picture_delay_ms": 120}'
+
+call GET $RIG/scenes/1/report   # blocked: the team call leaks through connections 2 and 3
+call PUT $RIG/scenes/1/mutes/2
+call GET $RIG/scenes/1/report   # ready: delay the mic by 85 ms
+
+SEEN=$(call GET $RIG/scenes/1/report | field fingerprint)
+call PUT $RIG/scenes/1/approval "{\"fingerprint\": \"$SEEN\"}"
+call GET $RIG/report            # approved
+```
+
+## Describing a rig
+A *rig* is one streamer's whole setup. It has *points*, joined by one-way *connections* that each have a `delay_ms`. A *scene* mutes some of the connections, and has a `picture_delay_ms`, which is how long its picture takes to reach the broadcast.
+
+| A point's `kind` | What it is |
+|-|-|
+| `microphone` | A voice |
+| `playback` | Any other source, such as music, a game or alerts |
+| `guest` | Someone on a call. Connections from it carry their voice, and connections to it carry what they hear |
+| `mixer` | A mixer, a bus, a capture card or a virtual cable. Use a point for each separate mix |
+| `headphones` | Headphones or speakers |
+| `broadcast` | What an audience hears. There may be several |
+
+The first three are sources, and have to say whether they're private (`is_private`). A microphone or a guest with a camera of its own can have its own `picture_delay_ms`. Every point passes on what reaches it, except a guest. So speakers that bleed into a microphone are a connection like any other.
+
+## A scene's report
+| Field | What it has |
+|-|-|
+| `status` | `blocked` if there's a leak or an echo. Otherwise `approved`, `lapsed` if the routing has changed since it was approved, or `ready` |
+| `fingerprint` | What to send to approve this routing |
+| `leaks` | For each private source that's on air, its earliest path to a broadcast |
+| `echoes` | For each guest who hears themselves, the earliest path that brings their voice back |
+| `loops` | Enough feedback loops to pass through every point that's on one |
+| `arrivals` | For each source and each listener who hears it, the `delay_ms` of the earliest path, and the `again_ms` of the next if there is one |
+| `doubled` | The arrivals that come by more than one path |
+| `lip_sync` | For each broadcast, the `delay_picture_ms` to add to all of its pictures, and the `delay_voice_ms` to add to each voice alone |
+
+A path has its `from` and `to` points, its `steps`, which are connections, and its `delay_ms`.
+
+## Routes
+Send a token as `Authorization: Bearer …`. A rig's streamer and helpers may call all of its routes, except where this says otherwise, and anyone else gets 404. A page has `items`, and a `next` to send as `?after=`. A write to a rig that's retried with the same `Idempotency-Key` header is done once.
+
+| Route | Body, and who may call it |
+|-|-|
+| `POST /accounts` | `handle`. The admin only. Returns the account's `token` |
+| `POST /accounts/:handle/token` | The admin only. Replaces the token |
+| `GET`, `POST /rigs` | `name`. Whoever adds a rig is its streamer. The list is in pages |
+| `GET`, `PATCH`, `DELETE /rigs/:rig` | `name`. Only the streamer changes or deletes it |
+| `GET /rigs/:rig/crew` | |
+| `PUT`, `DELETE /rigs/:rig/helpers/:handle` | The streamer only, but a helper may leave |
+| `GET`, `POST /rigs/:rig/points` | `name`, `kind`, `is_private`, `picture_delay_ms` |
+| `PATCH`, `DELETE /rigs/:rig/points/:id` | Any of those but `kind` |
+| `GET`, `POST /rigs/:rig/connections` | `from`, `to`, `delay_ms` |
+| `PATCH`, `DELETE /rigs/:rig/connections/:id` | `delay_ms` |
+| `GET`, `POST /rigs/:rig/scenes` | `name`, `picture_delay_ms`, and optionally `muted`, a list of connections |
+| `GET`, `PATCH`, `DELETE /rigs/:rig/scenes/:id` | `name`, `picture_delay_ms` |
+| `PUT`, `DELETE /rigs/:rig/scenes/:id/mutes/:connection` | |
+| `GET /rigs/:rig/scenes/:id/report` | |
+| `GET /rigs/:rig/scenes/:id/paths?from=1&to=4` | The ten earliest `paths` between two points, and `has_more` |
+| `PUT`, `DELETE /rigs/:rig/scenes/:id/approval` | `fingerprint`. The streamer only. A refusal is a 409 whose `code` is `leak`, `echo` or `changed` |
+| `GET /rigs/:rig/report` | Every scene's status and how many faults it has, in pages of 20 |
+| `GET /healthz` | Anyone |
+
+## What's proved, and what's tested
+These are proved for any points, connections and mutes that the checker is given:
+- A scene is reported as blocked, and can't be approved, exactly when a private source can reach a broadcast or a guest's voice can return to that guest. Any other scene can be approved with its current fingerprint, and with no other.
+- A report only says `approved` if the scene has no leak and no echo, and its fingerprint is the one that was approved.
+- Every path that's shown is real, uses no muted connection, and has a delay that's the exact sum of its steps.
+- No private source that's on air, guest with an echo or point on a loop is left out of the report.
+- Each source that a listener can hear is among the arrivals, with the delay of its quickest path.
+- With the suggested delays, the earliest path of each voice on a broadcast meets its picture. No delay is negative, and the picture waits no longer than it has to.
+
+These are only tested:
+- Finding doubled voices and the paths after the first, against a slow model on generated rigs.
+- That a change to a scene's routing changes its fingerprint.
+- Saving and loading a rig and its approvals, and the JSON of the replies, with retries, a restart and callers who race.
+- That only a rig's crew can reach it and only its streamer can approve, on every route.
+- Rigs at the quotas, through the built server. The hardest that we tried take about 0.2 s for one scene's report.
+
+The database checks the quotas, and that connections and mutes stay within their rig. The service only knows what's recorded: it doesn't listen to the real sound.
