@@ -415,6 +415,7 @@ test "a change to a scene's routing ends its approval, and other changes don't" 
     show = add_show()
     (talk, other) = (show.add_safe_scene("Talk"), show.add_safe_scene("Other"))
     (mic, connections) = ("{show.rig}/points/{show.mic}", "{show.rig}/connections")
+    ears = "{show.rig}/points/{add_point(show.helper, show.rig, "Ears", "headphones")}"
     expect approve(show.streamer, talk).status() == 204
 
     (method, path, body, expected) = each(
@@ -428,7 +429,14 @@ test "a change to a scene's routing ends its approval, and other changes don't" 
       ("PUT", "{talk}/mutes/{show.desk_to_stream}", "", "lapsed"),
       ("PATCH", copy talk, `{"picture_delay_ms":0}`, "lapsed"),
       ("PATCH", copy mic, `{"picture_delay_ms":0}`, "lapsed"),
+      ("POST", "{show.rig}/points", `{"name":"Bus","kind":"mixer"}`, "lapsed"),
+      ("DELETE", copy ears, "", "lapsed"),
+      ("POST", copy connections, `{"from":1,"to":6,"delay_ms":0}`, "lapsed"),
       ("PATCH", copy mic, `{"name":"Boom"}`, "approved"),
+      ("PATCH", copy talk, `{"name":"Chat"}`, "approved"),
+      ("DELETE", "{connections}/{show.talkback_to_desk}", "", "approved"),
+      ("PATCH", copy other, `{"picture_delay_ms":0}`, "approved"),
+      ("DELETE", copy other, "", "approved"),
       ("PATCH", "{connections}/{show.talkback_to_desk}", `{"delay_ms":9}`, "approved"),
       ("DELETE", "{other}/mutes/{show.talkback_to_desk}", "", "approved"),
     )
@@ -457,6 +465,20 @@ test "an approval is for the routing in the report that the streamer saw" {
     _ = show.helper.put("{talk}/mutes/{show.talkback_to_desk}", "")
     expect approve(show.streamer, talk).status() == 204
     expect status_of(show.streamer, talk) == "approved"
+  })
+}
+
+// approval.tests pins how a routing is encoded. This also pins how it's loaded.
+test "an approval that an earlier release saved still counts" {
+  with_server(() => {
+    show = add_show()
+    talk = show.add_safe_scene("Talk")
+    saved = "bfb001f77156ae9650ed35c011bf9feff804534309b6b177d20948a0b4b16482"
+    with Db = test_db.of_scene() {
+      expect db.execute("insert into approval select rig_id, id, {saved} from scene") == 1
+    }
+
+    expect status_of(show.helper, talk) == "approved"
   })
 }
 
