@@ -1,20 +1,24 @@
 // Finds a scene's leaks, echoes and loops. Each comes with a path, which shows what could be muted.
-import ./routing { Path, Routing }
+import ./routing { Connection, Path, Routing, ids_are_distinct, total_delay }
 import ./tracing { Tracer }
 
 // For each private source that's on air, its earliest path to a broadcast.
 pub fn leaks(tracer: Tracer) -> List<Path> {
   claim are_leaks_of(tracer.routing, result)
 
-  tracer.routing.points
-    .filter(point => point.is_private)
-    .filter_map(point => way_on_air(tracer, point.id))
+  proof ids_are_distinct(tracer.routing)
+  var found = List<Path>()
+  for point in tracer.routing.points {
+    if point.is_private and way_on_air(tracer, point.id) is some(path) { found.push(path) }
+  }
+
+  found
 }
 
 fn way_on_air(tracer: Tracer, source: Int) -> Path? {
   claim (result is not none) == tracer.routing.is_on_air(source)
   claim if result is some(path) {
-    path.from == source and tracer.routing.is_broadcast(path.to) and tracer.routing.has_path(path)
+    path.from == source and is_first_on_air(tracer.routing, path)
   }
 
   broadcasts =
@@ -26,9 +30,18 @@ fn way_on_air(tracer: Tracer, source: Int) -> Path? {
 pub fn echoes(tracer: Tracer) -> List<Path> {
   claim are_echoes_of(tracer.routing, result)
 
-  tracer.routing.points
-    .filter(point => point.kind is :guest)
-    .filter_map(point => way_back(tracer, point.id))
+  proof ids_are_distinct(tracer.routing)
+  var found = List<Path>()
+  for at, point in tracer.routing.points {
+    invariant found.all_distinct(path => path.from)
+    invariant every path in found {
+      any done in tracer.routing.points[..at] { done.id == path.from }
+    }
+
+    if point.kind is :guest and way_back(tracer, point.id) is some(path) { found.push(path) }
+  }
+
+  found
 }
 
 // Enough loops to pass through every point that's on one. A few mixers can make far too many to
@@ -36,6 +49,7 @@ pub fn echoes(tracer: Tracer) -> List<Path> {
 pub fn loops(tracer: Tracer) -> List<Path> {
   claim are_loops_of(tracer.routing, result)
 
+  proof ids_are_distinct(tracer.routing)
   var found = List<Path>()
   for point in tracer.routing.points {
     if point.kind is :guest or found.any(path => path.passes(point.id)) { continue }
@@ -47,31 +61,47 @@ pub fn loops(tracer: Tracer) -> List<Path> {
 
 fn way_back(tracer: Tracer, point: Int) -> Path? {
   claim (result is not none) == tracer.routing.reaches(point, point)
-  claim if result is some(path) {
-    path.from == point and path.to == point and tracer.routing.has_path(path)
-  }
+  claim if result is some(path) { path.from == point and is_first_back(tracer.routing, path) }
 
   tracer.follow(point, 1).first_where(path => path.to == point)
 }
 
 // ## What's proved of each list
-// Every path in it is a real fault, and no point that has such a fault is left out.
+// Every path in it is a real fault, shown by its earliest path. No point that has such a fault is
+// left out, and none is listed twice.
+
+// Whether this path gets to a broadcast, and no path from its source gets to any of them sooner.
+pub spec fn is_first_on_air(scene: Routing, path: Path) -> Bool {
+  scene.has_path(path) and scene.is_broadcast(path.to) and every steps: List<Connection> {
+    every to: Int {
+      if scene.is_broadcast(to) and scene.leads(steps, path.from, to) {
+        total_delay(steps) >= path.delay_ms
+      }
+    }
+  }
+}
+
+// Whether this path returns to where it began, and no other does so sooner.
+pub spec fn is_first_back(scene: Routing, path: Path) -> Bool {
+  scene.has_path(path)
+    and path.to == path.from
+    and scene.first_arrives(path.from, path.from, path.delay_ms)
+}
 
 pub spec fn are_leaks_of(scene: Routing, paths: [Path]) -> Bool {
   (every path in paths {
-    scene.has_path(path)
-      and scene.is_broadcast(path.to)
+    is_first_on_air(scene, path)
       and any point in scene.points { point.id == path.from and point.is_private }
   })
+    and paths.all_distinct(path => path.from)
     and every point in scene.points {
       if point.is_private and scene.is_on_air(point.id) { paths.any(path => path.from == point.id) }
     }
 }
 
 pub spec fn are_echoes_of(scene: Routing, paths: [Path]) -> Bool {
-  (every path in paths {
-    scene.has_path(path) and path.to == path.from and scene.is_guest(path.from)
-  })
+  (every path in paths { is_first_back(scene, path) and scene.is_guest(path.from) })
+    and paths.all_distinct(path => path.from)
     and every point in scene.points {
       if point.kind is :guest and scene.reaches(point.id, point.id) {
         paths.any(path => path.from == point.id)
@@ -79,8 +109,15 @@ pub spec fn are_echoes_of(scene: Routing, paths: [Path]) -> Bool {
     }
 }
 
+// No loop passes a guest. Each begins at a point that those before it miss, so none is an earlier
+// loop again, from another of its points.
 pub spec fn are_loops_of(scene: Routing, paths: [Path]) -> Bool {
-  (every path in paths { scene.has_path(path) and path.to == path.from })
+  (every path in paths {
+    is_first_back(scene, path) and every step in path.steps { not scene.is_guest(step.from) }
+  })
+    and (every j in 0..paths.size {
+      every i in 0..j { not paths[i].passes(paths[j].from) }
+    })
     and every point in scene.points {
       if point.kind is not :guest and scene.reaches(point.id, point.id) {
         paths.any(path => path.passes(point.id))

@@ -16,6 +16,11 @@ test "a private source leaks until every way to the broadcast is muted" {
   expect leaks(Tracer(desk)).is_empty()
 }
 
+test "a leak is shown once, by its earliest path to any broadcast" {
+  desk = rig([:playback, :broadcast, :broadcast], [(0, 1, 9), (0, 2, 5), (0, 2, 4)], private: [0])
+  expect step_ids(leaks(Tracer(desk))) == [[2]]
+}
+
 test "two guests who hear each other make no echo and no loop" {
   tracer = Tracer(rig([:guest, :guest], [(0, 1, 80), (1, 0, 80)]))
   expect echoes(tracer).is_empty() and loops(tracer).is_empty()

@@ -36,12 +36,20 @@ pub Connection is Row {
   to as "to_id"
 }
 
-// One scene's view of a rig.
+// One scene's view of a rig. Its lists are in order of id, so that none has an id twice, and one
+// routing always has the same fingerprint.
 pub data Routing {
   points: List<Point>,
   connections: List<Connection>,
   muted: Set<Int> = Set(),  // The ids of connections.
   picture_delay_ms: Delay = 0,
+}
+  where every i in 1..points.size { points[i - 1].id < points[i].id },
+    every i in 1..connections.size { connections[i - 1].id < connections[i].id }
+
+pub proof fn ids_are_distinct(scene: Routing) {
+  claim scene.points.all_distinct(point => point.id)
+  claim scene.connections.all_distinct(connection => connection.id)
 }
 
 pub data Path is Json { from: Int, to: Int, delay_ms: Int, steps: List<Connection> }
