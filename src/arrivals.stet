@@ -1,6 +1,6 @@
 // Works out who hears each source, how late, and whether they hear it more than once.
 import json { Json }
-import ./routing { Path, Routing }
+import ./routing { Path, Routing, ids_are_distinct }
 import ./tracing { Tracer, is_trace }
 
 // `again_ms` is the delay of a second path, if there is one. It may equal the first.
@@ -9,15 +9,21 @@ pub Arrival is Json
 
 pub fn Arrival.is_doubled(self) -> Bool { @again_ms is not none }
 
-// Whether these arrivals have the right delays, and include each source that a listener can hear.
+// Whether a listener hears a source at the time that this says.
+pub spec fn is_heard(scene: Routing, arrival: Arrival) -> Bool {
+  scene.is_source(arrival.from)
+    and scene.is_listener(arrival.to)
+    and scene.first_arrives(arrival.from, arrival.to, arrival.delay_ms)
+}
+
+// Whether there's one true arrival for each source and each listener who can hear it, and no other.
 pub spec fn is_all_heard(scene: Routing, arrivals: [Arrival]) -> Bool {
-  (every arrival in arrivals {
-    scene.first_arrives(arrival.from, arrival.to, arrival.delay_ms)
-  })
+  (every arrival in arrivals { is_heard(scene, arrival) })
+    and arrivals.all_distinct(arrival => (arrival.from, arrival.to))
     and every source in scene.points {
       every listener in scene.points {
-        if source.kind.is_source
-            and listener.kind.is_listener
+        if scene.is_source(source.id)
+            and scene.is_listener(listener.id)
             and scene.reaches(source.id, listener.id) {
           arrivals.any(arrival => arrival.from == source.id and arrival.to == listener.id)
         }
@@ -28,8 +34,15 @@ pub spec fn is_all_heard(scene: Routing, arrivals: [Arrival]) -> Bool {
 pub fn find_all(tracer: Tracer) -> List<Arrival> {
   claim is_all_heard(tracer.routing, result)
 
+  proof ids_are_distinct(tracer.routing)
   var found = List<Arrival>()
-  for point in tracer.routing.points {
+  for at, point in tracer.routing.points {
+    invariant every arrival in found { is_heard(tracer.routing, arrival) }
+    invariant found.all_distinct(arrival => (arrival.from, arrival.to))
+    invariant every arrival in found {
+      any done in tracer.routing.points[..at] { done.id == arrival.from }
+    }
+
     if point.kind.is_source { found.append(find_from(tracer, point.id)) }
   }
 
@@ -38,19 +51,29 @@ pub fn find_all(tracer: Tracer) -> List<Arrival> {
 
 fn find_from(tracer: Tracer, source: Int) -> List<Arrival> {
   spec scene = tracer.routing
-  claim every arrival in result {
-    scene.first_arrives(arrival.from, arrival.to, arrival.delay_ms)
-  }
-
+  proved require scene.is_source(source)
+  claim every arrival in result { arrival.from == source and is_heard(scene, arrival) }
+  claim result.all_distinct(arrival => arrival.to)
   claim every listener in scene.points {
     if listener.kind.is_listener and scene.reaches(source, listener.id) {
       result.any(arrival => arrival.from == source and arrival.to == listener.id)
     }
   }
 
+  proof ids_are_distinct(scene)
   paths = tracer.follow(source, 2)
-  listeners = tracer.routing.points.filter(point => point.kind.is_listener)
-  listeners.filter_map(listener => arrival_at(tracer.routing, source, paths, listener.id))
+  var found = List<Arrival>()
+  for at, point in tracer.routing.points {
+    invariant found.all_distinct(arrival => arrival.to)
+    invariant every arrival in found {
+      any done in scene.points[..at] { done.id == arrival.to }
+    }
+
+    if not point.kind.is_listener { continue }
+    found.push(arrival_at(tracer.routing, source, paths, point.id) else continue)
+  }
+
+  found
 }
 
 fn arrival_at(scene: Routing, source: Int, paths: [Path], listener: Int) -> Arrival? {

@@ -2,7 +2,7 @@
 // a voice comes after its picture, the picture has to wait for it, and the other voices wait too.
 import json { Json }
 import ./arrivals { Arrival, is_all_heard }
-import ./routing { Point, Routing }
+import ./routing { Point, Routing, ids_are_distinct }
 
 // When a voice and its picture get to a broadcast now, and the delay to add to that voice.
 pub data Voice is Json {
@@ -25,9 +25,10 @@ pub spec fn Plan.lines_up(self) -> Bool {
     and (@delay_picture_ms == 0 or any voice in @voices { voice.delay_voice_ms == 0 })
 }
 
-// Whether these are just the voices that reach the broadcast, each with its true timing.
+// Whether these are just the voices that reach the broadcast, each once, with its true timing.
 pub spec fn are_voices_of(scene: Routing, broadcast: Int, voices: [Voice]) -> Bool {
   (every voice in voices { is_timed_right(scene, broadcast, voice) })
+    and voices.all_distinct(voice => voice.point)
     and every point in scene.points {
       if point.kind.is_voice and scene.reaches(point.id, broadcast) {
         voices.any(voice => voice.point == point.id)
@@ -43,10 +44,14 @@ pub spec fn is_timed_right(scene: Routing, broadcast: Int, voice: Voice) -> Bool
   }
 }
 
+// Whether there's one right plan for each broadcast, and no other.
 pub spec fn are_plans_for(scene: Routing, plans: [Plan]) -> Bool {
   (every plan in plans {
-    plan.lines_up() and are_voices_of(scene, plan.broadcast, plan.voices)
+    scene.is_broadcast(plan.broadcast)
+      and plan.lines_up()
+      and are_voices_of(scene, plan.broadcast, plan.voices)
   })
+    and plans.all_distinct(plan => plan.broadcast)
     and every point in scene.points {
       if point.kind is :broadcast { plans.any(plan => plan.broadcast == point.id) }
     }
@@ -57,8 +62,14 @@ pub fn plans(scene: Routing, heard: [Arrival]) -> List<Plan> {
   proved require is_all_heard(scene, heard)
   claim are_plans_for(scene, result)
 
+  proof ids_are_distinct(scene)
   var found = List<Plan>()
-  for point in scene.points {
+  for at, point in scene.points {
+    invariant found.all_distinct(plan => plan.broadcast)
+    invariant every plan in found {
+      any done in scene.points[..at] { done.id == plan.broadcast }
+    }
+
     if point.kind is :broadcast { found.push(plan_for(scene, heard, point)) }
   }
 
@@ -72,8 +83,14 @@ fn plan_for(scene: Routing, heard: [Arrival], broadcast: Point) -> Plan {
   claim are_voices_of(scene, broadcast.id, result.voices)
 
   on_air = heard.filter(arrival => arrival.to == broadcast.id)
+  proof ids_are_distinct(scene)
   var voices = List<Voice>()
-  for point in scene.points {
+  for at, point in scene.points {
+    invariant voices.all_distinct(voice => voice.point)
+    invariant every voice in voices {
+      any done in scene.points[..at] { done.id == voice.point }
+    }
+
     if not point.kind.is_voice { continue }
     arrival = on_air.first_where(each => each.from == point.id) else continue
     voices.push(Voice {

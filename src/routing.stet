@@ -94,6 +94,18 @@ pub spec fn Routing.first_arrives(self, from: Int, to: Int, delay_ms: Int) -> Bo
     }
 }
 
+pub spec fn Routing.is_source(self, id: Int) -> Bool {
+  any point in @points {
+    point.id == id and point.kind is :microphone | :playback | :guest
+  }
+}
+
+pub spec fn Routing.is_listener(self, id: Int) -> Bool {
+  any point in @points {
+    point.id == id and point.kind is :guest | :headphones | :broadcast
+  }
+}
+
 pub spec fn Routing.is_broadcast(self, id: Int) -> Bool {
   any point in @points { point.id == id and point.kind is :broadcast }
 }
