@@ -1,7 +1,7 @@
 // Works out who hears each source, how late, and whether they hear it more than once.
 import json { Json }
 import ./routing { Path, Routing, ids_are_distinct }
-import ./tracing { Tracer, is_trace }
+import ./tracing { Tracer, has_quickest, is_trace }
 
 // `again_ms` is the delay of a second path, if there is one. It may equal the first.
 pub data Arrival { from: Int, to: Int, delay_ms: Int, again_ms: Int? }
@@ -77,7 +77,7 @@ fn find_from(tracer: Tracer, source: Int) -> List<Arrival> {
 }
 
 fn arrival_at(scene: Routing, source: Int, paths: [Path], listener: Int) -> Arrival? {
-  proved require is_trace(scene, source, paths)
+  proved require is_trace(scene, source, 2, paths) and has_quickest(scene, source, paths)
   claim (result is not none) == scene.reaches(source, listener)
   claim if result is some(arrival) {
     arrival.from == source

@@ -1,7 +1,7 @@
 // Follows sound from one point to all that it reaches.
 part proofs/tracing
 
-import ./routing { Connection, Path, Routing, total_delay }
+import ./routing { Connection, Path, Routing, ids_are_distinct, total_delay }
 
 // A routing, arranged for following sound through it.
 pub type Tracer {
@@ -12,6 +12,7 @@ pub type Tracer {
   claim every id, connections in @leaving {
     every connection in connections { connection.from == id and @routing.carries(connection) }
   }
+  claim every _, connections in @leaving { connections.all_distinct(connection => connection.id) }
   claim every connection in @routing.connections {
     @routing.muted.has(connection.id)
       or @leaving.get(connection.from) is some(connections) and connections.has(connection)
@@ -21,9 +22,51 @@ pub type Tracer {
 pub fn Tracer.new(routing: Routing) -> Tracer {
   claim identical(result.routing, routing)
 
+  proof ids_are_distinct(routing)
   live = routing.connections.filter(connection => not routing.muted.has(connection.id))
+  leaving = live.group_by(connection => connection.from)
+
+  // Without these steps, the proof needs a long search.
+  prove live.all_distinct(each => each.id)
+  prove every _, connections in leaving { connections.all_distinct(each => each.id) }
+  prove every id, connections in leaving {
+    every each in connections { each.from == id and routing.carries(each) }
+  }
+
+  prove every each in live {
+    leaving.get(each.from) is some(connections) and connections.has(each)
+  }
+
   guests = routing.points.filter(point => point.kind is :guest).map(point => point.id)
-  Tracer { routing, leaving: live.group_by(connection => connection.from), guests: Set.of(guests) }
+  Tracer { routing, leaving, guests: Set.of(guests) }
+}
+
+// How many of the paths get to a point within this time.
+pub spec fn count_by(paths: [Path], to: Int, delay_ms: Int) -> Int {
+  paths.count(path => path.to == to and path.delay_ms <= delay_ms)
+}
+
+pub spec fn is_listed(paths: [Path], steps: [Connection]) -> Bool {
+  any path in paths { path.steps == steps }
+}
+
+// Whether these are real paths from the source, all different and earliest first.
+pub spec fn are_paths_from(routing: Routing, source: Int, paths: [Path]) -> Bool {
+  (every path in paths { path.from == source and routing.has_path(path) })
+    and paths.all_distinct(path => path.steps)
+    and is_in_order(paths)
+}
+
+// Whether these are the earliest paths to each point. A way to a point is only left out if `most`
+// others get there as soon.
+pub spec fn is_trace(routing: Routing, source: Int, most: Int, paths: [Path]) -> Bool {
+  are_paths_from(routing, source, paths) and every steps: List<Connection> {
+    every to: Int {
+      if routing.leads(steps, source, to) {
+        is_listed(paths, steps) or count_by(paths, to, total_delay(steps)) >= most
+      }
+    }
+  }
 }
 
 // Whether one of the paths gets to a point within this time.
@@ -31,16 +74,13 @@ pub spec fn arrives_by(paths: [Path], to: Int, delay_ms: Int) -> Bool {
   any path in paths { path.to == to and path.delay_ms <= delay_ms }
 }
 
-// Whether these paths are real, earliest first, and include the quickest way to every point that
-// the source's sound can reach.
-pub spec fn is_trace(routing: Routing, source: Int, paths: [Path]) -> Bool {
-  (every path in paths { path.from == source and routing.has_path(path) })
-    and is_in_order(paths)
-    and every steps: List<Connection> {
-      every to: Int {
-        if routing.leads(steps, source, to) { arrives_by(paths, to, total_delay(steps)) }
-      }
+// Whether these include the quickest way to every point that the source's sound can reach.
+pub spec fn has_quickest(routing: Routing, source: Int, paths: [Path]) -> Bool {
+  every steps: List<Connection> {
+    every to: Int {
+      if routing.leads(steps, source, to) { arrives_by(paths, to, total_delay(steps)) }
     }
+  }
 }
 
 pub spec fn is_in_order(paths: [Path]) -> Bool {
@@ -53,68 +93,48 @@ pub spec fn is_in_order(paths: [Path]) -> Bool {
 // billions, so this keeps only the earliest `most` that end at each point.
 pub fn Tracer.follow(self, source: Int, most: Int) -> List<Path> {
   require most > 0
-  claim is_trace(@routing, source, result)
+  claim is_trace(@routing, source, most, result)
+  claim has_quickest(@routing, source, result)
 
   var found = List<Path>(), arrivals = Map<Int, Int>(), queue = Heap<Lead>()
-  @add_leads(edit queue, Path { from: source, to: source, delay_ms: 0, steps: [] })
+  start = Path { from: source, to: source, delay_ms: 0, steps: [] }
+  @add_leads(edit queue, start)
+  proof after_starting(@routing, source, most, start, queue.items())
   while not queue.is_empty() {
     invariant is_heap(queue.items(), is_earlier)
-    invariant every lead in queue.items() { is_true_lead(@routing, source, lead) }
-    invariant every path in found { path.from == source and @routing.has_path(path) }
-    invariant is_in_order(found)
-    invariant every path in found {
-      every lead in queue.items() { path.delay_ms <= lead.delay_ms }
-    }
-
-    invariant every id, _ in arrivals { found.any(path => path.to == id) }
-    invariant is_followed_on(@routing, source, 0, found, queue.items())
-    invariant every path in found {
-      @routing.is_guest(path.to)
-        or is_followed_on(@routing, path.to, path.delay_ms, found, queue.items())
+    invariant is_under_way(@routing, source, most, found, queue.items())
+    invariant every id: Int {
+      (arrivals.get(id) else 0) == found.count(path => path.to == id)
     }
 
     // The earliest lead is either followed, or dropped because earlier paths got there first.
-    spec was_found = found
     spec was_queued = queue.items()
     lead = queue.pop(is_earlier) else break
-    prove every other in queue.items() { lead.delay_ms <= other.delay_ms }
-    prove every other in was_queued { other == lead or queue.items().has(other) }
+    spec rest = queue.items()
+    proof after_popping(was_queued, lead, rest)
     if (arrivals.get(lead.step.to) else 0) < most {
       arrivals.increment(lead.step.to)
       path = lead.path()
+      prove is_true_lead(@routing, source, lead)
       if not @guests.has(path.to) { @add_leads(edit queue, path) }
-      found.push(path)
-      prove found[found.size - 1].to == lead.step.to
-    }
-
-    prove arrives_by(found, lead.step.to, lead.delay_ms)
-    prove every other in was_queued { other == lead or queue.items().has(other) }
-    proof stays_followed(@routing, was_found, was_queued, lead, found, queue.items(), source, 0)
-    prove every path in was_found {
-      @routing.is_guest(path.to)
-        or is_followed_on(@routing, path.to, path.delay_ms, found, queue.items())
-    } by {
-      stays_followed(
+      proof after_following(
         @routing,
-        was_found,
+        source,
+        most,
+        found,
         was_queued,
         lead,
-        found,
+        rest,
+        path,
         queue.items(),
-        path.to,
-        path.delay_ms,
       )
+      found.push(path)
+    } else {
+      proof after_dropping(@routing, source, most, found, was_queued, lead, rest)
     }
   }
 
-  prove every steps: List<Connection> {
-    every to: Int {
-      if @routing.leads(steps, source, to) { arrives_by(found, to, total_delay(steps)) }
-    }
-  } by {
-    nothing_is_missed(@routing, source, found, steps)
-  }
-
+  proof after_finishing(@routing, source, most, found)
   found
 }
 
@@ -131,32 +151,22 @@ fn Lead.path(self) -> Path {
 }
 
 fn Tracer.add_leads(self, edit queue: Heap<Lead>, path: Path) {
-  proved require @routing.has_path(path) and not @routing.is_guest(path.to)
-    or path.steps.is_empty() and path.from == path.to and path.delay_ms == 0
   proved require is_heap(queue.items(), is_earlier)
   claim is_heap(queue.items(), is_earlier)
-  claim every lead in queue.items() {
-    (old queue).items().has(lead)
-      or is_true_lead(@routing, path.from, lead) and lead.delay_ms >= path.delay_ms
-  }
-
-  claim every lead in (old queue).items() { queue.items().has(lead) }
-  claim every step in @routing.connections {
-    if @routing.carries(step) and step.from == path.to {
-      is_queued(queue.items(), step.to, path.delay_ms + step.delay_ms)
-    }
-  }
+  claim has_added_leads(@routing, path, (old queue).items(), queue.items())
 
   steps = @leaving.get(path.to) else return
   so_far = Frozen.of(path)
+  spec before = queue.items()
   for at, step in steps {
-    invariant every done in steps[..at] {
-      is_queued(queue.items(), done.to, path.delay_ms + done.delay_ms)
-    }
+    invariant is_heap(queue.items(), is_earlier)
+    invariant has_added(path, steps[..at], before, queue.items())
 
     lead = Lead { so_far, step, delay_ms: path.delay_ms + step.delay_ms }
     spec added = lead
+    spec was_queued = queue.items()
     queue.push(lead, is_earlier)
-    prove queue.items().has(added)
+    proof after_pushing(path, steps[..at], before, was_queued, added, queue.items())
+    prove steps[..at + 1] == steps[..at] + [step]
   }
 }

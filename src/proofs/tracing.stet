@@ -1,65 +1,395 @@
-// Why `Tracer.follow` misses nothing. Each connection out of a point that it has reached leads to a
-// path that's either found or still in the queue, so once the queue is empty they're all found.
+// Why `Tracer.follow` finds the earliest paths, each once. Each way on from a path that it has
+// found is found too, or still in the queue, or crowded out by `most` paths that get there as soon.
+// So once the queue is empty, nothing else is missing.
 part of tracing
+
+// ## The queue
+
+spec fn Lead.steps(self) -> [Connection] { @so_far.steps + [@step] }
 
 spec fn is_true_lead(routing: Routing, source: Int, lead: Lead) -> Bool {
   lead.so_far.from == source
-    and routing.leads(lead.so_far.steps + [lead.step], source, lead.step.to)
-    and lead.delay_ms == total_delay(lead.so_far.steps) + lead.step.delay_ms
+    and routing.leads(lead.steps(), source, lead.step.to)
+    and lead.delay_ms == total_delay(lead.steps())
 }
 
-spec fn is_queued(queue: [Lead], to: Int, delay_ms: Int) -> Bool {
-  any lead in queue { lead.step.to == to and lead.delay_ms <= delay_ms }
+spec fn are_different(queue: [Lead]) -> Bool { queue.all_distinct(lead => lead.steps()) }
+
+spec fn is_queued(queue: [Lead], steps: [Connection]) -> Bool {
+  any lead in queue { lead.steps() == steps }
 }
 
-// Whether sound that's at this point after `delay_ms` has been followed through each way out.
+spec fn Lead.goes_on_from(self, path: Path) -> Bool {
+  @so_far.steps == path.steps
+    and @so_far.from == path.from
+    and @delay_ms == path.delay_ms + @step.delay_ms
+}
+
+// Whether the queue has gained a lead from the path for each of these steps, and nothing else.
+spec fn has_added(path: Path, steps: [Connection], before: [Lead], after: [Lead]) -> Bool {
+  (every lead in after {
+    before.has(lead) or lead.goes_on_from(path) and steps.has(lead.step)
+  })
+    and (every lead in before { after.has(lead) })
+    and (every step in steps { is_queued(after, path.steps + [step]) })
+    and if are_different(before) and (every lead in before { lead.so_far.steps != path.steps }) {
+      are_different(after)
+    }
+}
+
+// The same, for each connection that carries sound on from the path's end.
+spec fn has_added_leads(routing: Routing, path: Path, before: [Lead], after: [Lead]) -> Bool {
+  (every lead in after {
+    before.has(lead)
+      or lead.goes_on_from(path) and routing.carries(lead.step) and lead.step.from == path.to
+  })
+    and (every lead in before { after.has(lead) })
+    and (every step in routing.connections {
+      if routing.carries(step) and step.from == path.to { is_queued(after, path.steps + [step]) }
+    })
+    and if are_different(before) and (every lead in before { lead.so_far.steps != path.steps }) {
+      are_different(after)
+    }
+}
+
+proof fn same_steps(a: [Connection], x: Connection, b: [Connection], y: Connection) {
+  claim (a + [x] == b + [y]) == (a == b and x == y)
+}
+
+proof fn after_pushing(
+  path: Path,
+  steps: [Connection],
+  before: [Lead],
+  was_queued: [Lead],
+  added: Lead,
+  queue: [Lead],
+) {
+  require has_added(path, steps, before, was_queued)
+  require is_permutation(queue, was_queued + [added])
+  require added.goes_on_from(path) and not steps.has(added.step)
+  claim has_added(path, steps + [added.step], before, queue)
+
+  prove every lead in queue { lead == added or was_queued.has(lead) }
+  prove every lead in was_queued { queue.has(lead) }
+  prove queue.has(added)
+
+  if are_different(before) and (every lead in before { lead.so_far.steps != path.steps }) {
+    prove every lead in was_queued { lead.steps() != added.steps() } by {
+      same_steps(lead.so_far.steps, lead.step, added.so_far.steps, added.step)
+    }
+
+    distinct_push(was_queued, added, lead => lead.steps())
+    permutation_distinct(queue, was_queued + [added], lead => lead.steps())
+  }
+}
+
+// Whether `rest` is what's left of the queue once its earliest lead is taken.
+spec fn has_taken(queue: [Lead], taken: Lead, rest: [Lead]) -> Bool {
+  queue.has(taken)
+    and (every lead in queue { lead == taken or rest.has(lead) })
+    and (every lead in rest { queue.has(lead) and taken.delay_ms <= lead.delay_ms })
+    and if are_different(queue) {
+      are_different(rest) and every lead in rest { lead.steps() != taken.steps() }
+    }
+}
+
+proof fn after_popping(queue: [Lead], taken: Lead, rest: [Lead]) {
+  require is_permutation(rest + [taken], queue)
+  require every lead in rest { taken.delay_ms <= lead.delay_ms }
+  claim has_taken(queue, taken, rest)
+
+  permutation_distinct(rest + [taken], queue, lead => lead.steps())
+  prove (rest + [taken])[rest.size] == taken
+  prove every i in 0..rest.size { (rest + [taken])[i] == rest[i] }
+}
+
+// ## What's true each time round the loop
+
+spec fn is_under_way(
+  routing: Routing,
+  source: Int,
+  most: Int,
+  found: [Path],
+  queue: [Lead],
+) -> Bool {
+  is_real(routing, source, found, queue)
+    and has_no_repeat(found, queue)
+    and has_no_gap(routing, source, most, found, queue)
+}
+
+// Each path and lead is a true one, and no lead is earlier than a path.
+spec fn is_real(routing: Routing, source: Int, found: [Path], queue: [Lead]) -> Bool {
+  (every path in found { path.from == source and routing.has_path(path) })
+    and is_in_order(found)
+    and (every lead in queue { is_true_lead(routing, source, lead) })
+    and every path in found {
+      every lead in queue { path.delay_ms <= lead.delay_ms }
+    }
+}
+
+// No two paths or leads take the same steps. That lasts since each goes on from the source or from
+// a path that's found, so nothing goes on from a lead yet.
+spec fn has_no_repeat(found: [Path], queue: [Lead]) -> Bool {
+  found.all_distinct(path => path.steps)
+    and are_different(queue)
+    and (every lead in queue { not is_listed(found, lead.steps()) })
+    and (every lead in queue {
+      lead.so_far.steps.size == 0 or is_listed(found, lead.so_far.steps)
+    })
+    and every path in found {
+      path.steps.size <= 1 or is_listed(found, path.steps[..path.steps.size - 1])
+    }
+}
+
+spec fn has_no_gap(routing: Routing, source: Int, most: Int, found: [Path], queue: [Lead]) -> Bool {
+  is_followed_on(routing, most, [], source, found, queue) and every path in found {
+    routing.is_guest(path.to) or is_followed_on(routing, most, path.steps, path.to, found, queue)
+  }
+}
+
+// Whether sound that took these steps to a point has been followed through each way out.
 spec fn is_followed_on(
   routing: Routing,
+  most: Int,
+  steps: [Connection],
   point: Int,
-  delay_ms: Int,
   found: [Path],
   queue: [Lead],
 ) -> Bool {
   every step in routing.connections {
     if routing.carries(step) and step.from == point {
-      arrives_by(found, step.to, delay_ms + step.delay_ms)
-        or is_queued(queue, step.to, delay_ms + step.delay_ms)
+      is_covered(most, steps + [step], step.to, found, queue)
     }
   }
 }
 
-proof fn stays_followed(
+spec fn is_covered(most: Int, steps: [Connection], to: Int, found: [Path], queue: [Lead]) -> Bool {
+  is_listed(found, steps)
+    or is_queued(queue, steps)
+    or count_by(found, to, total_delay(steps)) >= most
+}
+
+proof fn after_starting(routing: Routing, source: Int, most: Int, start: Path, queue: [Lead]) {
+  require start.from == source
+    and start.to == source
+    and start.delay_ms == 0
+    and start.steps.size == 0
+  require has_added_leads(routing, start, [], queue)
+  claim is_under_way(routing, source, most, [], queue)
+}
+
+proof fn after_dropping(
   routing: Routing,
-  was_found: [Path],
-  was_queued: [Lead],
-  taken: Lead,
+  source: Int,
+  most: Int,
   found: [Path],
   queue: [Lead],
-  point: Int,
-  delay_ms: Int,
+  taken: Lead,
+  rest: [Lead],
 ) {
-  require every path in was_found { found.has(path) }
-  require every lead in was_queued { lead == taken or queue.has(lead) }
-  require arrives_by(found, taken.step.to, taken.delay_ms)
-  claim if is_followed_on(routing, point, delay_ms, was_found, was_queued) {
-    is_followed_on(routing, point, delay_ms, found, queue)
+  require is_under_way(routing, source, most, found, queue), has_taken(queue, taken, rest)
+  require found.count(path => path.to == taken.step.to) >= most
+  claim is_under_way(routing, source, most, found, rest)
+
+  count_same(
+    found,
+    path => path.to == taken.step.to,
+    path => path.to == taken.step.to and path.delay_ms <= total_delay(taken.steps()),
+  )
+  prove count_by(found, taken.step.to, total_delay(taken.steps())) >= most
+  prove is_real(routing, source, found, rest)
+  prove has_no_repeat(found, rest)
+  stays_followed(routing, most, [], source, found, queue, taken, [], rest)
+  prove every path in found {
+    routing.is_guest(path.to) or is_followed_on(routing, most, path.steps, path.to, found, rest)
+  } by {
+    stays_followed(routing, most, path.steps, path.to, found, queue, taken, [], rest)
   }
 }
 
-proof fn nothing_is_missed(routing: Routing, source: Int, found: [Path], steps: [Connection]) {
-  require is_followed_on(routing, source, 0, found, [])
-  require every path in found {
-    routing.is_guest(path.to) or is_followed_on(routing, path.to, path.delay_ms, found, [])
+proof fn after_following(
+  routing: Routing,
+  source: Int,
+  most: Int,
+  found: [Path],
+  queue: [Lead],
+  taken: Lead,
+  rest: [Lead],
+  path: Path,
+  next: [Lead],
+) {
+  require is_under_way(routing, source, most, found, queue), has_taken(queue, taken, rest)
+  require path.from == source and path.to == taken.step.to
+  require path.steps == taken.steps() and path.delay_ms == taken.delay_ms
+  require if routing.is_guest(path.to) {
+    next == rest
+  } else {
+    has_added_leads(routing, path, rest, next)
   }
 
-  claim every to: Int {
-    if routing.leads(steps, source, to) { arrives_by(found, to, total_delay(steps)) }
+  claim is_under_way(routing, source, most, found + [path], next)
+
+  prove routing.has_path(path)
+  prove every lead in next {
+    is_true_lead(routing, source, lead) and lead.delay_ms >= path.delay_ms
+  } by {
+    if not rest.has(lead) { goes_on(routing, path, lead.step) }
   }
 
-  if steps.size > 1 {
+  prove is_real(routing, source, found + [path], next)
+
+  stays_different(found, queue, taken, rest, path, next)
+  prove (found + [path])[found.size] == path
+  prove is_listed(found + [path], taken.steps())
+  stays_followed(routing, most, [], source, found, queue, taken, [path], next)
+  prove every other in found {
+    routing.is_guest(other.to)
+      or is_followed_on(routing, most, other.steps, other.to, found + [path], next)
+  } by {
+    stays_followed(routing, most, other.steps, other.to, found, queue, taken, [path], next)
+  }
+
+  prove routing.is_guest(path.to)
+    or is_followed_on(routing, most, path.steps, path.to, found + [path], next)
+  prove has_no_gap(routing, source, most, found + [path], next)
+}
+
+proof fn goes_on(routing: Routing, path: Path, step: Connection) {
+  require routing.has_path(path) and not routing.is_guest(path.to)
+  require routing.carries(step) and step.from == path.to
+  claim routing.leads(path.steps + [step], path.from, step.to)
+  claim total_delay(path.steps + [step]) == path.delay_ms + step.delay_ms
+}
+
+proof fn stays_different(
+  found: [Path],
+  queue: [Lead],
+  taken: Lead,
+  rest: [Lead],
+  path: Path,
+  next: [Lead],
+) {
+  require has_no_repeat(found, queue), has_taken(queue, taken, rest), path.steps == taken.steps()
+  require every lead in next { rest.has(lead) or lead.so_far.steps == path.steps }
+  require if every lead in rest { lead.so_far.steps != path.steps } { are_different(next) }
+  claim has_no_repeat(found + [path], next)
+
+  prove not is_listed(found, path.steps)
+  prove every lead in rest { lead.so_far.steps != path.steps }
+
+  distinct_push(found, path, each => each.steps)
+  prove (found + [path])[found.size] == path
+  prove every lead in next { not is_listed(found + [path], lead.steps()) } by {
+    prove lead.steps()[..lead.steps().size - 1] == lead.so_far.steps
+  }
+
+  prove path.steps[..path.steps.size - 1] == taken.so_far.steps
+}
+
+proof fn stays_followed(
+  routing: Routing,
+  most: Int,
+  steps: [Connection],
+  point: Int,
+  found: [Path],
+  queue: [Lead],
+  taken: Lead,
+  more: [Path],
+  next: [Lead],
+) {
+  require every lead in queue { lead == taken or next.has(lead) }
+  require is_covered(most, taken.steps(), taken.step.to, found + more, [])
+  claim if is_followed_on(routing, most, steps, point, found, queue) {
+    is_followed_on(routing, most, steps, point, found + more, next)
+  }
+
+  prove every step in routing.connections {
+    if is_covered(most, steps + [step], step.to, found, queue) {
+      is_covered(most, steps + [step], step.to, found + more, next)
+    }
+  } by {
+    same_steps(steps, step, taken.so_far.steps, taken.step)
+    prove count_by(found + more, step.to, total_delay(steps + [step]))
+      >= count_by(found, step.to, total_delay(steps + [step]))
+  }
+}
+
+// ## Once the queue is empty
+
+proof fn after_finishing(routing: Routing, source: Int, most: Int, found: [Path]) {
+  require is_under_way(routing, source, most, found, []), most > 0
+  claim is_trace(routing, source, most, found)
+  claim has_quickest(routing, source, found)
+
+  prove every steps: List<Connection> {
+    every to: Int {
+      if routing.leads(steps, source, to) {
+        (is_listed(found, steps) or count_by(found, to, total_delay(steps)) >= most)
+          and arrives_by(found, to, total_delay(steps))
+      }
+    }
+  } by {
+    nothing_is_missed(routing, source, most, found, steps)
+  }
+}
+
+proof fn nothing_is_missed(
+  routing: Routing,
+  source: Int,
+  most: Int,
+  found: [Path],
+  steps: [Connection],
+) {
+  require are_paths_from(routing, source, found), has_no_gap(routing, source, most, found, [])
+  claim if steps.last() is some(last) and routing.leads(steps, source, last.to) {
+    is_covered(most, steps, last.to, found, [])
+  }
+
+  if steps.last() is some(last) and routing.leads(steps, source, last.to) {
     earlier = steps[..steps.size - 1]
-    last = steps[steps.size - 1]
-    nothing_is_missed(routing, source, found, earlier)
-    prove if routing.leads(steps, source, last.to) { routing.leads(earlier, source, last.from) }
+    prove steps == earlier + [last]
+    if earlier.size > 0 {
+      nothing_is_missed(routing, source, most, found, earlier)
+      prove routing.leads(earlier, source, last.from)
+      prove total_delay(steps) == total_delay(earlier) + last.delay_ms
+      if not is_listed(found, earlier) {
+        crowd_goes_on(routing, source, most, found, last, total_delay(earlier))
+      }
+    }
+  }
+}
+
+// If `most` paths get to a step's start by some time, then as many get to its end. Either one of
+// them is crowded out there, or they all go on, and are still different.
+proof fn crowd_goes_on(
+  routing: Routing,
+  source: Int,
+  most: Int,
+  found: [Path],
+  step: Connection,
+  delay_ms: Int,
+) {
+  require are_paths_from(routing, source, found), has_no_gap(routing, source, most, found, [])
+  require routing.carries(step) and not routing.is_guest(step.from)
+  require count_by(found, step.from, delay_ms) >= most
+  claim count_by(found, step.to, delay_ms + step.delay_ms) >= most
+
+  crowd = found.filter(path => path.to == step.from and path.delay_ms <= delay_ms)
+  beyond = found.filter(path => path.to == step.to and path.delay_ms <= delay_ms + step.delay_ms)
+  if count_by(found, step.to, delay_ms + step.delay_ms) < most {
+    prove every path in crowd { beyond.map(each => each.steps).has(path.steps + [step]) } by {
+      goes_on(routing, path, step)
+      prove count_by(found, step.to, path.delay_ms + step.delay_ms)
+        <= count_by(found, step.to, delay_ms + step.delay_ms)
+      prove is_listed(found, path.steps + [step])
+      prove is_listed(beyond, path.steps + [step])
+    }
+
+    prove crowd.all_distinct(path => path.steps)
+    prove every i in 0..crowd.size {
+      every j in 0..i { crowd[i].steps + [step] != crowd[j].steps + [step] }
+    }
+
+    pigeonhole(crowd, path => path.steps + [step], beyond.map(each => each.steps))
   }
 }
