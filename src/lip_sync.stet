@@ -37,11 +37,13 @@ pub spec fn are_voices_of(scene: Routing, broadcast: Int, voices: [Voice]) -> Bo
 }
 
 pub spec fn is_timed_right(scene: Routing, broadcast: Int, voice: Voice) -> Bool {
-  scene.first_arrives(voice.point, broadcast, voice.sound_ms) and any point in scene.points {
-    point.id == voice.point
-      and point.kind.is_voice
-      and voice.picture_ms == (point.picture_delay_ms else scene.picture_delay_ms)
-  }
+  scene.first_arrives(voice.point, broadcast, voice.sound_ms)
+    and voice.is_doubled == scene.is_doubled(voice.point, broadcast)
+    and any point in scene.points {
+      point.id == voice.point
+        and point.kind.is_voice
+        and voice.picture_ms == (point.picture_delay_ms else scene.picture_delay_ms)
+    }
 }
 
 // Whether there's one right plan for each broadcast, and no other.

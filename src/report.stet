@@ -1,7 +1,7 @@
 // All that the service has to say about one scene.
 import json { Json }
 import ./approval { fingerprint_of }
-import ./arrivals { Arrival, is_all_heard }
+import ./arrivals { Arrival, are_doubled_in, is_all_heard }
 import ./faults
 import ./lip_sync { Plan, are_plans_for }
 import ./routing { Path, Routing }
@@ -30,11 +30,16 @@ pub fn Report.of(scene: Routing, approved: Text?) -> Report {
   claim faults.are_echoes_of(scene, result.echoes)
   claim faults.are_loops_of(scene, result.loops)
   claim is_all_heard(scene, result.arrivals)
+  claim are_doubled_in(scene, result.doubled)
   claim are_plans_for(scene, result.lip_sync)
 
   tracer = Tracer(scene)
   (leaks, echoes) = (faults.leaks(tracer), faults.echoes(tracer))
+
+  // Without this step, the proof needs a long search.
+  prove scene.is_safe() == (leaks.is_empty() and echoes.is_empty())
   heard = arrivals.find_all(tracer)
+  proof arrivals.filter_finds_doubled(scene, heard)
   fingerprint = fingerprint_of(scene)
   Report {
     status: status_of(leaks.is_empty() and echoes.is_empty(), fingerprint, approved),

@@ -94,6 +94,39 @@ pub spec fn Routing.first_arrives(self, from: Int, to: Int, delay_ms: Int) -> Bo
     }
 }
 
+// Whether these are two different ways for sound to get there.
+pub spec fn Routing.are_two_ways(
+  self,
+  a: [Connection],
+  b: [Connection],
+  from: Int,
+  to: Int,
+) -> Bool {
+  a != b and @leads(a, from, to) and @leads(b, from, to)
+}
+
+pub spec fn Routing.is_doubled(self, from: Int, to: Int) -> Bool {
+  any a: List<Connection> {
+    any b: List<Connection> { @are_two_ways(a, b, from, to) }
+  }
+}
+
+// Whether sound can get there for a second time after this long, and no sooner.
+pub spec fn Routing.next_arrives(self, from: Int, to: Int, delay_ms: Int) -> Bool {
+  (any a: List<Connection> {
+    any b: List<Connection> {
+      @are_two_ways(a, b, from, to) and total_delay(a) <= delay_ms and total_delay(b) == delay_ms
+    }
+  })
+    and every a: List<Connection> {
+      every b: List<Connection> {
+        if @are_two_ways(a, b, from, to) {
+          total_delay(a) >= delay_ms or total_delay(b) >= delay_ms
+        }
+      }
+    }
+}
+
 pub spec fn Routing.is_source(self, id: Int) -> Bool {
   any point in @points {
     point.id == id and point.kind is :microphone | :playback | :guest
