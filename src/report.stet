@@ -1,11 +1,13 @@
 // All that the service has to say about one scene.
+part proofs/report
+
 import json { Json }
 import ./approval { fingerprint_of }
 import ./arrivals { Arrival, are_doubled_in, is_all_heard }
 import ./faults
 import ./lip_sync { Plan, are_plans_for }
-import ./routing { Path, Routing }
-import ./tracing { Tracer }
+import ./routing { Connection, Path, Routing, total_delay }
+import ./tracing { Tracer, are_paths_from, count_by, is_listed, is_trace }
 
 // A scene has `lapsed` if it could be approved, but its last approval was for another routing.
 pub type Status = blocked | ready | lapsed | approved
@@ -64,10 +66,34 @@ const most_paths_listed = 10
 // The earliest paths from one point to another.
 pub data Paths is Json { paths: List<Path>, has_more: Bool }
 
+// Whether these are real paths, all different and earliest first, and `has_more` is true just if
+// one is left out. That only happens once ten are listed, and none of them is later than it.
+spec fn are_ten_earliest(
+  scene: Routing,
+  from: Int,
+  to: Int,
+  paths: [Path],
+  has_more: Bool,
+) -> Bool {
+  are_paths_from(scene, from, paths)
+    and paths.size <= 10
+    and has_more == (any steps: List<Connection> {
+      scene.leads(steps, from, to) and not is_listed(paths, steps)
+    })
+    and every steps: List<Connection> {
+      if scene.leads(steps, from, to) and not is_listed(paths, steps) {
+        paths.size == 10 and every path in paths { path.delay_ms <= total_delay(steps) }
+      }
+    }
+}
+
 pub fn Paths.between(scene: Routing, from: Int, to: Int) -> Paths {
   claim every path in result.paths { path.from == from and path.to == to and scene.has_path(path) }
   claim result.paths.is_empty() == not scene.reaches(from, to)
+  claim are_ten_earliest(scene, from, to, result.paths, result.has_more)
 
-  found = Tracer(scene).follow(from, most_paths_listed + 1).filter(path => path.to == to)
+  traced = Tracer(scene).follow(from, most_paths_listed + 1)
+  found = traced.filter(path => path.to == to)
+  proof first_ten_are_earliest(scene, from, to, traced, found)
   Paths { paths: found.first_items(most_paths_listed), has_more: found.size > most_paths_listed }
 }
