@@ -8,7 +8,7 @@ import server/http
 import server/owned
 import server/verbs { Verbs }
 import ./access { Member, Streamer }
-import ./approval { Refusal }
+import ./approval { Refusal, fingerprint_of }
 import ./connections
 import ./report { Paths, Report, Status }
 import ./routing { Connection, Point, Routing }
@@ -36,7 +36,17 @@ fn load_wiring(member: Member, edit tx: Tx) -> Wiring {
   }
 }
 
+// Whether a routing has this scene's own mutes and picture.
+spec fn is_view_of(scene: Scene, routing: Routing) -> Bool {
+  routing.picture_delay_ms == scene.picture_delay_ms
+    and every id: Int { routing.muted.has(id) == scene.muted.has(id) }
+}
+
 fn Wiring.in_scene(self, scene: Scene) -> Routing {
+  claim result.points == @points
+    and result.connections == @connections
+    and is_view_of(scene, result)
+
   Routing {
     points: @points,
     connections: @connections,
@@ -46,6 +56,13 @@ fn Wiring.in_scene(self, scene: Scene) -> Routing {
 }
 
 fn load_routing(member: Member, edit tx: Tx, id: Int) -> Routing {
+  claim if succeeds {
+    (any scenes.find(_, _, asked) returned scene { asked == id and is_view_of(scene, result) })
+      and any load_wiring(_, _) returned wiring {
+        result.points == wiring.points and result.connections == wiring.connections
+      }
+  }
+
   scene = scenes.find(member, edit tx, id)
   load_wiring(member, edit tx).in_scene(scene)
 }
@@ -62,7 +79,23 @@ data Summary is Json {
   doubled: Int,
 }
 
-fn summarize(scene: Scene, found: Report) -> Summary {
+data SavedApproval is Row { scene_id: Int, fingerprint: Text }
+
+// `saved` has the approvals of all of the rig's scenes, and only this scene's own may count.
+fn summarize(wiring: Wiring, scene: Scene, saved: [SavedApproval]) -> Summary {
+  spec routing = wiring.in_scene(scene)
+  claim result.id == scene.id.value
+  claim (result.status is :blocked) == not routing.is_safe()
+  claim (result.status is :ready)
+    == (routing.is_safe() and every each in saved { each.scene_id != result.id })
+  claim if result.status is :approved {
+    any each in saved {
+      each.scene_id == result.id and each.fingerprint == fingerprint_of(routing)
+    }
+  }
+
+  approved = saved.first_where(each => each.scene_id == scene.id.value)?.fingerprint
+  found = Report.of(wiring.in_scene(scene), approved)
   Summary {
     id: scene.id.value,
     name: scene.name,
@@ -74,8 +107,6 @@ fn summarize(scene: Scene, found: Report) -> Summary {
   }
 }
 
-data SavedApproval is Row { scene_id: Int, fingerprint: Text }
-
 fn report_on_rig(member: Member, request: http.Request, paging: owned.Wanted<20>) -> Page<Summary> {
   (wiring, page, saved) = db.snapshot(
     tx => (
@@ -84,11 +115,7 @@ fn report_on_rig(member: Member, request: http.Request, paging: owned.Wanted<20>
       tx.all<SavedApproval>("select * from {member.approvals()}"),
     )
   )
-  items = request.compute(() => page.items.map(scene => {
-    approved = saved.first_where(each => each.scene_id == scene.id.value)?.fingerprint
-    summarize(scene, Report.of(wiring.in_scene(scene), approved))
-  }))
-
+  items = request.compute(() => page.items.map(scene => summarize(wiring, scene, saved)))
   Page { items, next: page.next }
 }
 
@@ -119,6 +146,12 @@ fn list_paths(member: Member, request: http.Request, id: Int, ends: Ends) -> Pat
 data Seen is Json { fingerprint: Text }
 
 fn approve(streamer: Streamer, edit tx: Tx, id: Int, seen: Seen) {
+  claim before Streamer.save_approval(_, _, scene_id, granted) {
+    scene_id == id and granted.fingerprint == seen.fingerprint
+  }
+
+  claim if succeeds { Streamer.save_approval returned _ }
+
   scene = load_routing(streamer.member, edit tx, id)
   granted = approval.approve(scene, seen.fingerprint) catch refusal { fail refused(refusal) }
   streamer.save_approval(edit tx, id, granted)

@@ -11,12 +11,21 @@ import server/db { Db, Tx }
 import server/http
 import ./access { Role }
 import ./accounts
+import ./approval
 import ./database
 import ./rigs
 import ./checks
 import ./scenes
 import ./connections
 import ./points
+
+// Whichever route saves an approval, it's for that scene's own routing, which was loaded in the
+// same transaction and has no leak and no echo.
+claim before access.Streamer.save_approval(_, _, scene_id, granted) inside db.change {
+  any checks.load_routing(_, _, id) returned scene {
+    id == scene_id and scene.is_safe() and granted.fingerprint == approval.fingerprint_of(scene)
+  }
+}
 
 fn add_routes(edit router: http.Router<Text>) {
   accounts.add_routes(edit router)

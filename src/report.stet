@@ -27,6 +27,7 @@ pub data Report is Json {
 pub fn Report.of(scene: Routing, approved: Text?) -> Report {
   claim (result.status is :blocked) == not scene.is_safe()
   claim (result.status is :approved) == (scene.is_safe() and approved == fingerprint_of(scene))
+  claim (result.status is :ready) == (scene.is_safe() and approved is none)
   claim result.fingerprint == fingerprint_of(scene)
   claim faults.are_leaks_of(scene, result.leaks)
   claim faults.are_echoes_of(scene, result.echoes)
