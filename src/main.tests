@@ -6,6 +6,9 @@ import server/access_test { Customer }
 import server/db { Schema }
 import server/scenarios { Reply, TestClient, anonymous, as_user, kill, start }
 import server/test_db
+import ./model { Cable, Findings, Model, SavedScene }
+import ./report { Report }
+import ./samples { Place, ShortDelay }
 
 with scenarios
 
@@ -520,6 +523,224 @@ test "a rig's report sums up each of its scenes" {
     next = show.helper.get("{show.rig}/report?limit=2").text_at("next")
     expect show.helper.get("{show.rig}/report?after={next}").text_at("items.0.name") == "Spare"
   })
+}
+
+test "a rig's report counts each scene's own faults, and uses its own approval" {
+  with_server(() => {
+    show = add_show()
+    (helper, rig) = (show.helper, show.rig)
+    other_guest = add_point(helper, rig, "Other guest", "guest")
+    ears = add_point(helper, rig, "Ears", "headphones")
+    echo = connect(helper, rig, other_guest, other_guest, 9)
+    rings = [
+      connect(helper, rig, ears, ears, 1),
+      connect(helper, rig, show.stream, show.stream, 1),
+      connect(helper, rig, show.mic, show.mic, 1),
+    ]
+    safe = [show.talkback_to_desk, show.desk_to_guest, echo]
+    _ = add_scene(helper, rig, "Open")
+    _ = add_scene(helper, rig, "Echo", muted: rings + [show.talkback_to_desk, echo])
+    lapsed = add_scene(helper, rig, "Lapsed", muted: safe + rings[1..])
+    expect approve(show.streamer, lapsed).status() == 204
+    _ = helper.patch(lapsed, `{"picture_delay_ms":0}`)
+
+    // These two have the routing that was approved for the one above.
+    _ = add_scene(helper, rig, "Twin", muted: safe + rings[1..])
+    expect approve(show.streamer, add_scene(helper, rig, "Talk", muted: safe + rings[1..])).status()
+      == 204
+    expect helper.get("{rig}/report").json_at("items")
+      == `[{"id":1,"name":"Open","status":"blocked","leaks":1,"echoes":2,"loops":3,"doubled":4},`
+        + `{"id":2,"name":"Echo","status":"blocked","leaks":0,"echoes":1,"loops":0,"doubled":0},`
+        + `{"id":3,"name":"Lapsed","status":"lapsed","leaks":0,"echoes":0,"loops":1,"doubled":0},`
+        + `{"id":4,"name":"Twin","status":"ready","leaks":0,"echoes":0,"loops":1,"doubled":0},`
+        + `{"id":5,"name":"Talk","status":"approved","leaks":0,"echoes":0,"loops":1,"doubled":0}]`
+  })
+}
+
+// ## The server against a model
+
+type SceneAt = Int where 0 <= it < 3
+type CableAt = Int where 0 <= it < 8  // This wraps round if there are fewer.
+type SourceAt = Int where 0 <= it < 3
+
+type Action =
+  | connect(Place, Place, ShortDelay)
+  | disconnect(CableAt)
+  | set_delay(CableAt, ShortDelay)
+  | toggle_mute(SceneAt, CableAt)
+  | toggle_private(SourceAt)
+  | toggle_mic_picture
+  | toggle_spare_point
+  | set_picture(SceneAt, ShortDelay)
+  | replace_scene(SceneAt)
+  | approve(SceneAt)
+  | withdraw(SceneAt)
+  | restart
+
+type Actions = List<Action> where it.size <= 12
+
+// A rig on the server, and the model of it.
+data Mirror { client: TestClient, rig: Text, model: Model }
+
+// It starts with a scene that's blocked and two that are approved, so few actions are needed.
+fn add_mirror(client: TestClient) -> Mirror {
+  rig = add_rig(client)
+  points = model.kinds.map(kind => add_point(client, rig, kind.name, kind.name))
+  var mirror = Mirror { client, rig, model: Model { points } }
+  for name in ["A", "B", "C"] { mirror.add_scene(name) }
+  start: List<Action> = [
+    :toggle_private(1),
+    :connect(0, 3, 1),
+    :connect(1, 3, 2),
+    :connect(2, 3, 3),
+    :connect(3, 2, 1),
+    :connect(3, 4, 0),
+    :connect(3, 5, 2),
+    :toggle_mute(1, 1),
+    :toggle_mute(1, 3),
+    :toggle_mute(2, 2),
+    :toggle_mute(2, 5),
+    :approve(1),
+    :approve(2),
+  ]
+  for action in start { mirror.act(action) }
+  mirror
+}
+
+fn Mirror.add_scene(edit self, name: Str) {
+  body = json.object().put("name", name).put("picture_delay_ms", 120).finish()
+  @model.scenes.push(SavedScene { id: @client.post("{@rig}/scenes", body).int_at("id") })
+}
+
+fn Mirror.scene(self, at: Int) -> Text { "{@rig}/scenes/{@model.scenes[at].id}" }
+
+fn Mirror.cable_at(self, at: Int) -> Int? {
+  if @model.cables.is_empty() { none } else { at % @model.cables.size }
+}
+
+fn Mirror.patch(self, path: Str, field: Str, value: Str) {
+  expect @client.patch(path, "\{\"{field}\":{value}}").status() == 200
+}
+
+// Takes one action on both. Each that's valid has to be accepted.
+fn Mirror.act(edit self, action: Action) {
+  match action {
+    :connect(from, to, delay_ms) => {
+      id = connect(@client, @rig, @model.points[from], @model.points[to], delay_ms)
+      @model.cables.push(Cable { id, from, to, delay_ms })
+    }
+    :disconnect(at) => {
+      cable = @model.cables.remove(@cable_at(at) else return)
+      expect @client.delete("{@rig}/connections/{cable.id}").status() == 204
+    }
+    :set_delay(at, delay_ms) => {
+      place = @cable_at(at) else return
+      @model.cables[place].delay_ms = delay_ms
+      @patch("{@rig}/connections/{@model.cables[place].id}", "delay_ms", "{delay_ms}")
+    }
+    :toggle_mute(scene, at) => {
+      id = @model.cables[@cable_at(at) else return].id
+      method = if toggle(edit @model.scenes[scene].muted, id) { "PUT" } else { "DELETE" }
+      expect @client.call(method, "{@scene(scene)}/mutes/{id}", "").status() == 204
+    }
+    :toggle_private(at) => {
+      is_private = toggle(edit @model.private, at)
+      @patch("{@rig}/points/{@model.points[at]}", "is_private", "{is_private}")
+    }
+    :toggle_mic_picture => {
+      @model.mic_picture_ms = if @model.mic_picture_ms is none { 0 } else { none }
+      @patch(
+        "{@rig}/points/{@model.points[model.mic]}",
+        "picture_delay_ms",
+        json.encode(@model.mic_picture_ms),
+      )
+    }
+    :toggle_spare_point => if @model.spare_point.take() is some(id) {
+      expect @client.delete("{@rig}/points/{id}").status() == 204
+    } else {
+      @model.spare_point = add_point(@client, @rig, "Spare", "mixer")
+    }
+    :set_picture(scene, delay_ms) => {
+      @model.scenes[scene].picture_delay_ms = delay_ms
+      @patch(@scene(scene), "picture_delay_ms", "{delay_ms}")
+    }
+    :replace_scene(scene) => {
+      expect @client.delete(@scene(scene)).status() == 204
+      gone = @model.scenes.remove(scene)
+      @add_scene("After {gone.id}")
+    }
+    :approve(scene) => {
+      is_blocked = @model.findings(@model.scenes[scene]).status == "blocked"
+      expect approve(@client, @scene(scene)).status() == if is_blocked { 409 } else { 204 }
+      if not is_blocked {
+        @model.scenes[scene].approved = @model.view(@model.scenes[scene])
+      }
+    }
+    :withdraw(scene) => {
+      expected = if @model.scenes[scene].approved.take() is none { 404 } else { 204 }
+      expect @client.delete("{@scene(scene)}/approval").status() == expected
+    }
+    :restart => {
+      kill()
+      start([])
+    }
+  }
+}
+
+// Returns whether the set now has the item.
+fn toggle(edit set: Set<Int>, item: Int) -> Bool {
+  had = set.has(item)
+  if had { set.retain(each => each != item) } else { set.add(item) }
+  not had
+}
+
+fn Mirror.compare(self) {
+  summaries = @client.get("{@rig}/report")
+  expect summaries.int_at("items.size") == @model.scenes.size
+  for at, scene in @model.scenes {
+    expected = @model.findings(scene)
+    found = json.decode<Report>(@client.get("{@scene(at)}/report").body)
+    expect expected == Findings {
+      status: found.status.name,
+      leaks: found.leaks.map(path => (path.from, path.delay_ms)),
+      echoes: found.echoes.map(path => (path.from, path.delay_ms)),
+      on_loops: @model.points.filter(id => found.loops.any(path => path.passes(id))),
+      arrivals: found.arrivals.map(each => (each.from, each.to, each.delay_ms, each.again_ms)),
+      voices: found.lip_sync[0].voices.map(
+        voice => (voice.point, voice.sound_ms, voice.picture_ms)
+      ),
+    }
+
+    expect summaries.text_at("items.{at}.status") == expected.status
+    counts = ["id", "leaks", "echoes", "loops", "doubled"].map(
+      name => summaries.int_at("items.{at}.{name}")
+    )
+    doubled = expected.arrivals.count(arrival => arrival.3 is not none)
+    expect counts
+      == [scene.id, expected.leaks.size, expected.echoes.size, found.loops.size, doubled]
+  }
+}
+
+// The streamer has a second rig, which none of the actions may change or read from.
+fn compare_after_each(actions: [Action]) {
+  with_server(() => {
+    ann = add_account("ann")
+    bystander = add_mirror(ann)
+    var mirror = add_mirror(ann)
+    for action in actions {
+      mirror.act(action)
+      mirror.compare()
+    }
+
+    bystander.compare()
+  })
+}
+
+test "each report is about what's saved for that scene, whatever was done to the rig" (
+  actions: Actions,
+) {
+  set_time_limit(120s)
+  compare_after_each(actions)
 }
 
 // ## Paths

@@ -1,0 +1,99 @@
+// A plain model of one rig as it's saved, and of what its reports have to say. It follows sound
+// with the slow model in samples.tests, and remembers what was approved in place of a fingerprint.
+import ./routing { Kind }
+import ./samples { Link, Place, Sample, ShortDelay }
+
+pub const kinds: [Kind; 6] = [:microphone, :playback, :guest, :mixer, :headphones, :broadcast]
+pub const mic = 0
+pub const guest = 2
+pub const stream = 5
+
+pub data Cable { id: Int, from: Place, to: Place, delay_ms: ShortDelay }
+
+// What the streamer looks at in one scene.
+pub data View {
+  private: Set<Int>,
+  mic_picture_ms: Int?,
+  spare_point: Int?,
+  live: List<Cable>,
+  picture_delay_ms: Int,
+}
+
+pub data SavedScene {
+  id: Int,
+  muted: Set<Int> = Set(),
+  picture_delay_ms: Int = 120,
+  approved: View? = none,
+}
+
+pub data Model {
+  points: List<Int>,  // The id at each place.
+  private: Set<Int> = Set(),
+  mic_picture_ms: Int? = none,
+  spare_point: Int? = none,  // The id of one more point, which is never connected.
+  cables: List<Cable> = [],
+  scenes: List<SavedScene> = [],
+}
+
+pub fn Model.view(self, scene: SavedScene) -> View {
+  View {
+    private: @private,
+    mic_picture_ms: @mic_picture_ms,
+    spare_point: @spare_point,
+    live: @cables.filter(cable => not scene.muted.has(cable.id)),
+    picture_delay_ms: scene.picture_delay_ms,
+  }
+}
+
+// What a report says, without the steps of its paths. Each number that isn't a delay is a point's
+// id.
+pub data Findings {
+  status: Text = "",
+  leaks: List<(Int, Int)> = [],  // The source, and the delay.
+  echoes: List<(Int, Int)> = [],
+  on_loops: List<Int> = [],
+  arrivals: List<(Int, Int, Int, Int?)> = [],  // From, to, and the first two delays.
+  voices: List<(Int, Int, Int)> = [],  // The voice, and the delays of its sound and its picture.
+}
+
+pub fn Model.findings(self, scene: SavedScene) -> Findings {
+  view = @view(scene)
+  links = view.live.map(cable => Link {
+    from: cable.from,
+    to: cable.to,
+    delay_ms: cable.delay_ms,
+    is_muted: false,
+  })
+
+  sample = Sample { kinds, private: [], links }
+  var found = Findings {}
+  for from, id in @points {
+    heard = sample.times_heard(from, 2)
+    if heard[from].first() is some(delay_ms) {
+      if from == guest { found.echoes.push((id, delay_ms)) } else { found.on_loops.push(id) }
+    }
+
+    if from > guest { continue }
+    for to in [guest, 4, stream] {
+      found.arrivals.push((id, @points[to], heard[to].first() else continue, heard[to].get(1)))
+    }
+
+    on_air_ms = heard[stream].first() else continue
+    if @private.has(from) { found.leaks.push((id, on_air_ms)) }
+    if from == mic {
+      found.voices.push((id, on_air_ms, @mic_picture_ms else scene.picture_delay_ms))
+    }
+
+    if from == guest { found.voices.push((id, on_air_ms, scene.picture_delay_ms)) }
+  }
+
+  found.status = if not found.leaks.is_empty() or not found.echoes.is_empty() {
+    "blocked"
+  } else if scene.approved is some(approved) {
+    if approved == view { "approved" } else { "lapsed" }
+  } else {
+    "ready"
+  }
+
+  found
+}
