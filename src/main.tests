@@ -6,6 +6,7 @@ import server/access_test { Customer }
 import server/db { Schema }
 import server/scenarios { Reply, TestClient, anonymous, as_user, kill, start }
 import server/test_db
+import server/two_worlds
 import ./model { Cable, Findings, Model, SavedScene }
 import ./report { Report }
 import ./samples { Place, ShortDelay }
@@ -805,4 +806,27 @@ test "each route keeps crews apart" {
     :shared_input("PUT /rigs/:rig/helpers/:handle", "handle"),
     :untested("/accounts/*"),  // Only the admin can call these, which the first tests check.
   ])
+}
+
+// Ann adds as many rows in each world, since ids are counted across all rigs (NOTES.md). The rigs
+// are tiny, because each id and word in the scene is tried in every input of every route.
+test "no reply to another streamer depends on what's in a rig" {
+  set_time_limit(10m)
+  two_worlds.run(with_server, worlds => {
+    (ann, bo) = (add_account("ann"), add_account("bo"))
+    (rig, own_rig) = (add_rig(ann), add_rig(bo))
+    guest = add_point(ann, rig, "Guest", "guest")
+    echo = connect(ann, rig, guest, guest, 1)
+    talk = add_scene(ann, rig, "Talk")
+    _ = worlds.secretly(owner: ann, outsiders: [bo], () => {
+      _ = ann.patch("{rig}/points/{guest}", `{"name":"Whisper","is_private":true}`)
+      _ = ann.patch(talk, `{"name":"Whisper"}`)
+      _ = ann.put("{talk}/mutes/{echo}", "")
+      approve(ann, talk)
+    })
+
+    // A name that Ann has taken in secret is still free in Bo's rig.
+    _ = add_point(bo, own_rig, "Whisper", "mixer")
+    _ = add_scene(bo, own_rig, "Whisper")
+  })
 }
