@@ -622,7 +622,7 @@ test "a rig's report counts each scene's own faults, and uses its own approval" 
 
 // ## The server against a model
 
-type SceneAt = Int where 0 <= it < 3
+type SceneAt = Int where 0 <= it < 4
 type CableAt = Int where 0 <= it < 8  // This wraps round if there are fewer.
 type SourceAt = Int where 0 <= it < 3
 
@@ -645,12 +645,13 @@ type Actions = List<Action> where it.size <= 12
 // A rig on the server, and the model of it.
 data Mirror { client: TestClient, rig: Text, model: Model }
 
-// It starts with a scene that's blocked and two that are approved, so few actions are needed.
+// So that few actions are needed, it starts with a scene that's blocked, and one that's ready
+// between two that are approved.
 fn add_mirror(client: TestClient) -> Mirror {
   rig = add_rig(client)
   points = model.kinds.map(kind => add_point(client, rig, kind.name, kind.name))
   var mirror = Mirror { client, rig, model: Model { points } }
-  for name in ["A", "B", "C"] { mirror.add_scene(name) }
+  for name in ["A", "B", "C", "D"] { mirror.add_scene(name) }
   start: List<Action> = [
     :toggle_private(1),
     :connect(0, 3, 1),
@@ -663,8 +664,10 @@ fn add_mirror(client: TestClient) -> Mirror {
     :toggle_mute(1, 3),
     :toggle_mute(2, 2),
     :toggle_mute(2, 5),
+    :toggle_mute(3, 2),
+    :toggle_mute(3, 5),
     :approve(1),
-    :approve(2),
+    :approve(3),
   ]
   for action in start { mirror.act(action) }
   mirror
@@ -804,6 +807,31 @@ test "each report is about what's saved for that scene, whatever was done to the
 ) {
   set_time_limit(120s)
   compare_after_each(actions)
+}
+
+test "the server agrees with the model through every kind of action" {
+  compare_after_each([
+    :approve(0),
+    :withdraw(2),
+    :connect(0, 5, 3),
+    :approve(2),
+    :disconnect(6),
+    :set_delay(2, 0),
+    :approve(1),
+    :toggle_mic_picture,
+    :toggle_mic_picture,
+    :toggle_spare_point,
+    :toggle_spare_point,
+    :toggle_private(2),
+    :toggle_private(2),
+    :set_picture(3, 0),
+    :connect(4, 0, 1),
+    :toggle_mute(1, 6),
+    :restart,
+    :withdraw(1),
+    :replace_scene(2),
+    :toggle_mute(1, 1),
+  ])
 }
 
 // ## Paths
