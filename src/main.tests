@@ -915,6 +915,20 @@ test "no reply to another streamer depends on what's in a rig" {
       approve(ann, talk)
     })
 
+    // The search doesn't put Ann's ids in a write to Bo's own rig, so the scene does.
+    _ = try_to_connect(bo, own_rig, guest, guest, 1)
+    _ = bo.post("{own_rig}/scenes", `{"name":"Talk","picture_delay_ms":0,"muted":[1]}`)
+    for (method, path, body) in [
+      ("PATCH", "points/1", `{"name":"Whisper"}`),
+      ("PATCH", "connections/1", `{"delay_ms":2}`),
+      ("PATCH", "scenes/1", `{"name":"Whisper"}`),
+      ("PUT", "scenes/1/mutes/1", ""),
+      ("PUT", "scenes/1/approval", `{"fingerprint":""}`),
+    ] {
+      expect bo.call(method, "{own_rig}/{path}", body).status() == 404
+      expect bo.delete("{own_rig}/{path}").status() == 404
+    }
+
     // A name that Ann has taken in secret is still free in Bo's rig.
     _ = add_point(bo, own_rig, "Whisper", "mixer")
     _ = add_scene(bo, own_rig, "Whisper")
