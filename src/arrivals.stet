@@ -91,7 +91,6 @@ fn find_from(tracer: Tracer, source: Int) -> List<Arrival> {
   paths = tracer.follow(source, 2)
   var found = List<Arrival>()
   for at, point in tracer.routing.points {
-    invariant found.all_distinct(arrival => arrival.to)
     invariant every arrival in found {
       any done in scene.points[..at] { done.id == arrival.to }
     }

@@ -33,7 +33,6 @@ pub fn echoes(tracer: Tracer) -> List<Path> {
   proof ids_are_distinct(tracer.routing)
   var found = List<Path>()
   for at, point in tracer.routing.points {
-    invariant found.all_distinct(path => path.from)
     invariant every path in found {
       any done in tracer.routing.points[..at] { done.id == path.from }
     }

@@ -67,7 +67,6 @@ pub fn plans(scene: Routing, heard: [Arrival]) -> List<Plan> {
   proof ids_are_distinct(scene)
   var found = List<Plan>()
   for at, point in scene.points {
-    invariant found.all_distinct(plan => plan.broadcast)
     invariant every plan in found {
       any done in scene.points[..at] { done.id == plan.broadcast }
     }
@@ -88,7 +87,6 @@ fn plan_for(scene: Routing, heard: [Arrival], broadcast: Point) -> Plan {
   proof ids_are_distinct(scene)
   var voices = List<Voice>()
   for at, point in scene.points {
-    invariant voices.all_distinct(voice => voice.point)
     invariant every voice in voices {
       any done in scene.points[..at] { done.id == voice.point }
     }

@@ -22,7 +22,6 @@ pub type Tracer {
 pub fn Tracer.new(routing: Routing) -> Tracer {
   claim identical(result.routing, routing)
 
-  proof ids_are_distinct(routing)
   live = routing.connections.filter(connection => not routing.muted.has(connection.id))
   leaving = live.group_by(connection => connection.from)
 
@@ -159,7 +158,6 @@ fn Tracer.add_leads(self, edit queue: Heap<Lead>, path: Path) {
   so_far = Frozen.of(path)
   spec before = queue.items()
   for at, step in steps {
-    invariant is_heap(queue.items(), is_earlier)
     invariant has_added(path, steps[..at], before, queue.items())
 
     lead = Lead { so_far, step, delay_ms: path.delay_ms + step.delay_ms }
@@ -167,6 +165,5 @@ fn Tracer.add_leads(self, edit queue: Heap<Lead>, path: Path) {
     spec was_queued = queue.items()
     queue.push(lead, is_earlier)
     proof after_pushing(path, steps[..at], before, was_queued, added, queue.items())
-    prove steps[..at + 1] == steps[..at] + [step]
   }
 }

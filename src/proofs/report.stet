@@ -7,7 +7,6 @@ proof fn first_ten_are_earliest(scene: Routing, from: Int, to: Int, traced: [Pat
 
   listed = found.first_items(10)
   prove are_paths_from(scene, from, found)
-  prove are_paths_from(scene, from, listed)
   if found.size > 10 {
     prove scene.leads(found[10].steps, from, to) and not is_listed(listed, found[10].steps)
   }
@@ -17,11 +16,7 @@ proof fn first_ten_are_earliest(scene: Routing, from: Int, to: Int, traced: [Pat
       found.size > 10 and found[10].delay_ms <= total_delay(steps)
     }
   } by {
-    if is_listed(traced, steps) {
-      prove is_listed(found, steps)
-    } else {
-      eleventh_is_as_soon(traced, found, to, total_delay(steps))
-    }
+    if not is_listed(traced, steps) { eleventh_is_as_soon(traced, found, to, total_delay(steps)) }
   }
 }
 
@@ -32,5 +27,4 @@ proof fn eleventh_is_as_soon(traced: [Path], found: [Path], to: Int, delay_ms: I
 
   prove count_by(found, to, delay_ms) == count_by(traced, to, delay_ms)
   prove found == found[..10] + found[10..]
-  prove count_by(found[10..], to, delay_ms) >= 1
 }

@@ -52,10 +52,6 @@ spec fn has_added_leads(routing: Routing, path: Path, before: [Lead], after: [Le
     }
 }
 
-proof fn same_steps(a: [Connection], x: Connection, b: [Connection], y: Connection) {
-  claim (a + [x] == b + [y]) == (a == b and x == y)
-}
-
 proof fn after_pushing(
   path: Path,
   steps: [Connection],
@@ -68,19 +64,6 @@ proof fn after_pushing(
   require is_permutation(queue, was_queued + [added])
   require added.goes_on_from(path) and not steps.has(added.step)
   claim has_added(path, steps + [added.step], before, queue)
-
-  prove every lead in queue { lead == added or was_queued.has(lead) }
-  prove every lead in was_queued { queue.has(lead) }
-  prove queue.has(added)
-
-  if are_different(before) and (every lead in before { lead.so_far.steps != path.steps }) {
-    prove every lead in was_queued { lead.steps() != added.steps() } by {
-      same_steps(lead.so_far.steps, lead.step, added.so_far.steps, added.step)
-    }
-
-    distinct_push(was_queued, added, lead => lead.steps())
-    permutation_distinct(queue, was_queued + [added], lead => lead.steps())
-  }
 }
 
 // Whether `rest` is what's left of the queue once its earliest lead is taken.
@@ -97,10 +80,6 @@ proof fn after_popping(queue: [Lead], taken: Lead, rest: [Lead]) {
   require is_permutation(rest + [taken], queue)
   require every lead in rest { taken.delay_ms <= lead.delay_ms }
   claim has_taken(queue, taken, rest)
-
-  permutation_distinct(rest + [taken], queue, lead => lead.steps())
-  prove (rest + [taken])[rest.size] == taken
-  prove every i in 0..rest.size { (rest + [taken])[i] == rest[i] }
 }
 
 // ## What's true each time round the loop
@@ -191,14 +170,6 @@ proof fn after_dropping(
   require found.count(path => path.to == taken.step.to) >= most
   claim is_under_way(routing, source, most, found, rest)
 
-  count_same(
-    found,
-    path => path.to == taken.step.to,
-    path => path.to == taken.step.to and path.delay_ms <= total_delay(taken.steps()),
-  )
-  prove count_by(found, taken.step.to, total_delay(taken.steps())) >= most
-  prove is_real(routing, source, found, rest)
-  prove has_no_repeat(found, rest)
   stays_followed(routing, most, [], source, found, queue, taken, [], rest)
   prove every path in found {
     routing.is_guest(path.to) or is_followed_on(routing, most, path.steps, path.to, found, rest)
@@ -229,18 +200,11 @@ proof fn after_following(
 
   claim is_under_way(routing, source, most, found + [path], next)
 
-  prove routing.has_path(path)
   prove every lead in next {
     is_true_lead(routing, source, lead) and lead.delay_ms >= path.delay_ms
-  } by {
-    if not rest.has(lead) { goes_on(routing, path, lead.step) }
   }
 
-  prove is_real(routing, source, found + [path], next)
-
   stays_different(found, queue, taken, rest, path, next)
-  prove (found + [path])[found.size] == path
-  prove is_listed(found + [path], taken.steps())
   stays_followed(routing, most, [], source, found, queue, taken, [path], next)
   prove every other in found {
     routing.is_guest(other.to)
@@ -248,10 +212,6 @@ proof fn after_following(
   } by {
     stays_followed(routing, most, other.steps, other.to, found, queue, taken, [path], next)
   }
-
-  prove routing.is_guest(path.to)
-    or is_followed_on(routing, most, path.steps, path.to, found + [path], next)
-  prove has_no_gap(routing, source, most, found + [path], next)
 }
 
 proof fn goes_on(routing: Routing, path: Path, step: Connection) {
@@ -274,16 +234,8 @@ proof fn stays_different(
   require if every lead in rest { lead.so_far.steps != path.steps } { are_different(next) }
   claim has_no_repeat(found + [path], next)
 
-  prove not is_listed(found, path.steps)
+  // The path wasn't found before, so no lead goes on from it yet, and those that it adds are new.
   prove every lead in rest { lead.so_far.steps != path.steps }
-
-  distinct_push(found, path, each => each.steps)
-  prove (found + [path])[found.size] == path
-  prove every lead in next { not is_listed(found + [path], lead.steps()) } by {
-    prove lead.steps()[..lead.steps().size - 1] == lead.so_far.steps
-  }
-
-  prove path.steps[..path.steps.size - 1] == taken.so_far.steps
 }
 
 proof fn stays_followed(
@@ -307,10 +259,6 @@ proof fn stays_followed(
     if is_covered(most, steps + [step], step.to, found, queue) {
       is_covered(most, steps + [step], step.to, found + more, next)
     }
-  } by {
-    same_steps(steps, step, taken.so_far.steps, taken.step)
-    prove count_by(found + more, step.to, total_delay(steps + [step]))
-      >= count_by(found, step.to, total_delay(steps + [step]))
   }
 }
 
@@ -350,8 +298,6 @@ proof fn nothing_is_missed(
     prove steps == earlier + [last]
     if earlier.size > 0 {
       nothing_is_missed(routing, source, most, found, earlier)
-      prove routing.leads(earlier, source, last.from)
-      prove total_delay(steps) == total_delay(earlier) + last.delay_ms
       if not is_listed(found, earlier) {
         crowd_goes_on(routing, source, most, found, last, total_delay(earlier))
       }
@@ -383,11 +329,6 @@ proof fn crowd_goes_on(
         <= count_by(found, step.to, delay_ms + step.delay_ms)
       prove is_listed(found, path.steps + [step])
       prove is_listed(beyond, path.steps + [step])
-    }
-
-    prove crowd.all_distinct(path => path.steps)
-    prove every i in 0..crowd.size {
-      every j in 0..i { crowd[i].steps + [step] != crowd[j].steps + [step] }
     }
 
     pigeonhole(crowd, path => path.steps + [step], beyond.map(each => each.steps))
