@@ -108,6 +108,10 @@ pub spec fn are_echoes_of(scene: Routing, paths: [Path]) -> Bool {
     }
 }
 
+pub spec fn goes_through(path: Path, point: Int) -> Bool {
+  any step in path.steps { step.from == point }
+}
+
 // No loop passes a guest. Each begins at a point that those before it miss, so none is an earlier
 // loop again, from another of its points.
 pub spec fn are_loops_of(scene: Routing, paths: [Path]) -> Bool {
@@ -115,11 +119,11 @@ pub spec fn are_loops_of(scene: Routing, paths: [Path]) -> Bool {
     is_first_back(scene, path) and every step in path.steps { not scene.is_guest(step.from) }
   })
     and (every j in 0..paths.size {
-      every i in 0..j { not paths[i].passes(paths[j].from) }
+      every i in 0..j { not goes_through(paths[i], paths[j].from) }
     })
     and every point in scene.points {
       if point.kind is not :guest and scene.reaches(point.id, point.id) {
-        paths.any(path => path.passes(point.id))
+        paths.any(path => goes_through(path, point.id))
       }
     }
 }

@@ -17,6 +17,9 @@ pub table Kind | is_source: Bool | is_voice: Bool | is_listener: Bool {
   broadcast    | false           | false          | true
 }
 
+// The claims about lip sync read this column just as the code does, so they wouldn't notice a slip.
+claim every kind: Kind { kind.is_voice == (kind is :microphone | :guest) }
+
 pub Kind is Json
 pub Kind is Row
 
