@@ -5,6 +5,7 @@
 - **May a helper approve a scene?** SPEC.md only says that the helper records things. So only the streamer approves.
 - **Is it a leak if a guest hears a private source?** SPEC.md only forbids the broadcast, and a talkback to a guest is common. So it's listed among the sounds that arrive, and isn't a leak.
 - **Who gets an account?** SPEC.md doesn't say, so an admin hands them out. A streamer can make any account their helper without asking, and the helper can leave.
+- **Is it a secret how much other streamers have recorded?** SPEC.md doesn't say. The ids of points, connections and scenes are counted across all rigs, so gaps in them show how many others have added, but not who or what.
 
 ## What must always hold
 1. A scene is never approved while a private source can reach the broadcast.
@@ -18,7 +19,7 @@
 ## Other rules
 - A new connection is live in every scene until that scene mutes it.
 - An approval lapses if the scene's live connections or any of their delays change, if a picture's delay changes, or if a point is added, deleted or has its privacy changed. Names and muted connections don't count.
-- If the routing is put back exactly as it was approved, the approval counts again.
+- If the routing is put back exactly as it was approved, the approval counts again. A point or a live connection that's deleted and added again is a new one, so that doesn't put it back.
 - Any source can be doubled, even music, and two paths with the same delay count. So does sound that comes round a loop again.
 - A doubled voice is lined up by its earliest path, and marked `is_doubled`.
 - A point can't be deleted while it has connections. Deleting a connection deletes its mutes.

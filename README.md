@@ -94,17 +94,29 @@ Send a token as `Authorization: Bearer …`. A rig's streamer and helpers may ca
 ## What's proved, and what's tested
 These are proved for any points, connections and mutes that the checker is given:
 - A scene is reported as blocked, and can't be approved, exactly when a private source can reach a broadcast or a guest's voice can return to that guest. Any other scene can be approved with its current fingerprint, and with no other.
-- A report only says `approved` if the scene has no leak and no echo, and its fingerprint is the one that was approved.
+- Such a safe scene is `ready` if it has no approval, `approved` if its fingerprint is the one that was approved, and otherwise `lapsed`.
+- Two routings that differ only in muted connections have the same fingerprint. Any other difference in their points, live connections or picture delays gives another, barring a collision of SHA-256.
 - Every path that's shown is real, uses no muted connection, and has a delay that's the exact sum of its steps.
-- No private source that's on air, guest with an echo or point on a loop is left out of the report.
-- Each source that a listener can hear is among the arrivals, with the delay of its quickest path.
-- With the suggested delays, the earliest path of each voice on a broadcast meets its picture. No delay is negative, and the picture waits no longer than it has to.
+- The leaks are just the private sources that are on air, and the echoes just the guests who hear themselves. Each is listed once, by its earliest path.
+- Every point on a loop is on one that's listed. No loop is listed twice, and none passes a guest.
+- There's one arrival for each source and each listener who can hear it, with the delay of its quickest path, and there are no others.
+- An arrival has an `again_ms`, and is among the `doubled`, exactly when it has two different paths. `again_ms` is the delay of the second quickest. A voice's `is_doubled` is true in just the same case.
+- The paths between two points are all different, and earliest first. One is only left out if ten are listed and none of those is later, and `has_more` is true exactly then.
+- There's one lip-sync plan for each broadcast and no other, with each voice that reaches it once. With its delays, the earliest path of each voice meets its picture. No delay is negative, and the picture waits no longer than it has to.
 
-These are only tested:
-- Finding doubled voices and the paths after the first, against a slow model on generated rigs.
-- That a change to a scene's routing changes its fingerprint.
-- Saving and loading a rig and its approvals, and the JSON of the replies, with retries, a restart and callers who race.
-- That only a rig's crew can reach it and only its streamer can approve, on every route.
+These are proved for any rows that the database returns:
+- A scene is checked with the mutes and picture delay that were read for it. In a rig's report, its status only rests on an approval that has its id.
+- Whichever route saves an approval, through `save_approval`, has loaded that scene in the same transaction, found no leak and no echo, and saves that routing's fingerprint. The route that approves only saves the fingerprint that the streamer sent, and only for the scene in its path.
+
+The proofs don't see what a SQL statement does, or how a route turns its answer into a reply. They cover calls that return, and not one that runs out of time or memory. So these are only tested:
+- That the rows which are read are the ones saved for that scene. Generated changes to a rig go to both the server and a plain model, and every scene's report and summary is compared after each.
+- The counts in a rig's report, and the JSON of the replies.
+- That fingerprints stay the same from one release to the next. Two known ones are pinned.
+- Retries, a restart and callers who race.
+- That only a rig's crew can reach it and only its streamer can approve, on every route of a rig.
+- That another streamer gets the same replies whether or not a rig's names, privacy, mutes and approval have changed. That leaves out how long a reply takes, and gaps in ids (NOTES.md).
 - Rigs at the quotas, through the built server. The hardest that we tried take about 0.2 s for one scene's report.
 
-The database checks the quotas, and that connections and mutes stay within their rig. The service only knows what's recorded: it doesn't listen to the real sound.
+These are checked as it runs. The database checks the quotas, and that connections, mutes and approvals stay within their rig. The checker refuses points or connections that aren't in order of id, which the proofs rely on.
+
+The service only knows what's recorded: it doesn't listen to the real sound.
