@@ -39,3 +39,13 @@ test "each broadcast has its own plan, and a doubled voice is marked" {
   found = plans(scene, arrivals.find_all(Tracer(scene)))
   expect found.map(plan => plan.voices[0].is_doubled) == [false, true]
 }
+
+test "a voice isn't timed by its bleed into another microphone, which that one's delay will hold" {
+  wireless = rig([:microphone, :microphone, :broadcast], [(0, 1, 3), (0, 2, 60), (1, 2, 5)])
+  expect delays(Routing { ..wireless, picture_delay_ms: 120 }) == [(0, [60, 115])]
+}
+
+test "no delay is suggested for a voice that's only on air through another microphone" {
+  speakers = rig([:guest, :headphones, :microphone, :broadcast], [(0, 1, 40), (1, 2, 3), (2, 3, 5)])
+  expect delays(Routing { ..speakers, picture_delay_ms: 120 }) == [(0, [115])]
+}
