@@ -25,19 +25,20 @@ pub spec fn Plan.lines_up(self) -> Bool {
     and (@delay_picture_ms == 0 or any voice in @voices { voice.delay_voice_ms == 0 })
 }
 
-// Whether these are just the voices that reach the broadcast, each once, with its true timing.
+// Whether these are just the voices that have a way of their own to the broadcast, each once, and
+// timed by the earliest such way.
 pub spec fn are_voices_of(scene: Routing, broadcast: Int, voices: [Voice]) -> Bool {
   (every voice in voices { is_timed_right(scene, broadcast, voice) })
     and voices.all_distinct(voice => voice.point)
     and every point in scene.points {
-      if point.kind.is_voice and scene.reaches(point.id, broadcast) {
+      if point.kind.is_voice and scene.reaches_alone(point.id, broadcast) {
         voices.any(voice => voice.point == point.id)
       }
     }
 }
 
 pub spec fn is_timed_right(scene: Routing, broadcast: Int, voice: Voice) -> Bool {
-  scene.first_arrives(voice.point, broadcast, voice.sound_ms)
+  scene.first_arrives_alone(voice.point, broadcast, voice.sound_ms)
     and voice.is_doubled == scene.is_doubled(voice.point, broadcast)
     and any point in scene.points {
       point.id == voice.point

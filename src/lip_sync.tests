@@ -1,4 +1,4 @@
-import ./samples { rig }
+import ./samples { Sample, ShortDelay, rig }
 import ./tracing { Tracer }
 
 // For each broadcast, the delay to add to the picture, and those to add to the voices.
@@ -48,4 +48,32 @@ test "a voice isn't timed by its bleed into another microphone, which that one's
 test "no delay is suggested for a voice that's only on air through another microphone" {
   speakers = rig([:guest, :headphones, :microphone, :broadcast], [(0, 1, 40), (1, 2, 3), (2, 3, 5)])
   expect delays(Routing { ..speakers, picture_delay_ms: 120 }) == [(0, [115])]
+}
+
+// What a streamer does with a plan, which is to delay all that leaves each voice's point.
+fn with_delays_added(take scene: Routing, plan: Plan) -> Routing {
+  var delayed = scene
+  for voice in plan.voices {
+    for edit connection in delayed.connections {
+      if connection.from == voice.point { connection.delay_ms += voice.delay_voice_ms }
+    }
+  }
+
+  delayed
+}
+
+test "once a plan's delays are added to the rig, its voices are first heard with the picture" (
+  sample: Sample,
+  picture_delay_ms: ShortDelay,
+) {
+  // Few drawn rigs have two voices on air, so the second choice makes sure of the points.
+  kinds = each(sample.kinds, [:microphone, :microphone, :guest, :mixer, :broadcast, :broadcast])
+  scene = Routing { ..Sample { ..sample, kinds }.routing(), picture_delay_ms }
+  for plan in plans(scene, arrivals.find_all(Tracer(scene))) {
+    heard = arrivals.find_all(Tracer(with_delays_added(scene, plan)))
+    for voice in plan.voices {
+      arrival = heard.first_where(each => each.from == voice.point and each.to == plan.broadcast)
+      expect arrival?.delay_ms == picture_delay_ms + plan.delay_picture_ms
+    }
+  }
 }

@@ -67,6 +67,10 @@ pub spec fn Routing.is_guest(self, id: Int) -> Bool {
   any point in @points { point.id == id and point.kind is :guest }
 }
 
+pub spec fn Routing.is_microphone(self, id: Int) -> Bool {
+  any point in @points { point.id == id and point.kind is :microphone }
+}
+
 // Whether sound can take these steps. Every point passes on what reaches it, except a guest.
 pub spec fn Routing.leads(self, steps: [Connection], from: Int, to: Int) -> Bool {
   steps.size > 0
@@ -94,6 +98,23 @@ pub spec fn Routing.first_arrives(self, from: Int, to: Int, delay_ms: Int) -> Bo
   (any steps: List<Connection> { @leads(steps, from, to) and total_delay(steps) == delay_ms })
     and every steps: List<Connection> {
       if @leads(steps, from, to) { total_delay(steps) >= delay_ms }
+    }
+}
+
+// Whether sound can take these steps without bleeding into a microphone. No guest passes sound on,
+// so a delay that's added to another voice then adds nothing to them.
+pub spec fn Routing.leads_alone(self, steps: [Connection], from: Int, to: Int) -> Bool {
+  @leads(steps, from, to) and every step in steps { not @is_microphone(step.to) }
+}
+
+pub spec fn Routing.reaches_alone(self, from: Int, to: Int) -> Bool {
+  any steps: List<Connection> { @leads_alone(steps, from, to) }
+}
+
+pub spec fn Routing.first_arrives_alone(self, from: Int, to: Int, delay_ms: Int) -> Bool {
+  (any steps: List<Connection> { @leads_alone(steps, from, to) and total_delay(steps) == delay_ms })
+    and every steps: List<Connection> {
+      if @leads_alone(steps, from, to) { total_delay(steps) >= delay_ms }
     }
 }
 
