@@ -6,13 +6,14 @@
 - **Is it a leak if a guest hears a private source?** SPEC.md only forbids the broadcast, and a talkback to a guest is common. So it's listed among the sounds that arrive, and isn't a leak.
 - **Who gets an account?** SPEC.md doesn't say, so an admin hands them out. A streamer can make any account their helper without asking, and the helper can leave.
 - **Is it a secret how much other streamers have recorded?** SPEC.md doesn't say. The ids of points, connections and scenes are counted across all rigs, so gaps in them show how many others have added, but not who or what.
+- **Should a voice that's only on air through another microphone be lined up?** That microphone's delay holds it too, so it can only be done if the voice has a slower camera of its own. It's listed as `bleed_only`, gets no delay even then, and doesn't hold the picture back.
 
 ## What must always hold
 1. A scene is never approved while a private source can reach the broadcast.
 2. A scene is never approved while a guest can hear their own voice come back.
 3. A muted connection carries nothing.
 4. A path's delay is the exact sum of its steps, in whole milliseconds.
-5. With the suggested delays added, each voice reaches the audience at the same moment as its picture.
+5. With the suggested delays added, each voice reaches the audience at the same moment as its picture, unless the report lists it as `bleed_only`.
 6. An approval only counts for the routing that the streamer looked at.
 7. Only a rig's streamer and helpers can see or change it.
 
@@ -21,7 +22,7 @@
 - An approval lapses if the scene's live connections or any of their delays change, if a picture's delay changes, or if a point is added, deleted or has its privacy changed. Names and muted connections don't count.
 - If the routing is put back exactly as it was approved, the approval counts again. A point or a live connection that's deleted and added again is a new one, so that doesn't put it back.
 - Any source can be doubled, even music, and two paths with the same delay count. So does sound that comes round a loop again.
-- A doubled voice is lined up by its earliest path, and marked `is_doubled`.
+- A doubled voice is lined up by its own path alone, and marked `is_doubled`.
 - A point can't be deleted while it has connections. Deleting a connection deletes its mutes.
 - Unmuting a connection that isn't muted, or withdrawing an approval that isn't there, gets 404.
 - A delay is 0 to 86,400,000 ms, which is a day.

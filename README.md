@@ -63,9 +63,11 @@ The first three are sources, and have to say whether they're private (`is_privat
 | `loops` | Enough feedback loops to pass through every point that's on one |
 | `arrivals` | For each source and each listener who hears it, the `delay_ms` of the earliest path, and the `again_ms` of the next if there is one |
 | `doubled` | The arrivals that come by more than one path |
-| `lip_sync` | For each broadcast, the `delay_picture_ms` to add to all of its pictures, and the `delay_voice_ms` to add to each voice alone |
+| `lip_sync` | For each broadcast, the `delay_picture_ms` to add to all of its pictures, the `delay_voice_ms` to add to each voice before it's mixed, and the voices that are `bleed_only` |
 
 A path has its `from` and `to` points, its `steps`, which are connections, and its `delay_ms`.
+
+A microphone's delay also holds whatever bleeds into it. So a voice is lined up by its *own path*, which is its earliest that bleeds into no microphone. A voice that's on air with no such path, like a guest on speakers, is `bleed_only` and isn't lined up. Each broadcast's plan is worked out by itself, as if no other plan's delays were added.
 
 ## Routes
 Send a token as `Authorization: Bearer …`. A rig's streamer and helpers may call all of its routes, except where this says otherwise, and anyone else gets 404. A page has `items`, and a `next` to send as `?after=`. A write to a rig that's retried with the same `Idempotency-Key` header is done once.
@@ -102,7 +104,7 @@ These are proved for any points, connections and mutes that the checker is given
 - There's one arrival for each source and each listener who can hear it, with the delay of its quickest path, and there are no others.
 - An arrival has an `again_ms`, and is among the `doubled`, exactly when it has two different paths. `again_ms` is the delay of the second quickest. A voice's `is_doubled` is true in just the same case.
 - The paths between two points are all different, and earliest first. One is only left out if ten are listed and none of those is later, and `has_more` is true exactly then.
-- There's one lip-sync plan for each broadcast and no other, with each voice that reaches it once. With its delays, the earliest path of each voice meets its picture. No delay is negative, and the picture waits no longer than it has to.
+- There's one lip-sync plan for each broadcast and no other, and each voice that reaches it is either timed by its own path or listed as `bleed_only`, once. With the plan's delays, each own path meets its picture. No delay is negative, and the picture waits no longer than it has to.
 
 These are proved for any rows that the database returns:
 - A scene is checked with the mutes and picture delay that were read for it. In a rig's report, its status only rests on an approval that has its id.
@@ -110,6 +112,7 @@ These are proved for any rows that the database returns:
 
 The proofs don't see what a SQL statement does, or how a route turns its answer into a reply. They cover calls that return, and not one that runs out of time or memory. So these are only tested:
 - That the rows which are read are the ones saved for that scene. Generated changes to a rig go to both the server and a plain model, and every scene's report and summary is compared after each.
+- That a plan's voices are heard with the picture once its delays are really added to the rig.
 - The counts in a rig's report, and the JSON of the replies.
 - That fingerprints stay the same from one release to the next. Two known ones are pinned.
 - Retries, a restart and callers who race.

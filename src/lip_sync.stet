@@ -1,19 +1,26 @@
 // Works out the delays that line up each voice with its picture. Nothing can be made earlier, so if
 // a voice comes after its picture, the picture has to wait for it, and the other voices wait too.
+// A microphone's delay also holds whatever bleeds into it, so no voice is timed by its bleed.
 import json { Json }
 import ./arrivals { Arrival, is_all_heard }
-import ./routing { Point, Routing, ids_are_distinct }
+import ./routing { Connection, Point, Routing, ids_are_distinct }
+import ./tracing { Tracer }
 
 // When a voice and its picture get to a broadcast now, and the delay to add to that voice.
 pub data Voice is Json {
   point: Int,
   sound_ms: Int,
   picture_ms: Int,
-  is_doubled: Bool,  // If it is, only its earliest path is lined up.
+  is_doubled: Bool,  // If it is, only one of its paths is lined up.
   delay_voice_ms: Int = 0,
 }
 
-pub data Plan is Json { broadcast: Int, delay_picture_ms: Int, voices: List<Voice> }
+pub data Plan is Json {
+  broadcast: Int,
+  delay_picture_ms: Int,
+  voices: List<Voice>,
+  bleed_only: List<Int>,  // The voices that only get there through another microphone.
+}
 
 // Whether each voice meets its picture, by delays that can be added and are no longer than needed.
 pub spec fn Plan.lines_up(self) -> Bool {
@@ -47,12 +54,28 @@ pub spec fn is_timed_right(scene: Routing, broadcast: Int, voice: Voice) -> Bool
     }
 }
 
+// Whether these are just the voices that reach the broadcast with no way of their own, each once.
+pub spec fn only_bleed_to(scene: Routing, broadcast: Int, ids: [Int]) -> Bool {
+  (every id in ids {
+    scene.reaches(id, broadcast)
+      and not scene.reaches_alone(id, broadcast)
+      and any point in scene.points { point.id == id and point.kind.is_voice }
+  })
+    and ids.all_distinct(id => id)
+    and every point in scene.points {
+      if point.kind.is_voice and scene.reaches(point.id, broadcast) {
+        scene.reaches_alone(point.id, broadcast) or ids.has(point.id)
+      }
+    }
+}
+
 // Whether there's one right plan for each broadcast, and no other.
 pub spec fn are_plans_for(scene: Routing, plans: [Plan]) -> Bool {
   (every plan in plans {
     scene.is_broadcast(plan.broadcast)
       and plan.lines_up()
       and are_voices_of(scene, plan.broadcast, plan.voices)
+      and only_bleed_to(scene, plan.broadcast, plan.bleed_only)
   })
     and plans.all_distinct(plan => plan.broadcast)
     and every point in scene.points {
@@ -66,47 +89,128 @@ pub fn plans(scene: Routing, heard: [Arrival]) -> List<Plan> {
   claim are_plans_for(scene, result)
 
   proof ids_are_distinct(scene)
+  alone = heard_alone(scene, heard)
   var found = List<Plan>()
   for at, point in scene.points {
     invariant every plan in found {
       any done in scene.points[..at] { done.id == plan.broadcast }
     }
 
-    if point.kind is :broadcast { found.push(plan_for(scene, heard, point)) }
+    if point.kind is :broadcast { found.push(plan_for(scene, heard, alone, point)) }
   }
 
   found
 }
 
-fn plan_for(scene: Routing, heard: [Arrival], broadcast: Point) -> Plan {
+// Whether these say when each voice first gets to each broadcast by a way of its own, if it does.
+spec fn is_heard_alone(scene: Routing, arrivals: [Arrival]) -> Bool {
+  (every arrival in arrivals {
+    scene.first_arrives_alone(arrival.from, arrival.to, arrival.delay_ms)
+  })
+    and every voice in scene.points {
+      every broadcast in scene.points {
+        if voice.kind.is_voice
+            and broadcast.kind is :broadcast
+            and scene.reaches_alone(voice.id, broadcast.id) {
+          arrivals.any(arrival => arrival.from == voice.id and arrival.to == broadcast.id)
+        }
+      }
+    }
+}
+
+fn heard_alone(scene: Routing, heard: [Arrival]) -> List<Arrival> {
   proved require is_all_heard(scene, heard)
+  claim is_heard_alone(scene, result)
+
+  clean = scene.without_bleed()
+
+  // Most scenes have no bleed, and needn't be traced again.
+  if clean == scene {
+    prove every steps: List<Connection> {
+      every from: Int {
+        every to: Int { scene.leads(steps, from, to) == clean.leads(steps, from, to) }
+      }
+    }
+
+    proof all_heard_is_alone(scene, scene, heard)
+    return copy heard
+  }
+
+  tracer = Tracer(clean)
+  found = arrivals.find_all(tracer)
+  proof all_heard_is_alone(scene, clean, found)
+  found
+}
+
+proof fn all_heard_is_alone(scene: Routing, clean: Routing, heard: [Arrival]) {
+  require clean.is_bleedless(scene), is_all_heard(clean, heard)
+  claim is_heard_alone(scene, heard)
+}
+
+fn plan_for(scene: Routing, heard: [Arrival], alone: [Arrival], broadcast: Point) -> Plan {
+  proved require is_all_heard(scene, heard) and is_heard_alone(scene, alone)
   proved require scene.points.has(broadcast) and broadcast.kind is :broadcast
   claim result.broadcast == broadcast.id and result.lines_up()
   claim are_voices_of(scene, broadcast.id, result.voices)
+  claim only_bleed_to(scene, broadcast.id, result.bleed_only)
 
-  on_air = heard.filter(arrival => arrival.to == broadcast.id)
-  proof ids_are_distinct(scene)
-  var voices = List<Voice>()
-  for at, point in scene.points {
-    invariant every voice in voices {
-      any done in scene.points[..at] { done.id == voice.point }
-    }
-
-    if not point.kind.is_voice { continue }
-    arrival = on_air.first_where(each => each.from == point.id) else continue
-    voices.push(Voice {
-      point: point.id,
-      sound_ms: arrival.delay_ms,
-      picture_ms: point.picture_delay_ms else scene.picture_delay_ms,
-      is_doubled: arrival.is_doubled(),
-    })
-  }
-
+  var (voices, bleed_only) = voices_on(scene, heard, alone, broadcast)
   latest_ms = voices.map(voice => voice.sound_ms - voice.picture_ms).max() else 0
   delay_picture_ms = max(latest_ms, 0)
   for edit voice in voices {
     voice.delay_voice_ms = voice.picture_ms + delay_picture_ms - voice.sound_ms
   }
 
-  Plan { broadcast: broadcast.id, delay_picture_ms, voices }
+  Plan { broadcast: broadcast.id, delay_picture_ms, voices, bleed_only }
+}
+
+// Returns the voices that have a way of their own to the broadcast, and those that only bleed
+// there.
+fn voices_on(
+  scene: Routing,
+  heard: [Arrival],
+  alone: [Arrival],
+  broadcast: Point,
+) -> (List<Voice>, List<Int>) {
+  proved require is_all_heard(scene, heard) and is_heard_alone(scene, alone)
+  proved require scene.points.has(broadcast) and broadcast.kind is :broadcast
+  claim are_voices_of(scene, broadcast.id, result.0)
+  claim only_bleed_to(scene, broadcast.id, result.1)
+
+  on_air = heard.filter(arrival => arrival.to == broadcast.id)
+  on_air_alone = alone.filter(arrival => arrival.to == broadcast.id)
+  proof ids_are_distinct(scene)
+  var voices = List<Voice>(), bleed_only = List<Int>()
+  for at, point in scene.points {
+    invariant every voice in voices { is_timed_right(scene, broadcast.id, voice) }
+    invariant every voice in voices {
+      any done in scene.points[..at] { done.id == voice.point }
+    }
+
+    invariant every id in bleed_only {
+      any done in scene.points[..at] { done.id == id }
+    }
+
+    if not point.kind.is_voice { continue }
+    earliest = on_air.first_where(each => each.from == point.id)
+    own = on_air_alone.first_where(each => each.from == point.id)
+    prove (earliest is not none) == scene.reaches(point.id, broadcast.id)
+    prove (own is not none) == scene.reaches_alone(point.id, broadcast.id)
+    arrival = earliest else continue
+    sound_ms = own?.delay_ms else {
+      bleed_only.push(point.id)
+      continue
+    }
+
+    prove scene.first_arrives_alone(point.id, broadcast.id, sound_ms)
+    prove arrival.is_doubled() == scene.is_doubled(point.id, broadcast.id)
+    voices.push(Voice {
+      point: point.id,
+      sound_ms,
+      picture_ms: point.picture_delay_ms else scene.picture_delay_ms,
+      is_doubled: arrival.is_doubled(),
+    })
+  }
+
+  (voices, bleed_only)
 }

@@ -48,6 +48,7 @@ test "a voice isn't timed by its bleed into another microphone, which that one's
 test "no delay is suggested for a voice that's only on air through another microphone" {
   speakers = rig([:guest, :headphones, :microphone, :broadcast], [(0, 1, 40), (1, 2, 3), (2, 3, 5)])
   expect delays(Routing { ..speakers, picture_delay_ms: 120 }) == [(0, [115])]
+  expect plans(speakers, arrivals.find_all(Tracer(speakers)))[0].bleed_only == [0]
 }
 
 // What a streamer does with a plan, which is to delay all that leaves each voice's point.

@@ -423,7 +423,8 @@ test "a report on a safe scene says who hears what, and how to line up the voice
     expect report.json_at("lip_sync")
       == `[{"broadcast":5,"delay_picture_ms":60,"voices":[`
         + `{"point":1,"sound_ms":35,"picture_ms":120,"is_doubled":false,"delay_voice_ms":145},`
-        + `{"point":3,"sound_ms":180,"picture_ms":120,"is_doubled":false,"delay_voice_ms":0}]}]`
+        + `{"point":3,"sound_ms":180,"picture_ms":120,"is_doubled":false,"delay_voice_ms":0}],`
+        + `"bleed_only":[]}]`
 
     _ = show.helper.patch("{show.rig}/points/{show.mic}", `{"picture_delay_ms":40}`)
     expect show.helper.get("{talk}/report").int_at("lip_sync.0.voices.0.delay_voice_ms") == 65
@@ -775,6 +776,7 @@ fn Mirror.compare(self) {
       voices: found.lip_sync[0].voices.map(
         voice => (voice.point, voice.sound_ms, voice.picture_ms)
       ),
+      bleed_only: found.lip_sync[0].bleed_only,
     }
 
     expect summaries.text_at("items.{at}.status") == expected.status
@@ -827,6 +829,8 @@ test "the server agrees with the model through every kind of action" {
     :set_picture(3, 0),
     :connect(4, 0, 1),
     :toggle_mute(1, 6),
+    :connect(2, 0, 0),
+    :toggle_mute(0, 2),
     :restart,
     :withdraw(1),
     :replace_scene(2),

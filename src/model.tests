@@ -54,6 +54,7 @@ pub data Findings {
   on_loops: List<Int> = [],
   arrivals: List<(Int, Int, Int, Int?)> = [],  // From, to, and the first two delays.
   voices: List<(Int, Int, Int)> = [],  // The voice, and the delays of its sound and its picture.
+  bleed_only: List<Int> = [],
 }
 
 pub fn Model.findings(self, scene: SavedScene) -> Findings {
@@ -66,6 +67,7 @@ pub fn Model.findings(self, scene: SavedScene) -> Findings {
   })
 
   sample = Sample { kinds, private: [], links }
+  no_bleed = Sample { kinds, private: [], links: links.filter(link => link.to != mic) }
   var found = Findings {}
   for from, id in @points {
     heard = sample.times_heard(from, 2)
@@ -80,11 +82,13 @@ pub fn Model.findings(self, scene: SavedScene) -> Findings {
 
     on_air_ms = heard[stream].first() else continue
     if @private.has(from) { found.leaks.push((id, on_air_ms)) }
-    if from == mic {
-      found.voices.push((id, on_air_ms, @mic_picture_ms else scene.picture_delay_ms))
+    if from != mic and from != guest { continue }
+    own_picture_ms = if from == mic { @mic_picture_ms } else { none }
+    if no_bleed.times_heard(from, 1)[stream].first() is some(sound_ms) {
+      found.voices.push((id, sound_ms, own_picture_ms else scene.picture_delay_ms))
+    } else {
+      found.bleed_only.push(id)
     }
-
-    if from == guest { found.voices.push((id, on_air_ms, scene.picture_delay_ms)) }
   }
 
   found.status = if not found.leaks.is_empty() or not found.echoes.is_empty() {

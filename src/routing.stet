@@ -55,6 +55,23 @@ pub proof fn ids_are_distinct(scene: Routing) {
   claim scene.connections.all_distinct(connection => connection.id)
 }
 
+// The same scene, if no microphone picked up any other sound.
+pub fn Routing.without_bleed(self) -> Routing {
+  claim result.is_bleedless(self)
+
+  proof ids_are_distinct(self)
+  microphones = @points.filter(point => point.kind is :microphone).map(point => point.id)
+  bleeds = @connections.filter(each => microphones.has(each.to)).map(each => each.id)
+  prove every id: Int { microphones.has(id) == @is_microphone(id) }
+  prove every each in @connections { bleeds.has(each.id) == microphones.has(each.to) }
+  clean = Routing { ..self, muted: @muted.union(Set.of(bleeds)) }
+  prove every step: Connection {
+    clean.carries(step) == (@carries(step) and not @is_microphone(step.to))
+  }
+
+  clean
+}
+
 pub data Path is Json { from: Int, to: Int, delay_ms: Int, steps: List<Connection> }
 
 pub fn Path.passes(self, point: Int) -> Bool { @steps.any(step => step.from == point) }
@@ -112,10 +129,23 @@ pub spec fn Routing.reaches_alone(self, from: Int, to: Int) -> Bool {
 }
 
 pub spec fn Routing.first_arrives_alone(self, from: Int, to: Int, delay_ms: Int) -> Bool {
-  (any steps: List<Connection> { @leads_alone(steps, from, to) and total_delay(steps) == delay_ms })
+  (any steps: List<Connection> {
+    @leads_alone(steps, from, to) and total_delay(steps) == delay_ms
+  })
     and every steps: List<Connection> {
       if @leads_alone(steps, from, to) { total_delay(steps) >= delay_ms }
     }
+}
+
+// Whether this has the scene's points, and just those of its ways that bleed into no microphone.
+pub spec fn Routing.is_bleedless(self, scene: Routing) -> Bool {
+  @points == scene.points and every steps: List<Connection> {
+    every from: Int {
+      every to: Int {
+        @leads(steps, from, to) == scene.leads_alone(steps, from, to)
+      }
+    }
+  }
 }
 
 // Whether these are two different ways for sound to get there.

@@ -97,7 +97,7 @@ def ring():
     report = rig.get(scenes[0] + "/report")
     assert max(leak["delay_ms"] for leak in report["leaks"]) == 100 * (DAY - 4)
     assert [loop["delay_ms"] for loop in report["loops"]] == [POINTS * (DAY - 4)]
-    assert all(len(plan["voices"]) == 100 for plan in report["lip_sync"])
+    assert [(len(plan["voices"]), len(plan["bleed_only"])) for plan in report["lip_sync"]] == [(1, 99)] * 100
     assert rig.approve(scenes[0], 409)["code"] == "leak"
     counts = [(each["status"], each["leaks"], each["doubled"]) for each in rig.summaries()]
     assert counts == [("blocked", 100, 10_000)] * SCENES
@@ -127,9 +127,21 @@ def crowd():
     rig.call("DELETE", "", status=204)
 
 
+def choir():
+    """100 microphones each have a way of their own to 99 broadcasts, and all bleed into each other."""
+    links = [(mic, 100, 100 + mic) for mic in range(100)] + [(100, 101 + n, 1) for n in range(99)]
+    links += [(n % 100, (n + 1) % 100, 0) for n in range(801)]
+    rig = Rig("choir", ["microphone"] * 100 + ["mixer"] + ["broadcast"] * 99, links)
+    scene = rig.call("POST", "/scenes", {"name": "all", "picture_delay_ms": 200}, 201)
+    plans = rig.get(f"/scenes/{scene['id']}/report")["lip_sync"]
+    delays = [{voice["point"]: voice["delay_voice_ms"] for voice in plan["voices"]} for plan in plans]
+    assert delays == [{rig.points[mic]: 99 - mic for mic in range(100)}] * 99
+
+
 server = start()
 try:
     ring()
     crowd()
+    choir()
 finally:
     server.kill()
