@@ -86,6 +86,13 @@ test "a streamer's 51st rig is refused, even if several are added at once" {
   })
 }
 
+test "the admin's 51st rig is refused too" {
+  with_server(() => {
+    for _ in 0..50 { _ = add_rig(admin()) }
+    expect admin().post("/rigs", `{"name":"More"}`).status() == 409
+  })
+}
+
 // ## Helpers
 
 fn add_helper(streamer: TestClient, rig: Str, handle: Str) -> TestClient {
