@@ -76,20 +76,21 @@ test "a rig is only there for its streamer" {
   })
 }
 
-test "a streamer's 51st rig is refused, even if several are added at once" {
-  with_server(() => {
-    ann = add_account("ann")
-    for _ in 0..49 { _ = add_rig(ann) }
-    statuses = tasks.map_index(3, _ => ann.post("/rigs", `{"name":"Last"}`).status())
-    expect statuses.sorted() == [201, 409, 409]
-    expect ann.post("/rigs", `{"name":"More"}`).status() == 409
-  })
+// A new role won't compile until it has a caller here.
+fn signed_in_as(role: Role) -> TestClient {
+  match role {
+    :user => add_account("ann")
+    :admin => admin()
+  }
 }
 
-test "the admin's 51st rig is refused too" {
+test "a streamer's 51st rig is refused, whoever they are, even if several are added at once" {
   with_server(() => {
-    for _ in 0..50 { _ = add_rig(admin()) }
-    expect admin().post("/rigs", `{"name":"More"}`).status() == 409
+    streamer = signed_in_as(each(Role.all))
+    for _ in 0..49 { _ = add_rig(streamer) }
+    statuses = tasks.map_index(3, _ => streamer.post("/rigs", `{"name":"Last"}`).status())
+    expect statuses.sorted() == [201, 409, 409]
+    expect streamer.post("/rigs", `{"name":"More"}`).status() == 409
   })
 }
 
