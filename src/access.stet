@@ -20,7 +20,7 @@ import ./approval { Approval }
 // In order of rank, since the library knows a role by its number.
 pub type Role = user | admin
 
-// No account can have this id, since a handle has no colon.
+// No request can name the account with this id, since a Handle has no colon.
 const admin_id: Str = "service:admin"
 
 data TokenOwner is Row { handle: Text }
@@ -138,6 +138,15 @@ pub fn rigs_of(user: SignedIn<Text>) -> sql.Rows<Rigs> {
 
 // Makes the user the streamer of a new rig, whose row the caller then has to add.
 pub fn new_rig(edit tx: Tx, user: SignedIn<Text>) -> sql.Writable<Rigs> {
+  // The quota only covers someone with an account, so the admin gets one, whose token nobody is
+  // told. A migration that added it would stop the server if they already had too many rigs.
+  if user.id == admin_id {
+    tx.execute("""
+      insert into {Accounts.writable(user.owner())} (token_hash) values ({auth.new_token().hash})
+      on conflict (handle) do nothing
+      """)
+  }
+
   Rigs.writable(owned.create_tenant(edit tx, user.owner(), CrewRole.streamer.name))
 }
 

@@ -2,6 +2,7 @@
 import error
 import json
 import keys { FakeKeys }
+import sql
 import tasks
 import server/access_test { Customer }
 import server/db { Schema }
@@ -55,6 +56,15 @@ test "a new token ends the last one" {
   })
 }
 
+test "the admin's own account can't be given a token or made a helper" {
+  with_server(() => {
+    ann = add_account("ann")
+    _ = add_rig(admin())
+    expect admin().post("/accounts/service:admin/token", "").status() == 404
+    expect ann.put("{add_rig(ann)}/helpers/service:admin", "").status() == 404
+  })
+}
+
 // ## Rigs
 
 // Returns the rig's path.
@@ -91,6 +101,22 @@ test "a streamer's 51st rig is refused, whoever they are, even if several are ad
     statuses = tasks.map_index(3, _ => streamer.post("/rigs", `{"name":"Last"}`).status())
     expect statuses.sorted() == [201, 409, 409]
     expect streamer.post("/rigs", `{"name":"More"}`).status() == 409
+  })
+}
+
+test "an admin who already has too many rigs can delete them, and add one once there's room" {
+  inserts: List<Sql> = [
+    "insert into rig select 'tenant:' || md5(n::text), 'Old' from generate_series(1, 52) n",
+    "insert into st_seat (tenant, who, role) select id, 'service:admin', 'streamer' from rig",
+  ]
+  test_db.run(main, database.Migrations.steps, inserts: inserts, () => {
+    for _ in 0..3 {
+      expect admin().post("/rigs", `{"name":"More"}`).status() == 409
+      expect admin().delete("/rigs/{admin().get("/rigs").text_at("items.0.id")}").status() == 204
+    }
+
+    statuses = tasks.map_index(3, _ => admin().post("/rigs", `{"name":"Last"}`).status())
+    expect statuses.sorted() == [201, 409, 409]
   })
 }
 
