@@ -95,9 +95,9 @@ Send a token as `Authorization: Bearer …`. A rig's streamer and helpers may ca
 
 ## What's proved, and what's tested
 These are proved for any points, connections and mutes that the checker is given:
-- A scene is reported as blocked, and can't be approved, exactly when a private source can reach a broadcast or a guest's voice can return to that guest. Any other scene can be approved with its current fingerprint, and with no other.
+- A scene is reported as blocked, and can't be approved, exactly when a private source can reach a broadcast or a guest's voice can return to that guest. Any other scene can be approved with its current fingerprint, and with no other. A refusal gives the true reason, and a leak comes before an echo.
 - Such a safe scene is `ready` if it has no approval, `approved` if its fingerprint is the one that was approved, and otherwise `lapsed`.
-- Two routings that differ only in muted connections have the same fingerprint. Any other difference in their points, live connections or picture delays gives another, barring a collision of SHA-256.
+- Two routings that differ only in muted connections have the same fingerprint. Names aren't part of it. Any other difference in their points, live connections or picture delays gives another, barring a collision of SHA-256.
 - Every path that's shown is real, uses no muted connection, and has a delay that's the exact sum of its steps.
 - The leaks are just the private sources that are on air, and the echoes just the guests who hear themselves. Each is listed once, by its earliest path.
 - Every point on a loop is on one that's listed. No loop is listed twice, and none passes a guest.
@@ -107,11 +107,11 @@ These are proved for any points, connections and mutes that the checker is given
 - There's one lip-sync plan for each broadcast and no other, and each voice that reaches it is either timed by its own path or listed as `bleed_only`, once. With the plan's delays, each own path meets its picture. No delay is negative, and the picture waits no longer than it has to.
 
 These are proved for any rows that the database returns:
-- A scene is checked with the mutes and picture delay that were read for it. In a rig's report, its status only rests on an approval that has its id.
+- A scene's routing is built from the mutes and picture delay that were read for it. In a rig's report, a scene is only `approved` or `lapsed` by an approval that has its id, according to whether that has its fingerprint.
 - Whichever route saves an approval, through `save_approval`, has loaded that scene in the same transaction, found no leak and no echo, and saves that routing's fingerprint. The route that approves only saves the fingerprint that the streamer sent, and only for the scene in its path.
 
 The proofs don't see what a SQL statement does, or how a route turns its answer into a reply. They cover calls that return, and not one that runs out of time or memory. So these are only tested:
-- That the rows which are read are the ones saved for that scene. Generated changes to a rig go to both the server and a plain model, and every scene's report and summary is compared after each.
+- That the rows which are read are the ones saved for that scene, and that the routes for reports and paths hand them to the checker unchanged. Generated changes to a rig go to both the server and a plain model, and every scene's report and summary is compared after each.
 - That a plan's voices are heard with the picture once its delays are really added to the rig.
 - The counts in a rig's report, and the JSON of the replies.
 - That fingerprints stay the same from one release to the next. Two known ones are pinned.

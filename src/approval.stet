@@ -51,6 +51,9 @@ pub type Refusal = leak | echo | changed
 pub fn approve(scene: Routing, seen: Str) -> Approval {
   claim succeeds == (scene.is_safe() and seen == fingerprint_of(scene))
   claim if succeeds { result.fingerprint == seen }
+  claim (fails :leak)
+    == (any point in scene.points { point.is_private and scene.is_on_air(point.id) })
+  claim (fails :changed) == (scene.is_safe() and seen != fingerprint_of(scene))
 
   tracer = Tracer(scene)
   (leaks, echoes) = (faults.leaks(tracer), faults.echoes(tracer))

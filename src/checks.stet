@@ -94,6 +94,12 @@ fn summarize(wiring: Wiring, scene: Scene, saved: [SavedApproval]) -> Summary {
     }
   }
 
+  claim if result.status is :lapsed {
+    any each in saved {
+      each.scene_id == result.id and each.fingerprint != fingerprint_of(routing)
+    }
+  }
+
   approved = saved.first_where(each => each.scene_id == scene.id.value)?.fingerprint
   found = Report.of(wiring.in_scene(scene), approved)
   Summary {
