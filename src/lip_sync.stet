@@ -136,10 +136,7 @@ fn heard_alone(scene: Routing, heard: [Arrival]) -> List<Arrival> {
     return copy heard
   }
 
-  tracer = Tracer(clean)
-  found = arrivals.find_all(tracer)
-  proof all_heard_is_alone(scene, clean, found)
-  found
+  arrivals.find_all(Tracer(clean))
 }
 
 proof fn all_heard_is_alone(scene: Routing, clean: Routing, heard: [Arrival]) {

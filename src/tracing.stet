@@ -158,6 +158,7 @@ fn Tracer.add_leads(self, edit queue: Heap<Lead>, path: Path) {
   so_far = Frozen.of(path)
   spec before = queue.items()
   for at, step in steps {
+    // The queue has gained one lead for each step so far, and nothing else.
     invariant has_added(path, steps[..at], before, queue.items())
 
     lead = Lead { so_far, step, delay_ms: path.delay_ms + step.delay_ms }
