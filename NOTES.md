@@ -3,8 +3,11 @@
 ## Open questions
 - **Should a loop or a doubled voice stop an approval too?** SPEC.md gives two reasons to refuse a scene, and these aren't among them. So they're reported, and the scene can still be approved.
 - **May a helper approve a scene?** SPEC.md only says that the helper records things. So only the streamer approves.
-- **Is it a leak if a guest hears a private source?** SPEC.md only forbids the broadcast, and a talkback to a guest is common. So it's listed among the sounds that arrive, and isn't a leak.
-- **Who gets an account?** SPEC.md doesn't say, so an admin hands them out. A streamer can make any account their helper without asking, and the helper can leave.
+- **Is it a leak if a guest hears a private source?** SPEC.md only forbids the broadcast, and a talkback to a guest is common. So it's listed among the sounds that arrive, and isn't a leak, even if that guest is on air and might be listening on speakers.
+- **Who gets an account?** SPEC.md doesn't say, so an admin hands them out. The admin can also replace anyone's token, and so get into any rig, which locks its streamer out.
+- **Should a helper have to accept?** A streamer can make any account their helper without asking, and again after it leaves. That shows them which handles exist, and puts their rig in that account's list, where only its id tells it from one of the same name.
+- **Should one account's use be limited?** SPEC.md gives no limit, so there's no rate limit, and none on the idempotency keys that are kept for a day. With 200 requests at once for paths in a very large rig, another streamer's report took up to 5 s in place of 0.06 s, and the server used 2.8 GB. With `STET_MEMORY=1G`, it took under 0.5 s.
+- **Should names that look alike count as the same?** They're compared exactly, so a rig can have "Mic", "mic" and "Mic ", or a name made of an invisible character. Renaming doesn't end an approval, even if two points swap names.
 - **Is it a secret how much other streamers have recorded?** SPEC.md doesn't say. The ids of points, connections and scenes are counted across all rigs, so gaps in them show how many others have added, but not who or what.
 - **Should a voice that's only on air through another microphone be lined up?** That microphone's delay holds it too, so it can only be done if the voice has a slower camera of its own. It's listed as `bleed_only`, gets no delay even then, and doesn't hold the picture back.
 
@@ -28,5 +31,5 @@
 - A delay is 0 to 86,400,000 ms, which is a day.
 - A name has up to 100 characters and isn't blank. No two points in a rig have the same name, and no two scenes do.
 - A handle has up to 40 lower-case letters, digits, hyphens or underscores.
-- A streamer can have 50 rigs. A rig can have 20 helpers, 200 points, 1,000 connections and 100 scenes. One more gets 409.
+- A streamer can have 50 rigs, and so can the admin. A rig can have 20 helpers, 200 points, 1,000 connections and 100 scenes. One more gets 409.
 - The admin's token doesn't open anyone's rig, though the admin can replace anyone's token.

@@ -8,7 +8,7 @@ It keeps its data in Postgres 14 or later. This builds it and serves it at http:
     export ADMIN_TOKEN=$(openssl rand -hex 16)
     stet run
 
-`stet release` writes a build to out/, which takes `DATABASE_URL`, `ADMIN_TOKEN`, and optionally `HOST`, `PORT` and `HOSTS` (the names that it answers to). Several copies can share one database.
+`stet release` writes a build to out/, which takes `DATABASE_URL`, `ADMIN_TOKEN`, and optionally `HOST`, `PORT` and `HOSTS` (the names that it answers to). Several copies can share one database. Outside a container, also set `STET_MEMORY`, as in `STET_MEMORY=1G`, or a flood of requests can use the whole machine's memory.
 
 ## A first check
 In a shell with the same `ADMIN_TOKEN`, on a new database, so that the ids count from 1:
@@ -118,7 +118,7 @@ The proofs don't see what a SQL statement does, or how a route turns its answer 
 - Retries, a restart and callers who race.
 - That only a rig's crew can reach it and only its streamer can approve, on every route of a rig.
 - That another streamer gets the same replies whether or not a rig's names, privacy, mutes and approval have changed. That leaves out how long a reply takes, and gaps in ids (NOTES.md).
-- Rigs at the quotas, through the built server. The hardest that we tried take about 0.2 s for one scene's report.
+- Rigs at the quotas, through the built server. The hardest that we tried by hand, a ring of 199 microphones, takes about 0.4 s for one scene's report, and 7 s for a page of the rig's.
 
 These are checked as it runs. The database checks the quotas, and that connections, mutes and approvals stay within their rig. The checker refuses points or connections that aren't in order of id, which the proofs rely on.
 
