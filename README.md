@@ -42,6 +42,8 @@ call GET $RIG/report            # approved
 ## Describing a rig
 A *rig* is one streamer's whole setup. It has *points*, joined by one-way *connections* that each have a `delay_ms`. A *scene* mutes some of the connections, and has a `picture_delay_ms`, which is how long its picture takes to reach the broadcast.
 
+A scene also shows its `needs`. Each says that the listener `to` must hear the source `from`, or must not, according to `heard`.
+
 | A point's `kind` | What it is |
 |-|-|
 | `microphone` | A voice |
@@ -87,6 +89,7 @@ Send a token as `Authorization: Bearer …`. A rig's streamer and helpers may ca
 | `GET`, `POST /rigs/:rig/scenes` | `name`, `picture_delay_ms`, and optionally `muted`, a list of connections |
 | `GET`, `PATCH`, `DELETE /rigs/:rig/scenes/:id` | `name`, `picture_delay_ms` |
 | `PUT`, `DELETE /rigs/:rig/scenes/:id/mutes/:connection` | |
+| `PUT`, `DELETE /rigs/:rig/scenes/:id/needs/:from/:to` | `heard`. `from` has to be a source, and `to` another point that's a listener |
 | `GET /rigs/:rig/scenes/:id/report` | |
 | `GET /rigs/:rig/scenes/:id/paths?from=1&to=4` | The ten earliest `paths` between two points, and `has_more` |
 | `PUT`, `DELETE /rigs/:rig/scenes/:id/approval` | `fingerprint`. The streamer only. A refusal is a 409 whose `code` is `leak`, `echo` or `changed` |
@@ -120,6 +123,6 @@ The proofs don't see what a SQL statement does, or how a route turns its answer 
 - That another streamer gets the same replies whether or not a rig's names, privacy, mutes and approval have changed. That leaves out how long a reply takes, and gaps in ids (NOTES.md).
 - Rigs at the quotas, through the built server. The hardest that we tried by hand, a ring of 199 microphones, takes about 0.4 s for one scene's report, and 7 s for a page of the rig's.
 
-These are checked as it runs. The database checks the quotas, and that connections, mutes and approvals stay within their rig. The checker refuses points or connections that aren't in order of id, which the proofs rely on.
+These are checked as it runs. The database checks the quotas, and that connections, mutes, needs and approvals stay within their rig. The checker refuses points or connections that aren't in order of id, which the proofs rely on.
 
 The service only knows what's recorded: it doesn't listen to the real sound.

@@ -207,6 +207,15 @@ Mutes is tables.OfTenant {
 
 pub fn Member.mutes(self) -> sql.Writable<Mutes> { Mutes.writable(@rig) }
 
+pub type Needs {}
+
+Needs is tables.OfTenant {
+  name = "need"
+  tenant_column = "rig_id"
+}
+
+pub fn Member.needs(self) -> sql.Writable<Needs> { Needs.writable(@rig) }
+
 // ## Approvals
 // The crew can read them, and only these two functions write them.
 

@@ -117,7 +117,7 @@ fn report_on_rig(member: Member, request: http.Request, paging: owned.Wanted<20>
   (wiring, page, saved) = db.snapshot(
     tx => (
       load_wiring(member, edit tx),
-      tx.page<Scene>(scenes.with_mutes(member), "id", paging.page()),
+      tx.page<Scene>(scenes.with_mutes_and_needs(member), "id", paging.page()),
       tx.all<SavedApproval>("select * from {member.approvals()}"),
     )
   )

@@ -110,5 +110,28 @@ pub Migrations is db.Schema {
           foreign key (rig_id, scene_id) references scene (rig_id, id) on delete cascade)
         """,
     ),
+    db.step(
+      "create_need",
+      """
+        create table need (
+          rig_id text not null,
+          scene_id bigint not null,
+          from_id bigint not null,
+          to_id bigint not null,
+          heard boolean not null,
+          primary key (rig_id, scene_id, from_id, to_id),
+          foreign key (rig_id, scene_id) references scene (rig_id, id) on delete cascade,
+          foreign key (rig_id, from_id) references point (rig_id, id) on delete cascade,
+          foreign key (rig_id, to_id) references point (rig_id, id) on delete cascade);
+        create index need_by_source on need (rig_id, from_id);
+        create index need_by_listener on need (rig_id, to_id)
+        """,
+    ),
+    db_rules.always(
+      "need_quota",
+      "scene",
+      "(select count(*) from need where rig_id = scene.rig_id and scene_id = scene.id) <= 200",
+      message: "A scene can have at most 200 needs.",
+    ),
   ]
 }

@@ -18,6 +18,7 @@ import ./checks
 import ./scenes
 import ./connections
 import ./points
+import ./needs
 
 // Whichever route saves an approval, it's for that scene's own routing, which was loaded in the
 // same transaction and has no leak and no echo.
@@ -33,6 +34,7 @@ fn add_routes(edit router: http.Router<Text>) {
   points.add_routes(edit router)
   connections.add_routes(edit router)
   scenes.add_routes(edit router)
+  needs.add_routes(edit router)
   checks.add_routes(edit router)
   router.health("/healthz", () => true)
 }

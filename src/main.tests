@@ -336,8 +336,8 @@ test "each scene has its own mutes, which go when their connection does" {
     expect show.helper.delete("{show.rig}/connections/{show.talkback_to_desk}").status() == 204
     expect show.helper.patch(pause, `{"name":"Break"}`).status() == 200
     expect show.streamer.get("{show.rig}/scenes").body
-      == `[{"id":1,"name":"Talk","picture_delay_ms":120,"muted":[]},`
-        + `{"id":2,"name":"Break","picture_delay_ms":120,"muted":[5]}]`
+      == `[{"id":1,"name":"Talk","picture_delay_ms":120,"muted":[],"needs":[]},`
+        + `{"id":2,"name":"Break","picture_delay_ms":120,"muted":[5],"needs":[]}]`
     expect show.helper.delete(pause).status() == 204 and show.helper.get(pause).status() == 404
   })
 }
@@ -357,16 +357,19 @@ test "deleting a rig deletes all that's in it" {
   with_server(() => {
     show = add_show()
     expect approve(show.streamer, show.add_safe_scene("Talk")).status() == 204
+    pause = show.add_safe_scene("Pause")
+    expect set_need(show.helper, pause, show.mic, show.stream, false).status() == 204
     expect show.streamer.delete(show.rig).status() == 204
     expect test_db.rows("""
       select rig_id from point union select rig_id from connection union select rig_id from scene
       union select rig_id from mute union select rig_id from approval union select tenant from st_seat
+      union select rig_id from need
       """)
       .is_empty()
   })
 }
 
-test "the database itself keeps connections, mutes and approvals within their rig" {
+test "the database itself keeps connections, mutes, needs and approvals within their rig" {
   with_server(() => {
     show = add_show()
     other_rig = add_rig(show.streamer, "Laptop")
@@ -390,6 +393,12 @@ test "the database itself keeps connections, mutes and approvals within their ri
       expect db.execute(
         "insert into approval select rig_id, 1, '' from point where id = 1"
       ) fails error.Error { status: 409, .. }
+
+      for (rig_of_point, from, to) in [(6, 1, 6), (6, 6, 1), (1, 1, 5)] {
+        expect db.execute(
+          "insert into need select rig_id, 1, {from}, {to}, true from point where id = {rig_of_point}"
+        ) fails error.Error { status: 409, .. }
+      }
     }
   })
 }
@@ -872,6 +881,133 @@ test "the server agrees with the model through every kind of action" {
   ])
 }
 
+// ## Needs
+
+fn set_need(client: TestClient, scene: Str, from: Int, to: Int, heard: Bool) -> Reply {
+  client.put("{scene}/needs/{from}/{to}", json.object().put("heard", heard).finish())
+}
+
+// A gaming stream with a guest. It's the first rig in its database, so its ids count from 1.
+data Studio { streamer: TestClient, helper: TestClient, rig: Text }
+
+table Spot | kind: Str    | id: Int {
+  mic      | "microphone" | 1
+  team     | "playback"   | 2
+  game     | "playback"   | 3
+  bo       | "guest"      | 4
+  pc       | "mixer"      | 5
+  desk     | "mixer"      | 6
+  send     | "mixer"      | 7
+  cans     | "headphones" | 8
+  stream   | "broadcast"  | 9
+}
+
+fn add_studio() -> Studio {
+  streamer = add_account("ann")
+  rig = add_rig(streamer)
+  for spot in Spot.all {
+    expect add_point(streamer, rig, spot.name, spot.kind, is_private: spot is :team) == spot.id
+  }
+
+  links: List<(Spot, Spot)> = [
+    (:game, :pc),      // 1
+    (:team, :pc),      // 2
+    (:pc, :desk),      // 3
+    (:mic, :desk),     // 4
+    (:bo, :desk),      // 5
+    (:desk, :stream),  // 6
+    (:desk, :send),    // 7
+    (:mic, :send),     // 8
+    (:send, :bo),      // 9
+    (:team, :cans),    // 10
+    (:desk, :cans),    // 11
+  ]
+  for at, (from, to) in links { expect connect(streamer, rig, from.id, to.id, 10) == at + 1 }
+  Studio { streamer, helper: add_helper(streamer, rig, "cy"), rig }
+}
+
+fn Studio.add_scene(self, name: Str, muted: [Int] = []) -> Text {
+  add_scene(@helper, @rig, name, muted)
+}
+
+fn Studio.need(self, scene: Str, from: Spot, to: Spot, heard: Bool) {
+  expect set_need(@helper, scene, from.id, to.id, heard).status() == 204
+}
+
+test "each scene has its own needs, in order, which go when one of their points does" {
+  with_server(() => {
+    studio = add_studio()
+    (helper, talk, pause) = (studio.helper, studio.add_scene("Talk"), studio.add_scene("Pause"))
+    studio.need(talk, :game, :bo, heard: true)
+    studio.need(talk, :mic, :stream, heard: false)
+    studio.need(talk, :mic, :cans, heard: false)
+    studio.need(talk, :mic, :stream, heard: true)
+    expect helper.get(talk).json_at("needs")
+      == `[{"from":1,"to":8,"heard":false},{"from":1,"to":9,"heard":true},`
+        + `{"from":3,"to":4,"heard":true}]`
+    expect helper.get(pause).json_at("needs") == "[]"
+    expect helper.delete("{pause}/needs/1/8").status() == 404
+    expect helper.delete("{talk}/needs/1/8").status() == 204
+    expect helper.delete("{talk}/needs/1/8").status() == 404
+
+    for id in [1, 6] { _ = helper.delete("{studio.rig}/connections/{id}") }
+    expect helper.delete("{studio.rig}/points/{Spot.game.id}").status() == 204
+    expect helper.get(talk).json_at("needs") == `[{"from":1,"to":9,"heard":true}]`
+    expect helper.delete("{studio.rig}/points/{Spot.stream.id}").status() == 204
+    expect helper.get(talk).json_at("needs") == "[]"
+  })
+}
+
+test "a need pairs one of the rig's sources with another point that's one of its listeners" {
+  with_server(() => {
+    studio = add_studio()
+    (ann, talk) = (studio.streamer, studio.add_scene("Talk"))
+    other_rig = add_rig(ann, "Laptop")
+    elsewhere = add_point(ann, other_rig, "Guest", "guest")
+    for (from, to, status) in [
+      (Spot.desk.id, Spot.stream.id, 400),
+      (Spot.mic.id, Spot.desk.id, 400),
+      (Spot.bo.id, Spot.bo.id, 400),
+      (elsewhere, Spot.stream.id, 404),
+      (Spot.mic.id, elsewhere, 404),
+      (Spot.desk.id, elsewhere, 404),
+    ] {
+      expect set_need(ann, talk, from, to, true).status() == status
+      expect ann.delete("{talk}/needs/{from}/{to}").status() == 404
+    }
+
+    for body in [`{}`, `{"heard":null}`, `{"heard":"yes"}`] {
+      expect ann.put("{talk}/needs/1/9", body).status() == 400
+    }
+
+    _ = add_scene(ann, other_rig, "Talk")
+    expect set_need(ann, "{studio.rig}/scenes/2", 1, 9, true).status() == 404
+    expect ann.get(talk).json_at("needs") == "[]"
+  })
+}
+
+test "a scene's 201st need is refused, even if several are set at once" {
+  with_server(() => {
+    ann = add_account("ann")
+    rig = add_rig(ann)
+    for n in 1..=15 { _ = add_point(ann, rig, "Guest {n}", "guest") }
+    (talk, pause) = (add_scene(ann, rig, "Talk"), add_scene(ann, rig, "Pause"))
+    with Db = test_db.of_scene() {
+      expect db.execute("""
+        insert into need select a.rig_id, 1, a.id, b.id, true from point a, point b
+        where a.id <> b.id order by a.id, b.id limit 199
+        """)
+        == 199
+    }
+
+    statuses = tasks.map_index(3, at => set_need(ann, talk, 15, 10 + at, true).status())
+    expect statuses.sorted() == [204, 409, 409]
+    expect set_need(ann, talk, 1, 2, false).status() == 204  // This replaces one.
+    expect set_need(ann, pause, 15, 14, true).status() == 204
+    expect ann.get(talk).int_at("needs.size") == 200
+  })
+}
+
 // ## Paths
 
 test "the paths between two points are listed earliest first, up to ten" {
@@ -907,6 +1043,7 @@ fn set_up_crew(name: Str) -> Customer {
   _ = add_point(show.helper, show.rig, "Unconnected", "headphones")
   _ = show.helper.get("{talk}/paths?from={show.mic}&to={show.stream}")
   _ = show.helper.put("{talk}/mutes/{show.desk_to_guest}", "")
+  _ = set_need(show.helper, talk, show.mic, show.stream, true)
   _ = show.add_safe_scene("Pause of {name}")
   next_scene = show.helper.get("{show.rig}/report?limit=1").text_at("next")
   _ = show.helper.get("{show.rig}/report?after={next_scene}")
@@ -961,6 +1098,7 @@ test "no reply to another streamer depends on what's in a rig" {
       ("PATCH", "connections/1", `{"delay_ms":2}`),
       ("PATCH", "scenes/1", `{"name":"Whisper"}`),
       ("PUT", "scenes/1/mutes/1", ""),
+      ("PUT", "scenes/1/needs/1/1", `{"heard":true}`),
       ("PUT", "scenes/1/approval", `{"fingerprint":""}`),
     ] {
       expect bo.call(method, "{own_rig}/{path}", body).status() == 404

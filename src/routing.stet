@@ -39,6 +39,9 @@ pub Connection is Row {
   to as "to_id"
 }
 
+// The listener `to` must hear the source `from`, or must not.
+pub data Need is Json { from: Int, to: Int, heard: Bool }
+
 // One scene's view of a rig. Its lists are in order of id, so that none has an id twice, and one
 // routing always has the same fingerprint.
 pub data Routing {

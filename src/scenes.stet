@@ -9,7 +9,7 @@ import server/row_ids { Id }
 import server/verbs { Verbs }
 import ./access { Member, Scenes }
 import ./names { Name }
-import ./routing { Delay }
+import ./routing { Delay, Need }
 
 pub fn add_routes(edit router: http.Router<Text>) {
   router.query("GET /rigs/:rig/scenes", list)
@@ -26,22 +26,27 @@ pub data Scene is Json, Row {
   name: Text,
   picture_delay_ms: Delay,
   muted: List<Int>,
+  needs: json.AsText<List<Need>>,
 }
 
-pub fn with_mutes(member: Member) -> sql.Rows<Scene> {
+pub fn with_mutes_and_needs(member: Member) -> sql.Rows<Scene> {
   """
     select id, name, picture_delay_ms,
-      array(select mute.connection_id from {member.mutes()} where mute.scene_id = scene.id order by 1) as muted
+      array(select mute.connection_id from {member.mutes()} where mute.scene_id = scene.id order by 1) as muted,
+      array_to_json(array(
+        select json_build_object('from', need.from_id, 'to', need.to_id, 'heard', need.heard)
+        from {member.needs()} where need.scene_id = scene.id order by need.from_id, need.to_id
+      )) as needs
     from {member.scenes()}
     """
 }
 
 fn list(member: Member, edit tx: Tx) -> List<Scene> {
-  tx.all<Scene>("select * from {with_mutes(member)} order by id")
+  tx.all<Scene>("select * from {with_mutes_and_needs(member)} order by id")
 }
 
 pub fn find(member: Member, edit tx: Tx, id: Int) -> Scene {
-  error.found(tx.find<Scene>(with_mutes(member), id))
+  error.found(tx.find<Scene>(with_mutes_and_needs(member), id))
 }
 
 data NewScene is Json { name: Name, picture_delay_ms: Delay, muted: List<Int> = [] }
