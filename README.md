@@ -1,6 +1,6 @@
 # Stream Audio Paths
 
-An HTTP service that checks a streamer's audio routing, scene by scene. It follows every source to the headphones, guests and audience. It reports leaks, echoes, loops and doubled voices, and works out the delays that line up each voice with the picture. It won't approve a scene in which a private source reaches the broadcast, or a guest hears their own voice come back.
+An HTTP service that checks a streamer's audio routing, scene by scene. It follows every source to the headphones, guests and audience. It reports leaks, echoes, loops and doubled voices, and works out the delays that line up each voice with the picture. It won't approve a scene in which a private source reaches the broadcast, a guest hears their own voice come back, or one of the scene's needs is unmet.
 
 ## Running it
 It keeps its data in Postgres 14 or later. This builds it and serves it at http://127.0.0.1:8080, on a development database:
@@ -58,10 +58,12 @@ The first three are sources, and have to say whether they're private (`is_privat
 ## A scene's report
 | Field | What it has |
 |-|-|
-| `status` | `blocked` if there's a leak or an echo. Otherwise `approved`, `lapsed` if the routing has changed since it was approved, or `ready` |
+| `status` | `blocked` if there's a leak, an echo, or an unwanted or missing sound. Otherwise `approved`, `lapsed` if the routing or the needs have changed since it was approved, or `ready` |
 | `fingerprint` | What to send to approve this routing |
 | `leaks` | For each private source that's on air, its earliest path to a broadcast |
 | `echoes` | For each guest who hears themselves, the earliest path that brings their voice back |
+| `unwanted` | For each pair that must not be heard but is, its earliest path |
+| `missing` | The `from` and `to` of each pair that must be heard but isn't |
 | `loops` | Enough feedback loops to pass through every point that's on one |
 | `arrivals` | For each source and each listener who hears it, the `delay_ms` of the earliest path, and the `again_ms` of the next if there is one |
 | `doubled` | The arrivals that come by more than one path |
@@ -92,17 +94,18 @@ Send a token as `Authorization: Bearer …`. A rig's streamer and helpers may ca
 | `PUT`, `DELETE /rigs/:rig/scenes/:id/needs/:from/:to` | `heard`. `from` has to be a source, and `to` another point that's a listener |
 | `GET /rigs/:rig/scenes/:id/report` | |
 | `GET /rigs/:rig/scenes/:id/paths?from=1&to=4` | The ten earliest `paths` between two points, and `has_more` |
-| `PUT`, `DELETE /rigs/:rig/scenes/:id/approval` | `fingerprint`. The streamer only. A refusal is a 409 whose `code` is `leak`, `echo` or `changed` |
+| `PUT`, `DELETE /rigs/:rig/scenes/:id/approval` | `fingerprint`. The streamer only. A refusal is a 409 whose `code` is the first that applies of `leak`, `echo`, `unwanted`, `missing` and `changed` |
 | `GET /rigs/:rig/report` | Every scene's status and how many faults it has, in pages of 20 |
 | `GET /healthz` | Anyone |
 
 ## What's proved, and what's tested
-These are proved for any points, connections and mutes that the checker is given:
-- A scene is reported as blocked, and can't be approved, exactly when a private source can reach a broadcast or a guest's voice can return to that guest. Any other scene can be approved with its current fingerprint, and with no other. A refusal gives the true reason, and a leak comes before an echo.
-- Such a safe scene is `ready` if it has no approval, `approved` if its fingerprint is the one that was approved, and otherwise `lapsed`.
-- Two routings that differ only in muted connections have the same fingerprint. Names aren't part of it. Any other difference in their points, live connections or picture delays gives another, barring a collision of SHA-256.
+These are proved for any points, connections, mutes and needs that the checker is given:
+- A scene is reported as blocked, and can't be approved, exactly when a private source can reach a broadcast, a guest's voice can return to that guest, or a need is unmet. Any other scene can be approved with its current fingerprint, and with no other. A refusal gives the true reason, and the first that applies.
+- A scene that isn't blocked is `ready` if it has no approval, `approved` if its fingerprint is the one that was approved, and otherwise `lapsed`.
+- Two routings that differ only in muted connections have the same fingerprint. Names aren't part of it. Any other difference in their points, live connections, needs or picture delays gives another, barring a collision of SHA-256.
 - Every path that's shown is real, uses no muted connection, and has a delay that's the exact sum of its steps.
 - The leaks are just the private sources that are on air, and the echoes just the guests who hear themselves. Each is listed once, by its earliest path.
+- The `unwanted` are just the pairs that must not be heard but are, each by its earliest path, and the `missing` just those that must be heard but aren't. Each is listed once.
 - Every point on a loop is on one that's listed. No loop is listed twice, and none passes a guest.
 - There's one arrival for each source and each listener who can hear it, with the delay of its quickest path, and there are no others.
 - An arrival has an `again_ms`, and is among the `doubled`, exactly when it has two different paths. `again_ms` is the delay of the second quickest. A voice's `is_doubled` is true in just the same case.
@@ -110,19 +113,19 @@ These are proved for any points, connections and mutes that the checker is given
 - There's one lip-sync plan for each broadcast and no other, and each voice that reaches it is either timed by its own path or listed as `bleed_only`, once. With the plan's delays, each own path meets its picture. No delay is negative, and the picture waits no longer than it has to.
 
 These are proved for any rows that the database returns:
-- A scene's routing is built from the mutes and picture delay that were read for it. In a rig's report, a scene is only `approved` or `lapsed` by an approval that has its id, according to whether that has its fingerprint.
-- Whichever route saves an approval, through `save_approval`, has loaded that scene in the same transaction, found no leak and no echo, and saves that routing's fingerprint. The route that approves only saves the fingerprint that the streamer sent, and only for the scene in its path.
+- A scene's routing is built from the mutes, needs and picture delay that were read for it. In a rig's report, a scene is only `approved` or `lapsed` by an approval that has its id, according to whether that has its fingerprint.
+- Whichever route saves an approval, through `save_approval`, has loaded that scene in the same transaction, found no leak, no echo and no unmet need, and saves that routing's fingerprint. The route that approves only saves the fingerprint that the streamer sent, and only for the scene in its path.
 
 The proofs don't see what a SQL statement does, or how a route turns its answer into a reply. They cover calls that return, and not one that runs out of time or memory. So these are only tested:
 - That the rows which are read are the ones saved for that scene, and that the routes for reports and paths hand them to the checker unchanged. Generated changes to a rig go to both the server and a plain model, and every scene's report and summary is compared after each.
 - That a plan's voices are heard with the picture once its delays are really added to the rig.
 - The counts in a rig's report, and the JSON of the replies.
-- That fingerprints stay the same from one release to the next. Two known ones are pinned.
+- That fingerprints stay the same from one release to the next. Three known ones are pinned.
 - Retries, a restart and callers who race.
 - That only a rig's crew can reach it and only its streamer can approve, on every route of a rig.
 - That another streamer gets the same replies whether or not a rig's names, privacy, mutes and approval have changed. That leaves out how long a reply takes, and gaps in ids (NOTES.md).
 - Rigs at the quotas, through the built server. The hardest that we tried by hand, a ring of 199 microphones, takes about 0.4 s for one scene's report, and 7 s for a page of the rig's.
 
-These are checked as it runs. The database checks the quotas, and that connections, mutes, needs and approvals stay within their rig. The checker refuses points or connections that aren't in order of id, which the proofs rely on.
+These are checked as it runs. The database checks the quotas, and that connections, mutes, needs and approvals stay within their rig. The checker refuses points, connections or needs that aren't in order of id, which the proofs rely on.
 
 The service only knows what's recorded: it doesn't listen to the real sound.

@@ -36,9 +36,10 @@ fn load_wiring(member: Member, edit tx: Tx) -> Wiring {
   }
 }
 
-// Whether a routing has this scene's own mutes and picture.
+// Whether a routing has this scene's own mutes, needs and picture.
 spec fn is_view_of(scene: Scene, routing: Routing) -> Bool {
   routing.picture_delay_ms == scene.picture_delay_ms
+    and routing.needs == scene.needs.value
     and every id: Int { routing.muted.has(id) == scene.muted.has(id) }
 }
 
@@ -52,6 +53,7 @@ fn Wiring.in_scene(self, scene: Scene) -> Routing {
     connections: @connections,
     muted: Set.of(scene.muted),
     picture_delay_ms: scene.picture_delay_ms,
+    needs: scene.needs.value,
   }
 }
 
@@ -75,6 +77,8 @@ data Summary is Json {
   status: Status,
   leaks: Int,
   echoes: Int,
+  unwanted: Int,
+  missing: Int,
   loops: Int,
   doubled: Int,
 }
@@ -85,9 +89,9 @@ data SavedApproval is Row { scene_id: Int, fingerprint: Text }
 fn summarize(wiring: Wiring, scene: Scene, saved: [SavedApproval]) -> Summary {
   spec routing = wiring.in_scene(scene)
   claim result.id == scene.id.value
-  claim (result.status is :blocked) == not routing.is_safe()
+  claim (result.status is :blocked) == not routing.is_clear()
   claim (result.status is :ready)
-    == (routing.is_safe() and every each in saved { each.scene_id != result.id })
+    == (routing.is_clear() and every each in saved { each.scene_id != result.id })
   claim if result.status is :approved {
     any each in saved {
       each.scene_id == result.id and each.fingerprint == fingerprint_of(routing)
@@ -108,6 +112,8 @@ fn summarize(wiring: Wiring, scene: Scene, saved: [SavedApproval]) -> Summary {
     status: found.status,
     leaks: found.leaks.size,
     echoes: found.echoes.size,
+    unwanted: found.unwanted.size,
+    missing: found.missing.size,
     loops: found.loops.size,
     doubled: found.doubled.size,
   }
@@ -167,6 +173,8 @@ fn refused(refusal: Refusal) -> error.Error {
   match refusal {
     :leak => error.conflict("A private source reaches the broadcast.", code: "leak")
     :echo => error.conflict("A guest's voice returns to that guest.", code: "echo")
+    :unwanted => error.conflict("A listener hears a source that they must not.", code: "unwanted")
+    :missing => error.conflict("A listener doesn't hear a source that they must.", code: "missing")
     :changed => error.conflict("The scene has changed since that report.", code: "changed")
   }
 }

@@ -1,5 +1,8 @@
-// Finds a scene's leaks, echoes and loops. Each comes with a path, which shows what could be muted.
-import ./routing { Connection, Path, Routing, ids_are_distinct, total_delay }
+// Finds a scene's leaks, echoes, loops and unmet needs. A sound that's at fault comes with a path,
+// which shows what could be muted.
+import ./routing {
+  Connection, Pair, Path, Routing, ids_are_distinct, needs_are_distinct, total_delay,
+}
 import ./tracing { Tracer }
 
 // For each private source that's on air, its earliest path to a broadcast.
@@ -37,7 +40,7 @@ pub fn echoes(tracer: Tracer) -> List<Path> {
       any done in tracer.routing.points[..at] { done.id == path.from }
     }
 
-    if point.kind is :guest and way_back(tracer, point.id) is some(path) { found.push(path) }
+    if point.kind is :guest and way(tracer, point.id, point.id) is some(path) { found.push(path) }
   }
 
   found
@@ -52,17 +55,47 @@ pub fn loops(tracer: Tracer) -> List<Path> {
   var found = List<Path>()
   for point in tracer.routing.points {
     if point.kind is :guest or found.any(path => path.passes(point.id)) { continue }
-    if way_back(tracer, point.id) is some(path) { found.push(path) }
+    if way(tracer, point.id, point.id) is some(path) { found.push(path) }
   }
 
   found
 }
 
-fn way_back(tracer: Tracer, point: Int) -> Path? {
-  claim (result is not none) == tracer.routing.reaches(point, point)
-  claim if result is some(path) { path.from == point and is_first_back(tracer.routing, path) }
+// For each pair that must not be heard but is, its earliest path.
+pub fn unwanted(tracer: Tracer) -> List<Path> {
+  claim are_unwanted_in(tracer.routing, result)
+  claim result.is_empty() == not tracer.routing.has_unwanted()
 
-  tracer.follow(point, 1).first_where(path => path.to == point)
+  proof needs_are_distinct(tracer.routing)
+  var found = List<Path>()
+  for at, need in tracer.routing.needs {
+    invariant every path in found {
+      any done in tracer.routing.needs[..at] { done.from == path.from and done.to == path.to }
+    }
+
+    if not need.heard and way(tracer, need.from, need.to) is some(path) { found.push(path) }
+  }
+
+  found
+}
+
+// The pairs that must be heard but aren't.
+pub fn missing(tracer: Tracer) -> List<Pair> {
+  claim are_missing_in(tracer.routing, result)
+  claim result.is_empty() == not tracer.routing.has_missing()
+
+  tracer.routing.needs
+    .filter(need => need.heard and way(tracer, need.from, need.to) is none)
+    .map(need => Pair { from: need.from, to: need.to })
+}
+
+fn way(tracer: Tracer, from: Int, to: Int) -> Path? {
+  claim (result is not none) == tracer.routing.reaches(from, to)
+  claim if result is some(path) {
+    path.from == from and path.to == to and is_earliest(tracer.routing, path)
+  }
+
+  tracer.follow(from, 1).first_where(path => path.to == to)
 }
 
 // ## What's proved of each list
@@ -80,11 +113,13 @@ pub spec fn is_first_on_air(scene: Routing, path: Path) -> Bool {
   }
 }
 
+pub spec fn is_earliest(scene: Routing, path: Path) -> Bool {
+  scene.has_path(path) and scene.first_arrives(path.from, path.to, path.delay_ms)
+}
+
 // Whether this path returns to where it began, and no other does so sooner.
 pub spec fn is_first_back(scene: Routing, path: Path) -> Bool {
-  scene.has_path(path)
-    and path.to == path.from
-    and scene.first_arrives(path.from, path.from, path.delay_ms)
+  path.to == path.from and is_earliest(scene, path)
 }
 
 pub spec fn are_leaks_of(scene: Routing, paths: [Path]) -> Bool {
@@ -104,6 +139,33 @@ pub spec fn are_echoes_of(scene: Routing, paths: [Path]) -> Bool {
     and every point in scene.points {
       if point.kind is :guest and scene.reaches(point.id, point.id) {
         paths.any(path => path.from == point.id)
+      }
+    }
+}
+
+pub spec fn are_unwanted_in(scene: Routing, paths: [Path]) -> Bool {
+  (every path in paths {
+    is_earliest(scene, path) and any need in scene.needs {
+      not need.heard and need.from == path.from and need.to == path.to
+    }
+  })
+    and paths.all_distinct(path => (path.from, path.to))
+    and every need in scene.needs {
+      if not need.heard and scene.reaches(need.from, need.to) {
+        paths.any(path => path.from == need.from and path.to == need.to)
+      }
+    }
+}
+
+pub spec fn are_missing_in(scene: Routing, pairs: [Pair]) -> Bool {
+  (every pair in pairs {
+    not scene.reaches(pair.from, pair.to)
+      and any need in scene.needs { need.heard and need.from == pair.from and need.to == pair.to }
+  })
+    and pairs.all_distinct(pair => (pair.from, pair.to))
+    and every need in scene.needs {
+      if need.heard and not scene.reaches(need.from, need.to) {
+        pairs.any(pair => pair.from == need.from and pair.to == need.to)
       }
     }
 }

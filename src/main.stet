@@ -21,10 +21,10 @@ import ./points
 import ./needs
 
 // Whichever route saves an approval, it's for that scene's own routing, which was loaded in the
-// same transaction and has no leak and no echo.
+// same transaction and has no leak, no echo and no unmet need.
 claim before access.Streamer.save_approval(_, _, scene_id, granted) inside db.change {
   any checks.load_routing(_, _, id) returned scene {
-    id == scene_id and scene.is_safe() and granted.fingerprint == approval.fingerprint_of(scene)
+    id == scene_id and scene.is_clear() and granted.fingerprint == approval.fingerprint_of(scene)
   }
 }
 

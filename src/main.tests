@@ -589,6 +589,7 @@ test "an approval that an earlier release saved still counts" {
     }
 
     expect status_of(show.helper, talk) == "approved"
+    expect show.helper.get(talk).json_at("needs") == "[]"
   })
 }
 
@@ -624,9 +625,12 @@ test "a rig's report sums up each of its scenes" {
     _ = approve(show.streamer, show.add_safe_scene("Talk"))
     _ = show.add_safe_scene("Spare")
     expect show.helper.get("{show.rig}/report").json_at("items")
-      == `[{"id":1,"name":"Open","status":"blocked","leaks":1,"echoes":0,"loops":0,"doubled":1},`
-        + `{"id":2,"name":"Talk","status":"approved","leaks":0,"echoes":0,"loops":0,"doubled":1},`
-        + `{"id":3,"name":"Spare","status":"ready","leaks":0,"echoes":0,"loops":0,"doubled":1}]`
+      == `[{"id":1,"name":"Open","status":"blocked","leaks":1,"echoes":0,`
+        + `"unwanted":0,"missing":0,"loops":0,"doubled":1},`
+        + `{"id":2,"name":"Talk","status":"approved","leaks":0,"echoes":0,`
+        + `"unwanted":0,"missing":0,"loops":0,"doubled":1},`
+        + `{"id":3,"name":"Spare","status":"ready","leaks":0,"echoes":0,`
+        + `"unwanted":0,"missing":0,"loops":0,"doubled":1}]`
     next = show.helper.get("{show.rig}/report?limit=2").text_at("next")
     expect show.helper.get("{show.rig}/report?after={next}").text_at("items.0.name") == "Spare"
   })
@@ -656,11 +660,16 @@ test "a rig's report counts each scene's own faults, and uses its own approval" 
     expect approve(show.streamer, add_scene(helper, rig, "Talk", muted: safe + rings[1..])).status()
       == 204
     expect helper.get("{rig}/report").json_at("items")
-      == `[{"id":1,"name":"Open","status":"blocked","leaks":1,"echoes":2,"loops":3,"doubled":4},`
-        + `{"id":2,"name":"Echo","status":"blocked","leaks":0,"echoes":1,"loops":0,"doubled":0},`
-        + `{"id":3,"name":"Lapsed","status":"lapsed","leaks":0,"echoes":0,"loops":1,"doubled":0},`
-        + `{"id":4,"name":"Twin","status":"ready","leaks":0,"echoes":0,"loops":1,"doubled":0},`
-        + `{"id":5,"name":"Talk","status":"approved","leaks":0,"echoes":0,"loops":1,"doubled":0}]`
+      == `[{"id":1,"name":"Open","status":"blocked","leaks":1,"echoes":2,`
+        + `"unwanted":0,"missing":0,"loops":3,"doubled":4},`
+        + `{"id":2,"name":"Echo","status":"blocked","leaks":0,"echoes":1,`
+        + `"unwanted":0,"missing":0,"loops":0,"doubled":0},`
+        + `{"id":3,"name":"Lapsed","status":"lapsed","leaks":0,"echoes":0,`
+        + `"unwanted":0,"missing":0,"loops":1,"doubled":0},`
+        + `{"id":4,"name":"Twin","status":"ready","leaks":0,"echoes":0,`
+        + `"unwanted":0,"missing":0,"loops":1,"doubled":0},`
+        + `{"id":5,"name":"Talk","status":"approved","leaks":0,"echoes":0,`
+        + `"unwanted":0,"missing":0,"loops":1,"doubled":0}]`
   })
 }
 
@@ -669,12 +678,15 @@ test "a rig's report counts each scene's own faults, and uses its own approval" 
 type SceneAt = Int where 0 <= it < 4
 type CableAt = Int where 0 <= it < 8  // This wraps round if there are fewer.
 type SourceAt = Int where 0 <= it < 3
+type ListenerAt = Int where it is 2 | 4 | 5
 
 type Action =
   | connect(Place, Place, ShortDelay)
   | disconnect(CableAt)
   | set_delay(CableAt, ShortDelay)
   | toggle_mute(SceneAt, CableAt)
+  | set_need(SceneAt, SourceAt, ListenerAt, Bool)
+  | remove_need(SceneAt, SourceAt, ListenerAt)
   | toggle_private(SourceAt)
   | toggle_mic_picture
   | toggle_spare_point
@@ -753,6 +765,16 @@ fn Mirror.act(edit self, action: Action) {
       method = if toggle(edit @model.scenes[scene].muted, id) { "PUT" } else { "DELETE" }
       expect @client.call(method, "{@scene(scene)}/mutes/{id}", "").status() == 204
     }
+    :set_need(scene, from, to, heard) => {
+      reply = set_need(@client, @scene(scene), @model.points[from], @model.points[to], heard)
+      expect reply.status() == if from == to { 400 } else { 204 }
+      if from != to { @model.scenes[scene].needs[(from, to)] = heard }
+    }
+    :remove_need(scene, from, to) => {
+      expected = if @model.scenes[scene].needs.swap_remove((from, to)) is none { 404 } else { 204 }
+      path = "{@scene(scene)}/needs/{@model.points[from]}/{@model.points[to]}"
+      expect @client.delete(path).status() == expected
+    }
     :toggle_private(at) => {
       is_private = toggle(edit @model.private, at)
       @patch("{@rig}/points/{@model.points[at]}", "is_private", "{is_private}")
@@ -814,6 +836,8 @@ fn Mirror.compare(self) {
       status: found.status.name,
       leaks: found.leaks.map(path => (path.from, path.delay_ms)),
       echoes: found.echoes.map(path => (path.from, path.delay_ms)),
+      unwanted: found.unwanted.map(path => (path.from, path.to, path.delay_ms)),
+      missing: found.missing.map(pair => (pair.from, pair.to)),
       on_loops: @model.points.filter(id => found.loops.any(path => path.passes(id))),
       arrivals: found.arrivals.map(each => (each.from, each.to, each.delay_ms, each.again_ms)),
       voices: found.lip_sync[0].voices.map(
@@ -829,6 +853,8 @@ fn Mirror.compare(self) {
     doubled = expected.arrivals.count(arrival => arrival.3 is not none)
     expect counts
       == [scene.id, expected.leaks.size, expected.echoes.size, found.loops.size, doubled]
+    expect summaries.int_at("items.{at}.unwanted") == expected.unwanted.size
+    expect summaries.int_at("items.{at}.missing") == expected.missing.size
   }
 }
 
@@ -858,6 +884,16 @@ test "the server agrees with the model through every kind of action" {
   compare_after_each([
     :approve(0),
     :withdraw(2),
+    :set_need(1, 0, 5, true),
+    :approve(1),
+    :set_need(1, 2, 4, false),
+    :set_need(1, 0, 4, false),
+    :set_need(1, 1, 4, true),
+    :set_need(1, 0, 2, true),
+    :remove_need(1, 2, 4),
+    :remove_need(1, 0, 4),
+    :remove_need(1, 1, 4),
+    :remove_need(1, 0, 2),
     :connect(0, 5, 3),
     :approve(2),
     :disconnect(6),
@@ -1005,6 +1041,62 @@ test "a scene's 201st need is refused, even if several are set at once" {
     expect set_need(ann, talk, 1, 2, false).status() == 204  // This replaces one.
     expect set_need(ann, pause, 15, 14, true).status() == 204
     expect ann.get(talk).int_at("needs.size") == 200
+  })
+}
+
+test "a sound that must not be heard blocks the scene, and is shown by its earliest path" {
+  with_server(() => {
+    studio = add_studio()
+    away = studio.add_scene("Be right back", muted: [2, 7])
+    studio.need(away, :mic, :stream, heard: false)
+    report = studio.helper.get("{away}/report")
+    expect report.text_at("status") == "blocked" and report.json_at("missing") == "[]"
+    expect report.json_at("unwanted")
+      == `[{"from":1,"to":9,"delay_ms":20,"steps":[`
+        + `{"id":4,"from":1,"to":6,"delay_ms":10},{"id":6,"from":6,"to":9,"delay_ms":10}]}]`
+    refusal = approve(studio.streamer, away)
+    expect refusal.status() == 409 and refusal.text_at("code") == "unwanted"
+  })
+}
+
+test "a missing sound blocks an approved scene, and a need that's met lapses it" {
+  with_server(() => {
+    studio = add_studio()
+    (ann, talk) = (studio.streamer, studio.add_scene("Talk", muted: [2, 4, 7]))
+    expect approve(ann, talk).status() == 204
+    studio.need(talk, :mic, :stream, heard: true)
+    expect status_of(ann, talk) == "blocked"
+    expect ann.get("{talk}/report").json_at("missing") == `[{"from":1,"to":9}]`
+    summary = ann.get("{studio.rig}/report")
+    expect summary.int_at("items.0.missing") == 1 and summary.int_at("items.0.unwanted") == 0
+    refusal = approve(ann, talk)
+    expect refusal.status() == 409 and refusal.text_at("code") == "missing"
+
+    expect ann.delete("{talk}/needs/1/9").status() == 204 and status_of(ann, talk) == "approved"
+    studio.need(talk, :game, :stream, heard: true)
+    expect status_of(ann, talk) == "lapsed"
+  })
+}
+
+test "an approval is refused for the first of leak, echo, unwanted, missing and changed" {
+  with_server(() => {
+    studio = add_studio()
+    (ann, talk) = (studio.streamer, studio.add_scene("Talk", muted: [10, 11]))
+    stale = ann.get("{talk}/report")
+    studio.need(talk, :mic, :stream, heard: false)
+    studio.need(talk, :mic, :cans, heard: true)
+    for (code, method, remedy) in [
+      ("leak", "PUT", "mutes/2"),
+      ("echo", "PUT", "mutes/7"),
+      ("unwanted", "PUT", "mutes/6"),
+      ("missing", "DELETE", "mutes/11"),
+    ] {
+      expect approve_as_seen(ann, talk, stale).text_at("code") == code
+      expect ann.call(method, "{talk}/{remedy}", "").status() == 204
+    }
+
+    expect approve_as_seen(ann, talk, stale).text_at("code") == "changed"
+    expect approve(ann, talk).status() == 204
   })
 }
 

@@ -16,12 +16,14 @@ pub data View {
   mic_picture_ms: Int?,
   spare_point: Int?,
   live: List<Cable>,
+  needs: Map<(Int, Int), Bool>,
   picture_delay_ms: Int,
 }
 
 pub data SavedScene {
   id: Int,
   muted: Set<Int> = Set(),
+  needs: Map<(Int, Int), Bool> = Map(),  // Whether it must be heard, by the places of its ends.
   picture_delay_ms: Int = 120,
   approved: View? = none,
 }
@@ -41,6 +43,7 @@ pub fn Model.view(self, scene: SavedScene) -> View {
     mic_picture_ms: @mic_picture_ms,
     spare_point: @spare_point,
     live: @cables.filter(cable => not scene.muted.has(cable.id)),
+    needs: scene.needs,
     picture_delay_ms: scene.picture_delay_ms,
   }
 }
@@ -51,6 +54,8 @@ pub data Findings {
   status: Text = "",
   leaks: List<(Int, Int)> = [],  // The source, and the delay.
   echoes: List<(Int, Int)> = [],
+  unwanted: List<(Int, Int, Int)> = [],  // From, to, and the delay.
+  missing: List<(Int, Int)> = [],
   on_loops: List<Int> = [],
   arrivals: List<(Int, Int, Int, Int?)> = [],  // From, to, and the first two delays.
   voices: List<(Int, Int, Int)> = [],  // The voice, and the delays of its sound and its picture.
@@ -77,6 +82,12 @@ pub fn Model.findings(self, scene: SavedScene) -> Findings {
 
     if from > guest { continue }
     for to in [guest, 4, stream] {
+      match (scene.needs.get((from, to)), heard[to].first()) {
+        (some(false), some(delay_ms)) => found.unwanted.push((id, @points[to], delay_ms))
+        (some(true), none) => found.missing.push((id, @points[to]))
+        else => {}
+      }
+
       found.arrivals.push((id, @points[to], heard[to].first() else continue, heard[to].get(1)))
     }
 
@@ -91,7 +102,8 @@ pub fn Model.findings(self, scene: SavedScene) -> Findings {
     }
   }
 
-  found.status = if not found.leaks.is_empty() or not found.echoes.is_empty() {
+  faults = found.leaks.size + found.echoes.size + found.unwanted.size + found.missing.size
+  found.status = if faults > 0 {
     "blocked"
   } else if scene.approved is some(approved) {
     if approved == view { "approved" } else { "lapsed" }

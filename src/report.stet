@@ -6,7 +6,7 @@ import ./approval { fingerprint_of }
 import ./arrivals { Arrival, are_doubled_in, is_all_heard }
 import ./faults
 import ./lip_sync { Plan, are_plans_for }
-import ./routing { Connection, Path, Routing, total_delay }
+import ./routing { Connection, Pair, Path, Routing, total_delay }
 import ./tracing { Tracer, are_paths_from, count_by, is_listed, is_trace }
 
 // A scene has `lapsed` if it could be approved, but its last approval was for another routing.
@@ -17,6 +17,8 @@ pub data Report is Json {
   fingerprint: Text,
   leaks: List<Path>,
   echoes: List<Path>,
+  unwanted: List<Path>,
+  missing: List<Pair>,
   loops: List<Path>,
   doubled: List<Arrival>,
   arrivals: List<Arrival>,
@@ -25,12 +27,14 @@ pub data Report is Json {
 
 // `approved` is the fingerprint that was last approved for this scene, if any was.
 pub fn Report.of(scene: Routing, approved: Text?) -> Report {
-  claim (result.status is :blocked) == not scene.is_safe()
-  claim (result.status is :approved) == (scene.is_safe() and approved == fingerprint_of(scene))
-  claim (result.status is :ready) == (scene.is_safe() and approved is none)
+  claim (result.status is :blocked) == not scene.is_clear()
+  claim (result.status is :approved) == (scene.is_clear() and approved == fingerprint_of(scene))
+  claim (result.status is :ready) == (scene.is_clear() and approved is none)
   claim result.fingerprint == fingerprint_of(scene)
   claim faults.are_leaks_of(scene, result.leaks)
   claim faults.are_echoes_of(scene, result.echoes)
+  claim faults.are_unwanted_in(scene, result.unwanted)
+  claim faults.are_missing_in(scene, result.missing)
   claim faults.are_loops_of(scene, result.loops)
   claim is_all_heard(scene, result.arrivals)
   claim are_doubled_in(scene, result.doubled)
@@ -38,17 +42,22 @@ pub fn Report.of(scene: Routing, approved: Text?) -> Report {
 
   tracer = Tracer(scene)
   (leaks, echoes) = (faults.leaks(tracer), faults.echoes(tracer))
+  (unwanted, missing) = (faults.unwanted(tracer), faults.missing(tracer))
+  is_clear = leaks.is_empty() and echoes.is_empty() and unwanted.is_empty() and missing.is_empty()
 
-  // Without this step, the proof needs a long search.
+  // Without these steps, the proof needs a long search.
   prove scene.is_safe() == (leaks.is_empty() and echoes.is_empty())
+  prove scene.is_clear() == is_clear
   heard = arrivals.find_all(tracer)
   proof arrivals.filter_finds_doubled(scene, heard)
   fingerprint = fingerprint_of(scene)
   Report {
-    status: status_of(leaks.is_empty() and echoes.is_empty(), fingerprint, approved),
+    status: status_of(is_clear, fingerprint, approved),
     fingerprint,
     leaks,
     echoes,
+    unwanted,
+    missing,
     loops: faults.loops(tracer),
     doubled: heard.filter(arrival => arrival.is_doubled()),
     lip_sync: lip_sync.plans(scene, heard),
@@ -56,8 +65,8 @@ pub fn Report.of(scene: Routing, approved: Text?) -> Report {
   }
 }
 
-fn status_of(is_safe: Bool, fingerprint: Str, approved: Text?) -> Status {
-  if not is_safe { return :blocked }
+fn status_of(is_clear: Bool, fingerprint: Str, approved: Text?) -> Status {
+  if not is_clear { return :blocked }
   last = approved else return :ready
   if last == fingerprint { :approved } else { :lapsed }
 }

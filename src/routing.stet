@@ -42,20 +42,30 @@ pub Connection is Row {
 // The listener `to` must hear the source `from`, or must not.
 pub data Need is Json { from: Int, to: Int, heard: Bool }
 
-// One scene's view of a rig. Its lists are in order of id, so that none has an id twice, and one
-// routing always has the same fingerprint.
+pub data Pair is Json { from: Int, to: Int }
+
+// One scene's view of a rig. Its lists are in order of id, so that none has an id or a pair twice,
+// and one routing always has the same fingerprint.
 pub data Routing {
   points: List<Point>,
   connections: List<Connection>,
   muted: Set<Int> = Set(),  // The ids of connections.
   picture_delay_ms: Delay = 0,
+  needs: List<Need> = [],
 }
   where every i in 1..points.size { points[i - 1].id < points[i].id },
-    every i in 1..connections.size { connections[i - 1].id < connections[i].id }
+    every i in 1..connections.size { connections[i - 1].id < connections[i].id },
+    every i in 1..needs.size {
+      (needs[i - 1].from, needs[i - 1].to) < (needs[i].from, needs[i].to)
+    }
 
 pub proof fn ids_are_distinct(scene: Routing) {
   claim scene.points.all_distinct(point => point.id)
   claim scene.connections.all_distinct(connection => connection.id)
+}
+
+pub proof fn needs_are_distinct(scene: Routing) {
+  claim scene.needs.all_distinct(need => (need.from, need.to))
 }
 
 // The same scene, if no microphone picked up any other sound.
@@ -208,4 +218,17 @@ pub spec fn Routing.is_on_air(self, id: Int) -> Bool {
 pub spec fn Routing.is_safe(self) -> Bool {
   (every point in @points { not (point.is_private and @is_on_air(point.id)) })
     and every point in @points { not (point.kind is :guest and @reaches(point.id, point.id)) }
+}
+
+pub spec fn Routing.has_unwanted(self) -> Bool {
+  any need in @needs { not need.heard and @reaches(need.from, need.to) }
+}
+
+pub spec fn Routing.has_missing(self) -> Bool {
+  any need in @needs { need.heard and not @reaches(need.from, need.to) }
+}
+
+// It's safe, and each listener hears all that they must, and nothing that they must not.
+pub spec fn Routing.is_clear(self) -> Bool {
+  @is_safe() and every need in @needs { need.heard == @reaches(need.from, need.to) }
 }
