@@ -85,6 +85,24 @@ pub fn Routing.without_bleed(self) -> Routing {
   clean
 }
 
+pub fn Routing.muting(self, ids: [Int]) -> Routing {
+  claim result.is_muted_from(self)
+  claim every id: Int { result.muted.has(id) == (@muted.has(id) or ids.has(id)) }
+
+  Routing { ..self, muted: @muted.union(Set.of(ids)) }
+}
+
+// Whether this is the scene with nothing unmuted, and nothing else changed but its mutes.
+pub spec fn Routing.is_muted_from(self, scene: Routing) -> Bool {
+  @points == scene.points
+    and @connections == scene.connections
+    and @picture_delay_ms == scene.picture_delay_ms
+    and @needs == scene.needs
+    and every id: Int {
+      if scene.muted.has(id) { @muted.has(id) }
+    }
+}
+
 pub data Path is Json { from: Int, to: Int, delay_ms: Int, steps: List<Connection> }
 
 pub fn Path.passes(self, point: Int) -> Bool { @steps.any(step => step.from == point) }
@@ -114,6 +132,16 @@ pub spec fn Routing.leads(self, steps: [Connection], from: Int, to: Int) -> Bool
 
 pub spec fn Routing.reaches(self, from: Int, to: Int) -> Bool {
   any steps: List<Connection> { @leads(steps, from, to) }
+}
+
+// Whether sound from this point can take the step next, if that's live.
+pub spec fn Routing.feeds(self, from: Int, step: Connection) -> Bool {
+  from == step.from or not @is_guest(step.from) and @reaches(from, step.from)
+}
+
+// Whether sound that has taken the step can get to this point.
+pub spec fn Routing.delivers(self, step: Connection, to: Int) -> Bool {
+  step.to == to or not @is_guest(step.to) and @reaches(step.to, to)
 }
 
 pub spec fn total_delay(steps: [Connection]) -> Int { steps.sum(step => step.delay_ms) }

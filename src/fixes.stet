@@ -1,0 +1,292 @@
+// Finds the mutes that end a scene's leaks, echoes and unwanted sounds. Only a *suspect* is worth
+// muting, which is a live connection on some path of one of those. search.stet chooses among them.
+part proofs/fixes
+
+import json { Json }
+import ./approval { fingerprint_of }
+import ./faults
+import ./reach { Reach }
+import ./routing { Connection, Need, Pair, Point, Routing }
+import ./search { Fault, Links, Puzzle, Source, is_cut, traps }
+import ./small_set { SmallSet }
+import ./tracing { Tracer }
+
+const most_suspects = 30
+
+pub data Fix is Json { fingerprint: Text, mute: List<Int>, silences: List<Pair> }
+
+pub type Refusal = no_fix | too_tangled
+
+// Whether `after` only adds mutes, has no leak, echo or unwanted sound, and keeps each must-hear
+// need that's met in the scene.
+pub spec fn is_fixed_by(scene: Routing, after: Routing) -> Bool {
+  after.is_muted_from(scene)
+    and after.is_safe()
+    and not after.has_unwanted()
+    and every need in scene.needs {
+      if need.heard and scene.reaches(need.from, need.to) { after.reaches(need.from, need.to) }
+    }
+}
+
+// Whether this pair would be a leak, an echo or an unwanted sound, if it were heard.
+spec fn is_forbidden(scene: Routing, from: Int, to: Int) -> Bool {
+  (any point in scene.points { point.id == from and point.is_private }) and scene.is_broadcast(to)
+    or from == to and scene.is_guest(from)
+    or any need in scene.needs { need.from == from and need.to == to and not need.heard }
+}
+
+spec fn is_suspect(scene: Routing, step: Connection) -> Bool {
+  scene.carries(step) and any from: Int {
+    any to: Int {
+      is_forbidden(scene, from, to) and scene.feeds(from, step) and scene.delivers(step, to)
+    }
+  }
+}
+
+spec fn is_silenced(scene: Routing, after: Routing, from: Int, to: Int) -> Bool {
+  scene.is_source(from)
+    and scene.is_listener(to)
+    and scene.reaches(from, to)
+    and not after.reaches(from, to)
+    and not is_forbidden(scene, from, to)
+}
+
+pub fn Fix.of(scene: Routing) -> Fix {
+  claim if succeeds { is_fixed_by(scene, scene.muting(result.mute)) }
+  claim if succeeds { result.fingerprint == fingerprint_of(scene) }
+  claim if succeeds {
+    every pair: Pair {
+      result.silences.has(pair) == is_silenced(scene, scene.muting(result.mute), pair.from, pair.to)
+    }
+  }
+
+  claim if fails :no_fix {
+    every after: Routing { not is_fixed_by(scene, after) }
+  }
+
+  claim if fails :too_tangled {
+    scene.connections.count(step => is_suspect(scene, step)) > 30
+  }
+
+  now = Reach(scene)
+  sounds = sounds_in(now)
+  suspects = find_suspects(now, sounds)
+  if suspects.size > most_suspects { fail Refusal.too_tangled }
+  mute = choose_mutes(scene, sounds, suspects) else fail Refusal.no_fix
+  after = Reach(scene.muting(mute))
+  if not is_fixed(now, after) { panic("the search's mutes fix the scene") }
+  Fix { fingerprint: fingerprint_of(scene), mute, silences: find_silences(now, sounds, after) }
+}
+
+fn is_fixed(now: Reach, after: Reach) -> Bool {
+  proved require after.routing.is_muted_from(now.routing)
+  claim result == is_fixed_by(now.routing, after.routing)
+
+  tracer = Tracer(after.routing)
+  is_safe = faults.leaks(tracer).is_empty() and faults.echoes(tracer).is_empty()
+  prove is_safe == after.routing.is_safe()
+  is_safe and now.routing.needs.all(need => {
+    after.reaches(need.from, need.to) == (need.heard and now.reaches(need.from, need.to))
+  })
+}
+
+// ## What's heard now
+
+// An arrival, and what it means for a fix.
+data Sound { from: Int, to: Int, is_fault: Bool, is_needed: Bool, is_on_air: Bool }
+
+spec fn is_sound_of(scene: Routing, sound: Sound) -> Bool {
+  scene.is_source(sound.from)
+    and scene.is_listener(sound.to)
+    and scene.reaches(sound.from, sound.to)
+    and sound.is_fault == is_forbidden(scene, sound.from, sound.to)
+    and sound.is_needed == scene.needs.has(Need { from: sound.from, to: sound.to, heard: true })
+}
+
+spec fn are_sounds_of(scene: Routing, sounds: [Sound]) -> Bool {
+  (every sound in sounds { is_sound_of(scene, sound) }) and every source in scene.points {
+    every listener in scene.points {
+      if source.kind.is_source
+          and listener.kind.is_listener
+          and scene.reaches(source.id, listener.id) {
+        sounds.any(sound => sound.from == source.id and sound.to == listener.id)
+      }
+    }
+  }
+}
+
+// Returns them in order of `from`, and then `to`.
+fn sounds_in(now: Reach) -> List<Sound> {
+  claim are_sounds_of(now.routing, result)
+
+  var sounds = List<Sound>()
+  for source in now.routing.points {
+    if not source.kind.is_source { continue }
+    for listener in now.routing.points {
+      if listener.kind.is_listener and now.reaches(source.id, listener.id) {
+        sounds.push(Sound.between(now.routing, source, listener))
+      }
+    }
+  }
+
+  sounds
+}
+
+fn Sound.between(scene: Routing, source: Point, listener: Point) -> Sound {
+  proved require scene.points.has(source) and scene.points.has(listener)
+  claim result.from == source.id and result.to == listener.id
+  claim result.is_fault == is_forbidden(scene, source.id, listener.id)
+  claim result.is_needed == scene.needs.has(Need { from: source.id, to: listener.id, heard: true })
+
+  proof routing.ids_are_distinct(scene)
+  (from, to, is_on_air) = (source.id, listener.id, listener.kind is :broadcast)
+  is_leak = source.is_private and is_on_air
+  is_echo = source.kind is :guest and from == to
+  is_fault = is_leak or is_echo or scene.needs.has(Need { from, to, heard: false })
+  Sound {
+    from,
+    to,
+    is_fault,
+    is_needed: scene.needs.has(Need { from, to, heard: true }),
+    is_on_air,
+  }
+}
+
+fn find_suspects(now: Reach, sounds: [Sound]) -> List<Connection> {
+  proved require every sound in sounds { is_sound_of(now.routing, sound) }
+  claim every step in result { now.routing.carries(step) }
+  claim result.size <= now.routing.connections.count(step => is_suspect(now.routing, step))
+
+  faulty = sounds.filter(sound => sound.is_fault)
+  now.routing.connections.filter(step => {
+    not now.routing.muted.has(step.id)
+      and faulty.any(sound => now.feeds(sound.from, step) and now.delivers(step, sound.to))
+  })
+}
+
+fn find_silences(now: Reach, sounds: [Sound], after: Reach) -> List<Pair> {
+  proved require are_sounds_of(now.routing, sounds)
+  claim every pair: Pair {
+    result.has(pair) == is_silenced(now.routing, after.routing, pair.from, pair.to)
+  }
+
+  silenced = sounds.filter(sound => not sound.is_fault and not after.reaches(sound.from, sound.to))
+  prove every pair: Pair {
+    if is_silenced(now.routing, after.routing, pair.from, pair.to) {
+      silenced.any(sound => sound.from == pair.from and sound.to == pair.to)
+    }
+  }
+
+  silenced.map(sound => Pair { from: sound.from, to: sound.to })
+}
+
+// ## The scene as a puzzle
+
+fn choose_mutes(scene: Routing, sounds: [Sound], suspects: [Connection]) -> List<Int>? {
+  proved require suspects.size <= 32 and every step in suspects { scene.carries(step) }
+  proved require every sound in sounds { is_sound_of(scene, sound) }
+  claim if result is none {
+    every after: Routing { not is_fixed_by(scene, after) }
+  }
+
+  rest = Reach(scene.muting(suspects.map(step => step.id)))
+  puzzle = puzzle_of(scene, rest, sounds, suspects)
+  slots = puzzle.best_mutes() else {
+    prove every after: Routing { not is_fixed_by(scene, after) } by {
+      fix_solves(scene, rest.routing, suspects, puzzle, after)
+    }
+
+    return none
+  }
+
+  slots.map(slot => suspects[slot].id)
+}
+
+// `rest` is the scene without its suspects.
+fn puzzle_of(scene: Routing, rest: Reach, sounds: [Sound], suspects: [Connection]) -> Puzzle {
+  proved require suspects.size <= 32 and every sound in sounds { is_sound_of(scene, sound) }
+  claim is_puzzle_of(scene, rest.routing, suspects, result)
+
+  var after = [SmallSet.empty(); 32], onward = [SmallSet.empty(); 32]
+  for slot, step in suspects {
+    invariant are_links_of(rest.routing, suspects, slot, after, onward)
+
+    if not rest.passes_on(step.to) { continue }
+    after[slot] = leaving(suspects, step.to)
+    onward[slot] = fed_by(rest, suspects, step.to)
+  }
+
+  var ending = List<Fault>(), sources = List<Source>()
+  for point in scene.points {
+    invariant every fault in ending {
+      any from: Int { is_fault_from(scene, suspects, from, fault) }
+    }
+
+    invariant every source in sources {
+      any from: Int { is_source_at(scene, rest.routing, suspects, from, source) }
+    }
+
+    own = sounds.filter(sound => sound.from == point.id)
+    if own.any(sound => sound.is_fault) { ending.push(fault_from(scene, suspects, point.id, own)) }
+    at_risk = own.filter(sound => not rest.reaches(sound.from, sound.to))
+    if not at_risk.is_empty() {
+      sources.push(source_at(scene, rest, suspects, point.id, at_risk))
+    }
+  }
+
+  Puzzle(after, ending, onward, sources)
+}
+
+fn fault_from(scene: Routing, suspects: [Connection], from: Int, sounds: [Sound]) -> Fault {
+  proved require suspects.size <= 32
+    and every sound in sounds { sound.from == from and is_sound_of(scene, sound) }
+  claim is_fault_from(scene, suspects, from, result)
+
+  ends = suspects.map(step => sounds.any(sound => sound.is_fault and sound.to == step.to))
+  Fault { first: leaving(suspects, from), last: SmallSet.of_flags(ends) }
+}
+
+fn source_at(
+  scene: Routing,
+  rest: Reach,
+  suspects: [Connection],
+  from: Int,
+  at_risk: [Sound],
+) -> Source {
+  proved require suspects.size <= 32 and every sound in at_risk {
+    sound.from == from and is_sound_of(scene, sound) and not rest.routing.reaches(from, sound.to)
+  }
+
+  claim is_source_at(scene, rest.routing, suspects, from, result)
+
+  var source = Source { first: fed_by(rest, suspects, from), needed: [], on_air: [], elsewhere: [] }
+  for sound in at_risk {
+    invariant is_source_at(scene, rest.routing, suspects, from, source)
+
+    last = SmallSet.of_flags(suspects.map(step => rest.delivers(step, sound.to)))
+    prove is_needed_by(scene, rest.routing, suspects, from, sound.to, last) or not sound.is_needed
+    if sound.is_needed { source.needed.push(last) }
+    if sound.is_fault { continue }
+    if sound.is_on_air { source.on_air.push(last) } else { source.elsewhere.push(last) }
+  }
+
+  source
+}
+
+fn leaving(suspects: [Connection], point: Int) -> SmallSet {
+  proved require suspects.size <= 32
+  claim every n in 0..32 {
+    result.has(n) == (n < suspects.size and suspects[n].from == point)
+  }
+
+  SmallSet.of_flags(suspects.map(step => step.from == point))
+}
+
+fn fed_by(rest: Reach, suspects: [Connection], point: Int) -> SmallSet {
+  proved require suspects.size <= 32
+  claim every n in 0..32 {
+    result.has(n) == (n < suspects.size and rest.routing.feeds(point, suspects[n]))
+  }
+
+  SmallSet.of_flags(suspects.map(step => rest.feeds(point, step)))
+}

@@ -1,0 +1,267 @@
+// Finds the best connections to mute, among at most 32. Each has a slot, in order of id. The rest
+// of the rig is never muted, so it only appears in which of these lead to which.
+//
+// No quick way to find the best set is known, so this tries each set that has no needless mute,
+// apart from those that can't beat the best so far.
+part proofs/search
+
+import ./small_set { Slot, SmallSet }
+
+// For each connection, those that its sound can take next.
+pub type Links = [SmallSet; 32]
+
+// A sound that has to end. It goes in by any of `first`, and gets out by any of `last`.
+pub data Fault { first: SmallSet, last: SmallSet }
+
+// One source's sounds that muting might end. Each is given by the connections that it gets out by.
+pub data Source {
+  first: SmallSet,
+  needed: List<SmallSet>,
+  on_air: List<SmallSet>,  // These two lists leave out the faults, which have to end anyway.
+  elsewhere: List<SmallSet>,
+}
+
+// A fault's paths only take connections that have slots, so it goes straight from one to the next.
+// Other sounds may go through the rest of the rig in between.
+pub type Puzzle {
+  pub readonly after: Links,
+  before: Links,
+  pub readonly faults: List<Fault>,
+  pub readonly onward: Links,
+  pub readonly sources: List<Source>,
+}
+  claim every from in 0..32 {
+    every to in 0..32 { @before[to].has(from) == @after[from].has(to) }
+  }
+
+// Whether sound that's anywhere in the set stays in it, if only the `live` connections pass it on.
+pub spec fn is_closed(links: Links, set: SmallSet, live: SmallSet) -> Bool {
+  every from in 0..32 {
+    every to in 0..32 {
+      if set.has(from) and live.has(from) and links[from].has(to) { set.has(to) }
+    }
+  }
+}
+
+// Whether sound that goes in by `first` stays in the set, and so can't get out by `last`.
+pub spec fn traps(
+  links: Links,
+  set: SmallSet,
+  first: SmallSet,
+  last: SmallSet,
+  live: SmallSet,
+) -> Bool {
+  first.is_within(set)
+    and is_closed(links, set, live)
+    and every slot in 0..32 { not (set.has(slot) and live.has(slot) and last.has(slot)) }
+}
+
+pub spec fn is_cut(links: Links, first: SmallSet, last: SmallSet, live: SmallSet) -> Bool {
+  any set: SmallSet { traps(links, set, first, last, live) }
+}
+
+pub spec fn Puzzle.ends_faults(self, live: SmallSet) -> Bool {
+  every fault in @faults { is_cut(@after, fault.first, fault.last, live) }
+}
+
+pub spec fn Puzzle.keeps_needs(self, live: SmallSet) -> Bool {
+  every source in @sources {
+    every last in source.needed { not is_cut(@onward, source.first, last, live) }
+  }
+}
+
+pub spec fn Puzzle.is_solved_by(self, live: SmallSet) -> Bool {
+  @ends_faults(live) and @keeps_needs(live)
+}
+
+pub fn Puzzle.new(
+  after: Links,
+  faults: List<Fault>,
+  onward: Links,
+  sources: List<Source>,
+) -> Puzzle {
+  claim result.after == after and result.faults == faults
+  claim result.onward == onward and result.sources == sources
+
+  var before = [SmallSet.empty(); 32]
+  for to in 0..32 {
+    invariant every done in 0..to {
+      every from in 0..32 { before[done].has(from) == after[from].has(done) }
+    }
+
+    before[to] = SmallSet.of_flags(after.map(links => links.has_any(SmallSet.of(to))))
+  }
+
+  Puzzle { after, before, faults, onward, sources }
+}
+
+// Returns none if no set of mutes ends every fault and keeps every sound that's needed.
+pub fn Puzzle.best_mutes(self) -> List<Slot>? {
+  claim if result is none {
+    every live: SmallSet { not @is_solved_by(live) }
+  }
+
+  var best: Cost? = none
+  @search(SmallSet.empty(), SmallSet.empty(), edit best)
+  prove if best is none {
+    every live: SmallSet { not @is_solved_by(live) }
+  } by {
+    none_is_solved(self, 0)
+  }
+
+  best?.mutes
+}
+
+// These are compared field by field. Any further mute makes one greater.
+data Cost is Ordered { on_air: Int, elsewhere: Int, count: Int, mutes: List<Slot> }
+
+// Tries the sets that have all of `muted` and none of `spared`.
+fn Puzzle.search(self, muted: SmallSet, spared: SmallSet, edit best: Cost?) {
+  claim if best is none { old best is none and @is_ruled_out(muted, spared) }
+
+  if @has_needless(muted) { return }
+  cost = @cost_of(muted) else return
+  if best is some(least) and least <= cost { return }
+
+  var kept = spared
+  while not @has_fault(kept) {
+    invariant if best is none {
+      old best is none and every live: SmallSet {
+        if @is_fullest(live) and fits(live, muted, spared) { kept.is_within(live) }
+      }
+    }
+
+    slot = @next_to_decide(muted, kept) else {
+      best = cost
+      return
+    }
+
+    @search(muted.union(SmallSet.of(slot)), kept, edit best)
+    kept = kept.union(SmallSet.of(slot))
+  }
+}
+
+fn Puzzle.has_fault(self, live: SmallSet) -> Bool {
+  claim if result {
+    every more: SmallSet {
+      if live.is_within(more) { not @ends_faults(more) }
+    }
+  }
+
+  @faults.any(fault => spread(@after, fault.first, live).intersection(live).has_any(fault.last))
+}
+
+// Whether one of the mutes could be undone without letting any more of a fault through.
+fn Puzzle.has_needless(self, muted: SmallSet) -> Bool {
+  claim if result {
+    every live: SmallSet {
+      if is_apart(live, muted) { not @is_fullest(live) }
+    }
+  }
+
+  live = muted.complement()
+  var needless = muted
+  for at, fault in @faults {
+    invariant needless.is_within(muted)
+    invariant every slot in 0..32 {
+      if needless.has(slot) {
+        every done in @faults[..at] { @is_aside(done, slot, live) }
+      }
+    }
+
+    in_its_way = spread(@after, fault.first, live).intersection(spread(@before, fault.last, live))
+    needless = needless.without(in_its_way)
+  }
+
+  slot = needless.first() else return false
+  prove every fewer: SmallSet {
+    if is_apart(fewer, muted) { not @is_fullest(fewer) }
+  } by {
+    can_be_unmuted(self, slot, live, fewer)
+  }
+
+  true
+}
+
+// Returns none if these mutes end a sound that's needed.
+fn Puzzle.cost_of(self, muted: SmallSet) -> Cost? {
+  claim if result is none {
+    every live: SmallSet {
+      if is_apart(live, muted) { not @keeps_needs(live) }
+    }
+  }
+
+  live = muted.complement()
+  var on_air = 0, elsewhere = 0
+  for source in @sources {
+    carrying = spread(@onward, source.first, live).intersection(live)
+    if source.needed.any(last => not carrying.has_any(last)) { return none }
+    on_air += source.on_air.count(last => not carrying.has_any(last))
+    elsewhere += source.elsewhere.count(last => not carrying.has_any(last))
+  }
+
+  mutes = muted.list()
+  Cost { on_air, elsewhere, count: mutes.size, mutes }
+}
+
+// Returns a connection on whichever path of a fault has the fewest left to decide, which keeps the
+// search small. It's none if no fault is left.
+fn Puzzle.next_to_decide(self, muted: SmallSet, kept: SmallSet) -> Slot? {
+  @faults.filter_map(fault => @shortest_way(fault, muted, kept)).min()?.1
+}
+
+// Returns the fewest undecided connections that a path of the fault takes, and the last of those.
+fn Puzzle.shortest_way(self, fault: Fault, muted: SmallSet, kept: SmallSet) -> (Int, Slot)? {
+  ends = spread(@before, fault.last, kept)
+  var decided = muted.union(kept), start = fault.first, length = 1
+  loop {
+    reached = spread(@after, start, kept).without(decided)
+    if reached.is_empty() { return none }
+    if reached.intersection(ends).first() is some(slot) { return (length, slot) }
+    decided = decided.union(reached)
+    start = step(@after, reached)
+    length += 1
+  }
+}
+
+// Returns all that sound gets to from `start`, if only the `live` connections pass it on.
+fn spread(links: Links, start: SmallSet, live: SmallSet) -> SmallSet {
+  claim start.is_within(result) and is_closed(links, result, live)
+  claim every set: SmallSet {
+    if start.is_within(set) and is_closed(links, set, live) { result.is_within(set) }
+  }
+
+  var reached = start, fresh = start
+  while fresh.has_any(live) {
+    invariant start.is_within(reached) and fresh.is_within(reached)
+    invariant is_closed(links, reached, live.without(fresh))
+    invariant every set: SmallSet {
+      if start.is_within(set) and is_closed(links, set, live) { reached.is_within(set) }
+    }
+
+    fresh = step(links, fresh.intersection(live)).without(reached)
+    reached = reached.union(fresh)
+  }
+
+  reached
+}
+
+fn step(links: Links, from: SmallSet) -> SmallSet {
+  claim every to in 0..32 {
+    result.has(to) == any slot in 0..32 { from.has(slot) and links[slot].has(to) }
+  }
+
+  var rest = from, reached = SmallSet.empty()
+  while not rest.is_empty() {
+    invariant rest.is_within(from)
+    invariant every to in 0..32 {
+      reached.has(to) == any slot in 0..32 {
+        from.has(slot) and not rest.has(slot) and links[slot].has(to)
+      }
+    }
+
+    reached = reached.union(links[rest.pop_first() else break])
+  }
+
+  reached
+}

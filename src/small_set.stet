@@ -1,0 +1,119 @@
+// A set of numbers below 32, in one word, so that a search can try many of them quickly.
+
+pub type Slot = Int where 0 <= it < 32
+
+pub type SmallSet { word: u32 }
+
+pub spec fn SmallSet.has(self, slot: Int) -> Bool {
+  opaque
+  has_bit32(@word, slot)
+}
+
+pub spec fn SmallSet.is_within(self, other: SmallSet) -> Bool {
+  every slot in 0..32 {
+    if @has(slot) { other.has(slot) }
+  }
+}
+
+pub spec fn SmallSet.size(self) -> Int {
+  claim 0 <= result <= 32
+
+  range_list(0, 32).count(slot => @has(slot))
+}
+
+pub proof fn more_is_larger(set: SmallSet, more: SmallSet, added: Slot) {
+  require set.is_within(more), more.has(added), not set.has(added)
+  claim set.size() < more.size()
+}
+
+pub fn SmallSet.empty() -> SmallSet {
+  claim every n in 0..32 { not result.has(n) }
+
+  SmallSet { word: 0 }
+}
+
+pub fn SmallSet.of(slot: Slot) -> SmallSet {
+  claim every n in 0..32 { result.has(n) == (n == slot) }
+
+  SmallSet { word: u32(1) << slot }
+}
+
+pub fn SmallSet.of_flags(flags: [Bool]) -> SmallSet {
+  require flags.size <= 32
+  claim every n in 0..32 { result.has(n) == (n < flags.size and flags[n]) }
+
+  var set = SmallSet.empty()
+  for slot, flag in flags {
+    invariant every n in 0..32 { set.has(n) == (n < slot and flags[n]) }
+
+    if flag { set = set.union(SmallSet.of(slot)) }
+  }
+
+  set
+}
+
+pub fn SmallSet.is_empty(self) -> Bool {
+  claim result == every n in 0..32 { not @has(n) }
+
+  @word == 0
+}
+
+pub fn SmallSet.first(self) -> Slot? {
+  claim if result is some(slot) {
+    @has(slot)
+  } else {
+    every n in 0..32 { not @has(n) }
+  }
+
+  Slot.of(@word.trailing_zeros())
+}
+
+pub fn SmallSet.pop_first(edit self) -> Slot? {
+  claim if result is some(slot) {
+    (old self).has(slot)
+  } else {
+    every n in 0..32 { not (old self).has(n) }
+  }
+
+  claim every n in 0..32 { @has(n) == ((old self).has(n) and result != n) }
+
+  slot = try @first()
+  @word &= @word - 1
+  slot
+}
+
+pub fn SmallSet.list(self) -> List<Slot> {
+  var rest = self, slots = List<Slot>()
+  while rest.pop_first() is some(slot) { slots.push(slot) }
+  slots
+}
+
+pub fn SmallSet.union(self, other: SmallSet) -> SmallSet {
+  claim every n in 0..32 { result.has(n) == (@has(n) or other.has(n)) }
+
+  SmallSet { word: @word | other.word }
+}
+
+pub fn SmallSet.intersection(self, other: SmallSet) -> SmallSet {
+  claim every n in 0..32 { result.has(n) == (@has(n) and other.has(n)) }
+
+  SmallSet { word: @word & other.word }
+}
+
+pub fn SmallSet.complement(self) -> SmallSet {
+  claim every n in 0..32 { result.has(n) == not @has(n) }
+
+  SmallSet { word: ~@word }
+}
+
+pub fn SmallSet.without(self, other: SmallSet) -> SmallSet {
+  claim every n in 0..32 { result.has(n) == (@has(n) and not other.has(n)) }
+
+  @intersection(other.complement())
+}
+
+pub fn SmallSet.has_any(self, other: SmallSet) -> Bool {
+  claim result == any n in 0..32 { @has(n) and other.has(n) }
+
+  not @intersection(other).is_empty()
+}
