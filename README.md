@@ -1,6 +1,6 @@
 # Stream Audio Paths
 
-An HTTP service that checks a streamer's audio routing, scene by scene. It follows every source to the headphones, guests and audience. It reports leaks, echoes, loops and doubled voices, and works out the delays that line up each voice with the picture. It won't approve a scene in which a private source reaches the broadcast, a guest hears their own voice come back, or one of the scene's needs is unmet.
+An HTTP service that checks a streamer's audio routing, scene by scene. It follows every source to the headphones, guests and audience. It reports leaks, echoes, loops and doubled voices, and works out the delays that line up each voice with the picture. It finds the mutes that fix a scene. It won't approve a scene in which a private source reaches the broadcast, a guest hears their own voice come back, or one of the scene's needs is unmet.
 
 ## Running it
 It keeps its data in Postgres 14 or later. This builds it and serves it at http://127.0.0.1:8080, on a development database:
@@ -73,6 +73,21 @@ A path has its `from` and `to` points, its `steps`, which are connections, and i
 
 A microphone's delay also holds whatever bleeds into it. So a voice is lined up by its *own path*, which is its earliest that bleeds into no microphone. A voice that's on air with no such path, like a guest on speakers, is `bleed_only` and isn't lined up. Each broadcast's plan is worked out by itself, as if no other plan's delays were added.
 
+## A scene's fix
+A fix ends every leak, echo and unwanted sound, and keeps each must-hear need that's met now. It never unmutes, so what's missing stays missing, and it doesn't aim at loops or doubling. A sound that no need asks for may be silenced, so set the needs first.
+
+| Field | What it has |
+|-|-|
+| `fingerprint` | The scene's, before the fix |
+| `mute` | The ids of the live connections to mute, in rising order |
+| `silences` | The `from` and `to` of each arrival that this would end, other than the faults themselves |
+
+Of all such sets, it's the one that silences the fewest arrivals at broadcasts, then the fewest elsewhere, then has the fewest mutes, then has the lower id where the lists first differ.
+
+If no set would do, the reply is 409 `no_fix`, and the rig needs rewiring. If more than 30 live connections lie on paths of leaks, echoes and unwanted sounds, it's 409 `too_tangled`, so mute some by hand first.
+
+Needs, `unwanted`, `missing` and `silences` are listed in order of `from`, and then `to`.
+
 ## Routes
 Send a token as `Authorization: Bearer …`. A rig's streamer and helpers may call all of its routes, except where this says otherwise, and anyone else gets 404. A page has `items`, and a `next` to send as `?after=`. A write to a rig that's retried with the same `Idempotency-Key` header is done once.
 
@@ -94,6 +109,7 @@ Send a token as `Authorization: Bearer …`. A rig's streamer and helpers may ca
 | `PUT`, `DELETE /rigs/:rig/scenes/:id/needs/:from/:to` | `heard`. `from` has to be a source, and `to` another point that's a listener |
 | `GET /rigs/:rig/scenes/:id/report` | |
 | `GET /rigs/:rig/scenes/:id/paths?from=1&to=4` | The ten earliest `paths` between two points, and `has_more` |
+| `GET /rigs/:rig/scenes/:id/fix` | |
 | `PUT`, `DELETE /rigs/:rig/scenes/:id/approval` | `fingerprint`. The streamer only. A refusal is a 409 whose `code` is the first that applies of `leak`, `echo`, `unwanted`, `missing` and `changed` |
 | `GET /rigs/:rig/report` | Every scene's status and how many faults it has, in pages of 20 |
 | `GET /healthz` | Anyone |

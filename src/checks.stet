@@ -1,5 +1,5 @@
-// The routes that check a scene and approve it. A read takes the rig as it was at one moment, and
-// gives its database connection back before it follows the sound.
+// The routes that check a scene, fix it and approve it. A read takes the rig as it was at one
+// moment, and gives its database connection back before it follows the sound.
 import error
 import json { Json }
 import sql { Row }
@@ -10,6 +10,7 @@ import server/verbs { Verbs }
 import ./access { Member, Streamer }
 import ./approval { Refusal, fingerprint_of }
 import ./connections
+import ./fixes { Fix }
 import ./report { Paths, Report, Status }
 import ./routing { Connection, Point, Routing }
 import ./scenes { Scene }
@@ -20,6 +21,7 @@ pub fn add_routes(edit router: http.Router<Text>) {
     reads.read("GET /rigs/:rig/report", report_on_rig)
     reads.read("GET /rigs/:rig/scenes/:id/report", report_on_scene)
     reads.read("GET /rigs/:rig/scenes/:id/paths", list_paths)
+    reads.read("GET /rigs/:rig/scenes/:id/fix", show_fix)
   })
 
   router.change("PUT /rigs/:rig/scenes/:id/approval", approve)
@@ -151,6 +153,24 @@ fn list_paths(member: Member, request: http.Request, id: Int, ends: Ends) -> Pat
   }
 
   request.compute(() => Paths.between(scene, ends.from, ends.to))
+}
+
+// ## Fixes
+
+fn show_fix(member: Member, request: http.Request, id: Int) -> Fix {
+  fix_for(request, db.snapshot(tx => load_routing(member, edit tx, id)))
+}
+
+fn fix_for(request: http.Request, scene: Routing) -> Fix {
+  request.compute(() => Fix.of(scene) catch refusal { fail unfixed(refusal) })
+}
+
+fn unfixed(refusal: fixes.Refusal) -> error.Error {
+  match refusal {
+    :no_fix => error.conflict("No set of mutes would do, so rewire the rig.", code: "no_fix")
+    :too_tangled =>
+      error.conflict("Over 30 connections carry the scene's faults.", code: "too_tangled")
+  }
 }
 
 // ## Approvals

@@ -9,6 +9,7 @@ import server/db { Schema }
 import server/scenarios { Reply, TestClient, anonymous, as_user, kill, start }
 import server/test_db
 import server/two_worlds
+import ./fixes { Fix }
 import ./model { Cable, Findings, Model, SavedScene }
 import ./report { Report }
 import ./samples { Place, ShortDelay }
@@ -1097,6 +1098,77 @@ test "an approval is refused for the first of leak, echo, unwanted, missing and 
 
     expect approve_as_seen(ann, talk, stale).text_at("code") == "changed"
     expect approve(ann, talk).status() == 204
+  })
+}
+
+// ## Fixes
+
+// Returns the fix's mutes and silences in short, or else the code that it's refused with.
+fn describe(reply: Reply) -> Text {
+  if reply.status() == 409 { return reply.text_at("code") }
+  expect reply.status() == 200
+  fix = json.decode<Fix>(reply.body)
+  silences = fix.silences.map(pair => "{Spot.all[pair.from - 1].name}>{Spot.all[pair.to - 1].name}")
+  "{reply.json_at("mute")} {silences.join(" ")}".trim()
+}
+
+fn Studio.fix(self, scene: Str) -> Text { describe(@helper.get("{scene}/fix")) }
+
+test "a fix says what to mute and what that would silence, and changes nothing" {
+  with_server(() => {
+    studio = add_studio()
+    talk = studio.add_scene("Talk")
+    fingerprint = studio.helper.get("{talk}/report").json_at("fingerprint")
+    expect studio.helper.get("{talk}/fix").body
+      == `{"fingerprint":`
+        + fingerprint
+        + `,"mute":[2,7],"silences":[{"from":2,"to":4},{"from":3,"to":4}]}`
+    expect studio.helper.get(talk).json_at("muted") == "[]"
+    expect studio.helper.get("{studio.rig}/scenes/99/fix").status() == 404
+  })
+}
+
+test "a fix keeps what must be heard, and there's none if it can't" {
+  with_server(() => {
+    studio = add_studio()
+    talk = studio.add_scene("Talk")
+    studio.need(talk, :game, :bo, heard: true)
+    expect studio.fix(talk) == "[2,5] team>bo bo>cans bo>stream"
+    studio.need(talk, :bo, :stream, heard: true)
+    expect studio.fix(talk) == "no_fix"
+  })
+}
+
+test "a fix ends an unwanted sound, and leaves a missing one" {
+  with_server(() => {
+    studio = add_studio()
+    away = studio.add_scene("Be right back", muted: [2, 7])
+    studio.need(away, :mic, :stream, heard: false)
+    expect studio.fix(away) == "[4] mic>cans"
+    studio.need(away, :mic, :cans, heard: true)
+    expect studio.fix(away) == "[6] game>stream bo>stream"
+
+    talk = studio.add_scene("Talk", muted: [2, 4, 7])
+    studio.need(talk, :mic, :stream, heard: true)
+    expect studio.fix(talk) == "[]"
+  })
+}
+
+test "ten leaks by 30 connections are each muted at the source, and 31 are too tangled" {
+  with_server(() => {
+    ann = add_account("ann")
+    rig = add_rig(ann)
+    stream = add_point(ann, rig, "Stream", "broadcast")
+    for n in 0..10 {
+      source = add_point(ann, rig, "Call {n}", "playback", is_private: true)
+      (a, b) = (add_point(ann, rig, "A {n}", "mixer"), add_point(ann, rig, "B {n}", "mixer"))
+      for (from, to) in [(source, a), (a, b), (b, stream)] { _ = connect(ann, rig, from, to, 10) }
+    }
+
+    talk = add_scene(ann, rig, "Talk")
+    expect describe(ann.get("{talk}/fix")) == "[1,4,7,10,13,16,19,22,25,28]"
+    _ = connect(ann, rig, 2, stream, 10)
+    expect describe(ann.get("{talk}/fix")) == "too_tangled"
   })
 }
 
