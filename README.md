@@ -86,6 +86,8 @@ Of all such sets, it's the one that silences the fewest arrivals at broadcasts, 
 
 If no set would do, the reply is 409 `no_fix`, and the rig needs rewiring. If more than 30 live connections lie on paths of leaks, echoes and unwanted sounds, it's 409 `too_tangled`, so mute some by hand first.
 
+Posting a fix's `fingerprint` makes all of its mutes at once, in that scene alone. It records no approval, and a refusal mutes nothing.
+
 Needs, `unwanted`, `missing` and `silences` are listed in order of `from`, and then `to`.
 
 ## Routes
@@ -109,7 +111,7 @@ Send a token as `Authorization: Bearer …`. A rig's streamer and helpers may ca
 | `PUT`, `DELETE /rigs/:rig/scenes/:id/needs/:from/:to` | `heard`. `from` has to be a source, and `to` another point that's a listener |
 | `GET /rigs/:rig/scenes/:id/report` | |
 | `GET /rigs/:rig/scenes/:id/paths?from=1&to=4` | The ten earliest `paths` between two points, and `has_more` |
-| `GET /rigs/:rig/scenes/:id/fix` | |
+| `GET`, `POST /rigs/:rig/scenes/:id/fix` | `fingerprint`. `POST` makes the mutes, and replies as `GET` would have. A refusal is a 409 whose `code` is `changed`, or else `no_fix` or `too_tangled` |
 | `PUT`, `DELETE /rigs/:rig/scenes/:id/approval` | `fingerprint`. The streamer only. A refusal is a 409 whose `code` is the first that applies of `leak`, `echo`, `unwanted`, `missing` and `changed` |
 | `GET /rigs/:rig/report` | Every scene's status and how many faults it has, in pages of 20 |
 | `GET /healthz` | Anyone |

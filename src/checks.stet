@@ -24,6 +24,7 @@ pub fn add_routes(edit router: http.Router<Text>) {
     reads.read("GET /rigs/:rig/scenes/:id/fix", show_fix)
   })
 
+  router.change_after("POST /rigs/:rig/scenes/:id/fix", plan_fix, apply_fix)
   router.change("PUT /rigs/:rig/scenes/:id/approval", approve)
   router.change("DELETE /rigs/:rig/scenes/:id/approval", withdraw)
 }
@@ -157,8 +158,46 @@ fn list_paths(member: Member, request: http.Request, id: Int, ends: Ends) -> Pat
 
 // ## Fixes
 
+// The fingerprint in the report or the fix that the caller looked at.
+data Seen is Json { fingerprint: Text }
+
 fn show_fix(member: Member, request: http.Request, id: Int) -> Fix {
   fix_for(request, db.snapshot(tx => load_routing(member, edit tx, id)))
+}
+
+data Planned { scene_id: Int, fix: Fix }
+
+// The search runs before the change, so that it holds neither the rig's lock nor a connection.
+fn plan_fix(
+  member: Member,
+  _: http.CallKey,
+  request: http.Request,
+  id: Int,
+  seen: Seen,
+) -> Planned {
+  scene = db.snapshot(tx => load_routing(member, edit tx, id))
+  if fingerprint_of(scene) != seen.fingerprint { fail refused(:changed) }
+  Planned { scene_id: id, fix: fix_for(request, scene) }
+}
+
+// The scene may have changed during the search. If it has the same fingerprint, it has the same
+// fix.
+fn apply_fix(member: Member, edit tx: Tx, planned: Planned) -> Fix {
+  claim before scenes.add_mutes(_, _, scene_id, mutes) {
+    scene_id == planned.scene_id
+      and mutes == planned.fix.mute
+      and any load_routing(_, _, id) returned scene {
+        id == scene_id and fingerprint_of(scene) == planned.fix.fingerprint
+      }
+  }
+
+  scene = load_routing(member, edit tx, planned.scene_id)
+  if fingerprint_of(scene) != planned.fix.fingerprint { fail refused(:changed) }
+  if not scenes.add_mutes(member, edit tx, planned.scene_id, planned.fix.mute) {
+    panic("a fix only mutes its rig's connections")
+  }
+
+  planned.fix
 }
 
 fn fix_for(request: http.Request, scene: Routing) -> Fix {
@@ -174,8 +213,6 @@ fn unfixed(refusal: fixes.Refusal) -> error.Error {
 }
 
 // ## Approvals
-
-data Seen is Json { fingerprint: Text }
 
 fn approve(streamer: Streamer, edit tx: Tx, id: Int, seen: Seen) {
   claim before Streamer.save_approval(_, _, scene_id, granted) {

@@ -3,6 +3,7 @@
 part proofs/fixes
 
 import json { Json }
+import server/row_ids
 import ./approval { fingerprint_of }
 import ./faults
 import ./reach { Reach }
@@ -14,6 +15,9 @@ import ./tracing { Tracer }
 const most_suspects = 30
 
 pub data Fix is Json { fingerprint: Text, mute: List<Int>, silences: List<Pair> }
+
+// A fingerprint is no row's text, so a retried request may be sent it again.
+pub Fix is row_ids.Searchable { skip fingerprint }
 
 pub type Refusal = no_fix | too_tangled
 

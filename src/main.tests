@@ -1112,6 +1112,12 @@ fn describe(reply: Reply) -> Text {
   "{reply.json_at("mute")} {silences.join(" ")}".trim()
 }
 
+fn apply_fix(client: TestClient, scene: Str, seen: Reply) -> Reply {
+  client.post("{scene}/fix", json.object().put("fingerprint", seen.text_at("fingerprint")).finish())
+}
+
+fn Studio.muted(self, scene: Str) -> Text { @helper.get(scene).json_at("muted") }
+
 fn Studio.fix(self, scene: Str) -> Text { describe(@helper.get("{scene}/fix")) }
 
 test "a fix says what to mute and what that would silence, and changes nothing" {
@@ -1136,6 +1142,8 @@ test "a fix keeps what must be heard, and there's none if it can't" {
     expect studio.fix(talk) == "[2,5] team>bo bo>cans bo>stream"
     studio.need(talk, :bo, :stream, heard: true)
     expect studio.fix(talk) == "no_fix"
+    seen = studio.helper.get("{talk}/report")
+    expect describe(apply_fix(studio.helper, talk, seen)) == "no_fix" and studio.muted(talk) == "[]"
   })
 }
 
@@ -1166,9 +1174,92 @@ test "ten leaks by 30 connections are each muted at the source, and 31 are too t
     }
 
     talk = add_scene(ann, rig, "Talk")
-    expect describe(ann.get("{talk}/fix")) == "[1,4,7,10,13,16,19,22,25,28]"
+    fix = ann.get("{talk}/fix")
+    expect describe(fix) == "[1,4,7,10,13,16,19,22,25,28]"
     _ = connect(ann, rig, 2, stream, 10)
     expect describe(ann.get("{talk}/fix")) == "too_tangled"
+    expect describe(apply_fix(ann, talk, fix)) == "changed"
+    expect describe(apply_fix(ann, talk, ann.get("{talk}/report"))) == "too_tangled"
+    expect ann.get(talk).json_at("muted") == "[]"
+  })
+}
+
+test "a helper applies a fix to one scene, which is then ready and has nothing to fix" {
+  with_server(() => {
+    studio = add_studio()
+    (talk, other) = (studio.add_scene("Talk"), studio.add_scene("Other", muted: [11]))
+    fix = studio.helper.get("{talk}/fix")
+    applied = apply_fix(studio.helper, talk, fix)
+    expect applied.status() == 200 and applied.body == fix.body
+    expect studio.muted(talk) == "[2,7]" and studio.muted(other) == "[11]"
+    expect status_of(studio.helper, talk) == "ready" and studio.fix(talk) == "[]"
+    expect describe(apply_fix(studio.helper, talk, studio.helper.get("{talk}/fix"))) == "[]"
+    expect apply_fix(studio.helper, "{studio.rig}/scenes/99", fix).status() == 404
+  })
+}
+
+test "a fix isn't applied once the scene has changed, and that's said before any other refusal" {
+  with_server(() => {
+    studio = add_studio()
+    talk = studio.add_scene("Talk")
+    fix = studio.streamer.get("{talk}/fix")
+    studio.need(talk, :game, :bo, heard: true)
+    expect describe(apply_fix(studio.streamer, talk, fix)) == "changed"
+    studio.need(talk, :bo, :stream, heard: true)
+    expect describe(apply_fix(studio.streamer, talk, fix)) == "changed"
+    expect studio.muted(talk) == "[]"
+  })
+}
+
+test "of several who apply a fix at once, one makes its mutes and the others are told it changed" {
+  with_server(() => {
+    studio = add_studio()
+    talk = studio.add_scene("Talk")
+    fix = studio.streamer.get("{talk}/fix")
+    replies = tasks.map_index(3, _ => describe(apply_fix(studio.helper, talk, fix)))
+    expect replies.sorted() == ["[2,7] team>bo game>bo", "changed", "changed"]
+    expect studio.muted(talk) == "[2,7]"
+  })
+}
+
+test "a need that's set during a fix's search isn't overridden by it" {
+  with_server(() => {
+    studio = add_studio()
+    talk = studio.add_scene("Talk")
+    fix = studio.streamer.get("{talk}/fix")
+    streamer_at = each(0, 1)
+    seen = tasks.map_index(2, at => {
+      if at == streamer_at { return describe(apply_fix(studio.streamer, talk, fix)) }
+      studio.need(talk, :game, :bo, heard: true)
+      studio.muted(talk)
+    })
+
+    // The mutes are either made before the need is set, or never.
+    expected = if seen[streamer_at] == "changed" { "[]" } else { "[2,7]" }
+    expect seen[1 - streamer_at] == expected and studio.muted(talk) == expected
+  })
+}
+
+test "a fix that's retried after a lost reply gets the first answer" {
+  with_server(() => {
+    studio = add_studio()
+    talk = studio.add_scene("Talk")
+    fix = studio.helper.get("{talk}/fix")
+    retrying = studio.helper.with_header("idempotency-key", "k")
+    _ = simulate(only: [:lost_reply], () => apply_fix(retrying, talk, fix))
+    expect apply_fix(retrying, talk, fix).body == fix.body and studio.muted(talk) == "[2,7]"
+  })
+}
+
+test "someone outside the crew gets 404 for needs and fixes" {
+  with_server(() => {
+    studio = add_studio()
+    (stranger, talk) = (add_account("di"), studio.add_scene("Talk"))
+    studio.need(talk, :mic, :stream, heard: true)
+    expect set_need(stranger, talk, 1, 9, false).status() == 404
+    expect stranger.delete("{talk}/needs/1/9").status() == 404
+    expect stranger.get("{talk}/fix").status() == 404
+    expect apply_fix(stranger, talk, studio.helper.get("{talk}/fix")).status() == 404
   })
 }
 
@@ -1213,6 +1304,7 @@ fn set_up_crew(name: Str) -> Customer {
   _ = show.helper.get("{show.rig}/report?after={next_scene}")
   _ = add_rig(show.streamer, "Laptop of {name}")
   _ = show.streamer.get("/rigs?after={show.streamer.get("/rigs?limit=1").text_at("next")}")
+  _ = apply_fix(show.helper, talk, show.helper.get("{talk}/fix"))
   _ = approve(show.streamer, talk)
   Customer {
     people: [show.streamer, show.helper],
@@ -1268,6 +1360,8 @@ test "no reply to another streamer depends on what's in a rig" {
       expect bo.call(method, "{own_rig}/{path}", body).status() == 404
       expect bo.delete("{own_rig}/{path}").status() == 404
     }
+
+    expect bo.post("{own_rig}/scenes/1/fix", `{"fingerprint":""}`).status() == 404
 
     // A name that Ann has taken in secret is still free in Bo's rig.
     _ = add_point(bo, own_rig, "Whisper", "mixer")

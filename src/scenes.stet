@@ -93,7 +93,7 @@ fn unmute(member: Member, edit tx: Tx, id: Int, connection: Int) {
 data Mute is Row { scene_id: Int, connection_id: Int }
 
 // Returns false, and mutes nothing, if one of the connections isn't the rig's.
-fn add_mutes(member: Member, edit tx: Tx, scene_id: Int, wanted: [Int]) -> Bool {
+pub fn add_mutes(member: Member, edit tx: Tx, scene_id: Int, wanted: [Int]) -> Bool {
   known = tx.all<Int>("select id from {member.connections()} where id = any({wanted})")
   if known.size != Set.of(wanted).size { return false }
   mutes = known.map(connection_id => Mute { scene_id, connection_id })
