@@ -47,7 +47,8 @@ pub fn Report.of(scene: Routing, approved: Text?) -> Report {
 
   // Without these steps, the proof needs a long search.
   prove scene.is_safe() == (leaks.is_empty() and echoes.is_empty())
-  prove scene.is_clear() == is_clear
+  prove scene.is_clear()
+    == (scene.is_safe() and not scene.has_unwanted() and not scene.has_missing())
   heard = arrivals.find_all(tracer)
   proof arrivals.filter_finds_doubled(scene, heard)
   fingerprint = fingerprint_of(scene)
