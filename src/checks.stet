@@ -19,13 +19,22 @@ pub fn add_routes(edit router: http.Router<Text>) {
   // The largest rigs can pass the usual CPU limit, and then carry on behind other requests.
   router.with(http.Options { slow: :cut }, reads => {
     reads.read("GET /rigs/:rig/report", report_on_rig)
-    reads.read("GET /rigs/:rig/scenes/:id/report", report_on_scene)
     reads.read("GET /rigs/:rig/scenes/:id/paths", list_paths)
-    reads.read("GET /rigs/:rig/scenes/:id/fix", show_fix)
   })
 
-  router.change_after("POST /rigs/:rig/scenes/:id/fix", plan_fix, apply_fix)
-  router.change("PUT /rigs/:rig/scenes/:id/approval", approve)
+  // These have large replies. With `slow`, work that ended just short of the CPU limit would get
+  // 500 as its reply was written. So they may compute for as long as any request may take.
+  router.with(http.Options { cpu: 30s }, long => {
+    long.read("GET /rigs/:rig/scenes/:id/report", report_on_scene)
+    long.read("GET /rigs/:rig/scenes/:id/fix", show_fix)
+    long.change_after("POST /rigs/:rig/scenes/:id/fix", plan_fix, apply_fix)
+  })
+
+  // Following a full list of needs through the largest rig comes close to the usual CPU limit.
+  router.with(http.Options { cpu: 1s }, slower => {
+    slower.change("PUT /rigs/:rig/scenes/:id/approval", approve)
+  })
+
   router.change("DELETE /rigs/:rig/scenes/:id/approval", withdraw)
 }
 

@@ -136,6 +136,7 @@ fn Puzzle.search(self, muted: SmallSet, spared: SmallSet, edit best: Cost?) {
       return
     }
 
+    // allow(may-not-terminate): each call mutes one more of the 32 slots.
     @search(muted.union(SmallSet.of(slot)), kept, edit best)
     kept = kept.union(SmallSet.of(slot))
   }

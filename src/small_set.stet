@@ -1,4 +1,5 @@
 // A set of numbers below 32, in one word, so that a search can try many of them quickly.
+// Without `inline`, a development build takes 19 s for the hardest fix, in place of about 3 s.
 
 pub type Slot = Int where 0 <= it < 32
 
@@ -26,13 +27,13 @@ pub proof fn more_is_larger(set: SmallSet, more: SmallSet, added: Slot) {
   claim set.size() < more.size()
 }
 
-pub fn SmallSet.empty() -> SmallSet {
+pub inline fn SmallSet.empty() -> SmallSet {
   claim every n in 0..32 { not result.has(n) }
 
   SmallSet { word: 0 }
 }
 
-pub fn SmallSet.of(slot: Slot) -> SmallSet {
+pub inline fn SmallSet.of(slot: Slot) -> SmallSet {
   claim every n in 0..32 { result.has(n) == (n == slot) }
 
   SmallSet { word: u32(1) << slot }
@@ -52,13 +53,13 @@ pub fn SmallSet.of_flags(flags: [Bool]) -> SmallSet {
   set
 }
 
-pub fn SmallSet.is_empty(self) -> Bool {
+pub inline fn SmallSet.is_empty(self) -> Bool {
   claim result == every n in 0..32 { not @has(n) }
 
   @word == 0
 }
 
-pub fn SmallSet.first(self) -> Slot? {
+pub inline fn SmallSet.first(self) -> Slot? {
   claim if result is some(slot) {
     @has(slot)
   } else {
@@ -68,7 +69,7 @@ pub fn SmallSet.first(self) -> Slot? {
   Slot.of(@word.trailing_zeros())
 }
 
-pub fn SmallSet.pop_first(edit self) -> Slot? {
+pub inline fn SmallSet.pop_first(edit self) -> Slot? {
   claim if result is some(slot) {
     (old self).has(slot)
   } else {
@@ -88,31 +89,31 @@ pub fn SmallSet.list(self) -> List<Slot> {
   slots
 }
 
-pub fn SmallSet.union(self, other: SmallSet) -> SmallSet {
+pub inline fn SmallSet.union(self, other: SmallSet) -> SmallSet {
   claim every n in 0..32 { result.has(n) == (@has(n) or other.has(n)) }
 
   SmallSet { word: @word | other.word }
 }
 
-pub fn SmallSet.intersection(self, other: SmallSet) -> SmallSet {
+pub inline fn SmallSet.intersection(self, other: SmallSet) -> SmallSet {
   claim every n in 0..32 { result.has(n) == (@has(n) and other.has(n)) }
 
   SmallSet { word: @word & other.word }
 }
 
-pub fn SmallSet.complement(self) -> SmallSet {
+pub inline fn SmallSet.complement(self) -> SmallSet {
   claim every n in 0..32 { result.has(n) == not @has(n) }
 
   SmallSet { word: ~@word }
 }
 
-pub fn SmallSet.without(self, other: SmallSet) -> SmallSet {
+pub inline fn SmallSet.without(self, other: SmallSet) -> SmallSet {
   claim every n in 0..32 { result.has(n) == (@has(n) and not other.has(n)) }
 
   @intersection(other.complement())
 }
 
-pub fn SmallSet.has_any(self, other: SmallSet) -> Bool {
+pub inline fn SmallSet.has_any(self, other: SmallSet) -> Bool {
   claim result == any n in 0..32 { @has(n) and other.has(n) }
 
   not @intersection(other).is_empty()

@@ -1,92 +1,9 @@
 #!/usr/bin/env python3
 # Fills rigs to their quotas through the built server, from several clients at once, and checks its
-# answers on the shapes that take the most work. PROGRAM, PORT and DATABASE_URL have to be set.
+# answers on the shapes that take the most work.
 import collections
-import http.client
-import json
-import os
-import socket
-import subprocess
-import time
-from concurrent.futures import ThreadPoolExecutor
 
-PORT = int(os.environ["PORT"])
-ADMIN = "the-admin-token-for-tests"
-POINTS, CONNECTIONS, SCENES, DAY = 200, 1000, 100, 86_400_000
-
-
-def start():
-    env = {**os.environ, "ADMIN_TOKEN": ADMIN}
-    with open("server.log", "w") as log:
-        server = subprocess.Popen([os.environ["PROGRAM"]], env=env, stderr=log)
-    while server.poll() is None:
-        try:
-            socket.create_connection(("127.0.0.1", PORT)).close()
-            return server
-        except ConnectionRefusedError:
-            time.sleep(0.05)
-    raise AssertionError("the server didn't start")
-
-
-def send(token, method, path, body=None):
-    connection = http.client.HTTPConnection("127.0.0.1", PORT, timeout=120)
-    headers = {"Content-Type": "application/json", "Authorization": f"Bearer {token}"}
-    connection.request(method, path, None if body is None else json.dumps(body), headers)
-    response = connection.getresponse()
-    text = response.read()
-    connection.close()
-    return response.status, json.loads(text or "null")
-
-
-class Rig:
-    """Points and connections are given by their places in the lists, and not by their ids."""
-
-    def __init__(self, name, kinds, links):
-        self.name = name
-        self.token = send(ADMIN, "POST", "/accounts", {"handle": name})[1]["token"]
-        self.path = "/rigs/" + send(self.token, "POST", "/rigs", {"name": name})[1]["id"]
-        self.points = self.fill("/points", POINTS, [
-            {"name": f"point {at}", "kind": kind, "is_private": kind == "microphone"}
-            for at, kind in enumerate(kinds)
-        ])
-        self.connections = self.fill("/connections", CONNECTIONS, [
-            {"from": self.points[a], "to": self.points[b], "delay_ms": delay} for a, b, delay in links
-        ])
-
-    def fill(self, path, quota, bodies):
-        """Adds a whole quota of rows, four at a time, and checks that one more is refused."""
-        assert len(bodies) == quota, len(bodies)
-        with ThreadPoolExecutor(4) as pool:
-            ids = list(pool.map(lambda body: self.call("POST", path, body, 201)["id"], bodies))
-        self.call("POST", path, {**bodies[0], **({"name": "more"} if "name" in bodies[0] else {})}, 409)
-        return ids
-
-    def add_scenes(self, muted):
-        bodies = [{"name": f"scene {at}", "picture_delay_ms": 0, "muted": muted(at)} for at in range(SCENES)]
-        return [f"/scenes/{id}" for id in self.fill("/scenes", SCENES, bodies)]
-
-    def call(self, method, path, body=None, status=200):
-        got, reply = send(self.token, method, self.path + path, body)
-        assert got == status, (self.name, method, path, got, reply)
-        return reply
-
-    def get(self, path):
-        began = time.monotonic()
-        reply = self.call("GET", path)
-        print(f"{self.name}: GET {path} took {time.monotonic() - began:.2f} s")
-        return reply
-
-    def summaries(self):
-        page = self.get("/report")
-        found = page["items"]
-        while page.get("next"):
-            page = self.get("/report?after=" + page["next"])
-            found += page["items"]
-        return found
-
-    def approve(self, scene, status):
-        fingerprint = self.get(scene + "/report")["fingerprint"]
-        return self.call("PUT", scene + "/approval", {"fingerprint": fingerprint}, status)
+from rigs import DAY, POINTS, SCENES, Rig, start
 
 
 def ring():
@@ -99,6 +16,7 @@ def ring():
     assert [loop["delay_ms"] for loop in report["loops"]] == [POINTS * (DAY - 4)]
     assert [(len(plan["voices"]), len(plan["bleed_only"])) for plan in report["lip_sync"]] == [(1, 99)] * 100
     assert rig.approve(scenes[0], 409)["code"] == "leak"
+    assert rig.fix("GET", scenes[0], status=409)["code"] == "too_tangled"
     counts = [(each["status"], each["leaks"], each["doubled"]) for each in rig.summaries()]
     assert counts == [("blocked", 100, 10_000)] * SCENES
 
