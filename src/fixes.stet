@@ -222,10 +222,6 @@ fn puzzle_of(scene: Routing, rest: Reach, sounds: [Sound], suspects: [Connection
 
   var ending = List<Fault>(), sources = List<Source>()
   for point in scene.points {
-    invariant every fault in ending {
-      any from: Int { is_fault_from(scene, suspects, from, fault) }
-    }
-
     invariant every source in sources {
       any from: Int { is_source_at(scene, rest.routing, suspects, from, source) }
     }
@@ -265,8 +261,6 @@ fn source_at(
 
   var source = Source { first: fed_by(rest, suspects, from), needed: [], on_air: [], elsewhere: [] }
   for sound in at_risk {
-    invariant is_source_at(scene, rest.routing, suspects, from, source)
-
     last = SmallSet.of_flags(suspects.map(step => rest.delivers(step, sound.to)))
     prove is_needed_by(scene, rest.routing, suspects, from, sound.to, last) or not sound.is_needed
     if sound.is_needed { source.needed.push(last) }

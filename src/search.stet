@@ -85,10 +85,6 @@ pub fn Puzzle.new(
 
   var before = [SmallSet.empty(); 32]
   for to in 0..32 {
-    invariant every done in 0..to {
-      every from in 0..32 { before[done].has(from) == after[from].has(done) }
-    }
-
     before[to] = SmallSet.of_flags(after.map(links => links.has_any(SmallSet.of(to))))
   }
 

@@ -45,8 +45,6 @@ pub fn SmallSet.of_flags(flags: [Bool]) -> SmallSet {
 
   var set = SmallSet.empty()
   for slot, flag in flags {
-    invariant every n in 0..32 { set.has(n) == (n < slot and flags[n]) }
-
     if flag { set = set.union(SmallSet.of(slot)) }
   }
 

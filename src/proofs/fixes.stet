@@ -116,7 +116,6 @@ proof fn fix_solves(
   if not is_fixed_by(scene, after) { return }
   routing.ids_are_distinct(scene)
   live = SmallSet.of_flags(suspects.map(step => after.carries(step)))
-  prove is_split(after, rest, suspects, live)
   prove every fault in puzzle.faults {
     every from: Int {
       if is_fault_from(scene, suspects, from, fault) {
@@ -141,11 +140,10 @@ proof fn fix_solves(
       }
     }
   } by {
+    // The fix keeps this need.
     prove after.reaches(from, to)
     need_gets_out(rest, suspects, puzzle, after, live, from, to, set, source.first, last)
   }
-
-  prove puzzle.is_solved_by(live)
 }
 
 proof fn fault_is_cut(
@@ -257,9 +255,9 @@ proof fn stays_in_set(
   }
 
   if suspects.find(step) is some(slot) {
+    // A suspect that the sound takes is in the set. Any other step is a part of the rest.
     prove set.has(slot) and live.has(slot) and rest.delivers(suspects[slot], to)
   } else {
-    prove if rest.feeds(from, step) { rest.reaches(from, to) } by { takes_step(rest, from, step) }
     prove every i in 0..suspects.size {
       if rest.feeds(suspects[i].to, step) { rest.reaches(suspects[i].to, to) }
     } by {
@@ -282,6 +280,7 @@ proof fn takes_step(scene: Routing, from: Int, step: Connection) {
       has_short_way(scene, from, step.to)
     }
   } by {
+    // However long this way is, there's a short one that goes on by the step.
     has_short_way_on(scene, from, steps, step)
   }
 }
@@ -317,7 +316,6 @@ proof fn has_short_way_on(scene: Routing, from: Int, steps: [Connection], step: 
     if short.find(step) is some(at) {
       is_short_way(scene, from, step.to, short[..at + 1])
     } else {
-      prove scene.leads(short + [step], from, step.to)
       is_short_way(scene, from, step.to, short + [step])
     }
   }

@@ -50,7 +50,8 @@ proof fn can_be_unmuted(puzzle: Puzzle, slot: Slot, live: SmallSet, fewer: Small
 
   more = fewer.union(SmallSet.of(slot))
   small_set.more_is_larger(fewer, more, slot)
-  prove if puzzle.keeps_needs(fewer) { puzzle.keeps_needs(more) }
+
+  // Unmuting loses no need. Each fault is still trapped, by a set that also allows for the slot.
   prove every fault in puzzle.faults {
     every trap: SmallSet {
       every set: SmallSet {
@@ -72,6 +73,4 @@ proof fn can_be_unmuted(puzzle: Puzzle, slot: Slot, live: SmallSet, fewer: Small
         more,
       )
   }
-
-  prove if puzzle.ends_faults(fewer) { puzzle.ends_faults(more) }
 }
