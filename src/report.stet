@@ -42,11 +42,11 @@ pub fn Report.of(scene: Routing, approved: Text?) -> Report {
 
   tracer = Tracer(scene)
   (leaks, echoes) = (faults.leaks(tracer), faults.echoes(tracer))
-  (unwanted, missing) = (faults.unwanted(tracer), faults.missing(tracer))
-  is_clear = leaks.is_empty() and echoes.is_empty() and unwanted.is_empty() and missing.is_empty()
 
   // Without these steps, the proof needs a long search.
   prove scene.is_safe() == (leaks.is_empty() and echoes.is_empty())
+  (unwanted, missing) = (faults.unwanted(tracer), faults.missing(tracer))
+  is_clear = leaks.is_empty() and echoes.is_empty() and unwanted.is_empty() and missing.is_empty()
   prove scene.is_clear()
     == (scene.is_safe() and not scene.has_unwanted() and not scene.has_missing())
   heard = arrivals.find_all(tracer)
