@@ -1,7 +1,7 @@
 # Notes
 
 ## Open questions
-- **Should a need that can never be met be refused?** The ticket only refuses a need by the kinds of its points. So a broadcast can be told that it must hear a private source. That scene is always `blocked`, and its fix is `no_fix` while the source is on air.
+- **What should marking a connection do, if some scenes already mute it?** The ticket doesn't say, but it has to carry sound in every scene, and a muted one carries nothing. So the mark is accepted, and deletes those mutes. Those scenes then have new fingerprints, and one that was approved is `blocked` or `lapsed`. Setting `can_mute` back to `true` doesn't bring the mutes back. The other way would be to refuse the mark until each scene has unmuted it.
 
 ## What must always hold
 1. A scene is never approved while a private source can reach the broadcast.
@@ -13,13 +13,16 @@
 7. Only a rig's streamer and helpers can see or change it.
 8. A scene is never approved while one of its needs is unmet.
 9. After a fix, nothing leaks, echoes or is unwanted, and each must-hear need that was met is still met.
-10. The answer is `no_fix` only when no set of mutes would do.
+10. The answer is `no_fix` only when no set of the connections that can be muted would do.
+11. A fix never mutes a connection that can't be muted.
+12. A connection that can't be muted carries sound in every scene.
 
 ## Other rules
 - A loop or a doubled voice is reported, and doesn't stop an approval.
 - It isn't a leak if a guest hears a private source, even a guest who's on air. A need can forbid it.
+- A need that can never be met is accepted, since a source's privacy can change later.
 - A new connection is live in every scene until that scene mutes it.
-- An approval lapses if the scene's live connections or any of their delays change, if a picture's delay changes, if its needs change, or if a point is added, deleted or has its privacy changed. Names and muted connections don't count.
+- An approval lapses if the scene's live connections or any of their delays change, if a picture's delay changes, if its needs change, or if a point is added, deleted or has its privacy changed. Names, `can_mute` and muted connections don't count.
 - If the routing is put back exactly as it was approved, the approval counts again. A point or a live connection that's deleted and added again is a new one, so that doesn't put it back.
 - Any source can be doubled, even music, and two paths with the same delay count. So does sound that comes round a loop again.
 - A doubled voice is lined up by its own path alone, and marked `is_doubled`.
@@ -27,6 +30,8 @@
 - A point can't be deleted while it has connections. Deleting a connection deletes its mutes, and deleting a point deletes its needs.
 - Setting a need gets 404 if either point isn't the rig's, before any 400 for their kinds. Deleting a need that isn't there gets 404, even if its pair could never have one.
 - A path may go round a loop, so a loop that a fault's sound can take on its way counts toward the 30 connections that a fix can search. Past 30 the answer is always `too_tangled`, even if there's no fix.
+- A posted fix goes by `can_mute` as it is when the mutes are made. That isn't in the fingerprint, so if it has changed, they may not be the mutes that were shown.
+- A new scene whose `muted` has a connection that isn't the rig's gets 400, before any 409 `cannot_mute`.
 - Unmuting a connection that isn't muted, or withdrawing an approval that isn't there, gets 404.
 - A delay is 0 to 86,400,000 ms, which is a day.
 - A name has up to 100 characters and isn't blank. No two points in a rig have the same name, and no two scenes do. Names are compared exactly, so "Mic", "mic" and "Mic " are three.
