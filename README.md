@@ -103,8 +103,8 @@ Send a token as `Authorization: Bearer …`. A rig's streamer and helpers may ca
 | `PUT`, `DELETE /rigs/:rig/helpers/:handle` | The streamer only, but a helper may leave |
 | `GET`, `POST /rigs/:rig/points` | `name`, `kind`, `is_private`, `picture_delay_ms` |
 | `PATCH`, `DELETE /rigs/:rig/points/:id` | Any of those but `kind` |
-| `GET`, `POST /rigs/:rig/connections` | `from`, `to`, `delay_ms` |
-| `PATCH`, `DELETE /rigs/:rig/connections/:id` | `delay_ms` |
+| `GET`, `POST /rigs/:rig/connections` | `from`, `to`, `delay_ms`, and optionally `can_mute`, which is `true` if it's left out |
+| `PATCH`, `DELETE /rigs/:rig/connections/:id` | `delay_ms`, `can_mute` or both |
 | `GET`, `POST /rigs/:rig/scenes` | `name`, `picture_delay_ms`, and optionally `muted`, a list of connections |
 | `GET`, `PATCH`, `DELETE /rigs/:rig/scenes/:id` | `name`, `picture_delay_ms` |
 | `PUT`, `DELETE /rigs/:rig/scenes/:id/mutes/:connection` | |

@@ -9,7 +9,6 @@ import server/owned
 import server/verbs { Verbs }
 import ./access { Member, Streamer }
 import ./approval { Refusal, fingerprint_of }
-import ./connections
 import ./fixes { Fix }
 import ./report { Paths, Report, Status }
 import ./routing { Connection, Point, Routing }
@@ -44,7 +43,7 @@ data Wiring { points: List<Point>, connections: List<Connection> }
 fn load_wiring(member: Member, edit tx: Tx) -> Wiring {
   Wiring {
     points: tx.all<Point>("select * from {member.points()} order by id"),
-    connections: connections.list(member, edit tx),
+    connections: tx.all<Connection>("select * from {member.connections()} order by id"),
   }
 }
 

@@ -2,46 +2,61 @@
 // makes a loop, since the record has to show the rig as it really is.
 import error
 import json { Json }
+import sql { Row }
 import server/db { Tx }
 import server/http { Created }
 import server/row
 import server/verbs { Verbs }
 import ./access { Member }
-import ./routing { Connection, Delay }
+import ./routing { Delay }
 
 pub fn add_routes(edit router: http.Router<Text>) {
   router.query("GET /rigs/:rig/connections", list)
   router.change("POST /rigs/:rig/connections", add)
-  router.change("PATCH /rigs/:rig/connections/:id", set_delay)
+  router.change("PATCH /rigs/:rig/connections/:id", change)
   router.change("DELETE /rigs/:rig/connections/:id", remove)
 }
 
-pub fn list(member: Member, edit tx: Tx) -> List<Connection> {
-  tx.all<Connection>("select * from {member.connections()} order by id")
+// `can_mute` is false for one with no switch, such as the air between speakers and a microphone.
+// It's no part of a scene's routing, so it's in no report and no fingerprint.
+data MarkedConnection is Json { id: Int, from: Int, to: Int, delay_ms: Delay, can_mute: Bool }
+
+MarkedConnection is Row {
+  from as "from_id"
+  to as "to_id"
 }
 
-data NewConnection is Json { from: Int, to: Int, delay_ms: Delay }
+fn list(member: Member, edit tx: Tx) -> List<MarkedConnection> {
+  tx.all<MarkedConnection>("select * from {member.connections()} order by id")
+}
 
-fn add(member: Member, edit tx: Tx, new: NewConnection) -> Created<Connection> {
+data NewConnection is Json { from: Int, to: Int, delay_ms: Delay, can_mute: Bool = true }
+
+fn add(member: Member, edit tx: Tx, new: NewConnection) -> Created<MarkedConnection> {
   for (field, id) in [("from", new.from), ("to", new.to)] {
     point = tx.one<Int>("select id from {member.points()} where id = {id}")
     _ = error.check_field(field, point, "isn't one of this rig's points")
   }
 
-  Created(row.required(tx.execute_one<Connection>("""
-    insert into {member.connections()} (from_id, to_id, delay_ms)
-    values ({new.from}, {new.to}, {new.delay_ms}) returning *
+  Created(row.required(tx.execute_one<MarkedConnection>("""
+    insert into {member.connections()} (from_id, to_id, delay_ms, can_mute)
+    values ({new.from}, {new.to}, {new.delay_ms}, {new.can_mute}) returning *
     """)))
 }
 
-data NewDelay is Json { delay_ms: Delay }
+data Changes { delay_ms: Delay?, can_mute: Bool? }
+Changes is Json { null_is_none = false }
 
-fn set_delay(member: Member, edit tx: Tx, id: Int, new: NewDelay) -> Connection {
-  error.found(
-    tx.execute_one<Connection>(
-      "update {member.connections()} set delay_ms = {new.delay_ms} where id = {id} returning *"
-    )
+fn change(member: Member, edit tx: Tx, id: Int, new: Changes) -> MarkedConnection {
+  error.check(
+    new.delay_ms is not none or new.can_mute is not none,
+    "Give delay_ms, can_mute or both.",
   )
+  error.found(tx.execute_one<MarkedConnection>("""
+    update {member.connections()}
+    set delay_ms = coalesce({new.delay_ms}, delay_ms), can_mute = coalesce({new.can_mute}, can_mute)
+    where id = {id} returning *
+    """))
 }
 
 fn remove(member: Member, edit tx: Tx, id: Int) {

@@ -133,5 +133,9 @@ pub Migrations is db.Schema {
       "(select count(*) from need where rig_id = scene.rig_id and scene_id = scene.id) <= 200",
       message: "A scene can have at most 200 needs.",
     ),
+    db.step(
+      "add_connection_can_mute",
+      "alter table connection add column can_mute boolean not null default true",
+    ),
   ]
 }

@@ -236,7 +236,8 @@ test "a connection joins two of its own rig's points, with a delay in whole mill
     }
 
     expect ann.patch(cable, `{"delay_ms":86400000}`).status() == 200
-    expect ann.get("{rig}/connections").body == `[{"id":1,"from":1,"to":2,"delay_ms":86400000}]`
+    expect ann.get("{rig}/connections").body
+      == `[{"id":1,"from":1,"to":2,"delay_ms":86400000,"can_mute":true}]`
   })
 }
 
@@ -1260,6 +1261,144 @@ test "someone outside the crew gets 404 for needs and fixes" {
     expect stranger.delete("{talk}/needs/1/9").status() == 404
     expect stranger.get("{talk}/fix").status() == 404
     expect apply_fix(stranger, talk, studio.helper.get("{talk}/fix")).status() == 404
+  })
+}
+
+// ## Connections that can't be muted
+
+// Speakers bleed into the microphone by connection 4, which puts the team on air. It's the first
+// rig in its database, so its ids count from 1.
+data Room { streamer: TestClient, helper: TestClient, rig: Text, scene: Text }
+
+table Gear | kind: Str    | id: Int {
+  mic      | "microphone" | 1
+  team     | "playback"   | 2
+  game     | "playback"   | 3
+  desk     | "mixer"      | 4
+  monitor  | "mixer"      | 5
+  speakers | "headphones" | 6
+  stream   | "broadcast"  | 7
+}
+
+fn add_room() -> Room {
+  streamer = add_account("ann")
+  rig = add_rig(streamer)
+  for gear in Gear.all {
+    expect add_point(streamer, rig, gear.name, gear.kind, is_private: gear is :team) == gear.id
+  }
+
+  links: List<(Gear, Gear)> = [
+    (:team, :monitor),      // 1
+    (:game, :monitor),      // 2
+    (:monitor, :speakers),  // 3
+    (:speakers, :mic),      // 4
+    (:mic, :desk),          // 5
+    (:game, :desk),         // 6
+    (:desk, :stream),       // 7
+  ]
+  for at, (from, to) in links { expect connect(streamer, rig, from.id, to.id, 10) == at + 1 }
+  scene = add_scene(streamer, rig, "Live")
+  Room { streamer, helper: add_helper(streamer, rig, "cy"), rig, scene }
+}
+
+fn Room.change(self, connection: Int, body: Str) -> Reply {
+  @helper.patch("{@rig}/connections/{connection}", body)
+}
+
+fn Room.mark(self, connection: Int) {
+  expect @change(connection, `{"can_mute":false}`).json_at("can_mute") == "false"
+}
+
+fn Room.unmark(self, connection: Int) {
+  expect @change(connection, `{"can_mute":true}`).json_at("can_mute") == "true"
+}
+
+// Returns the connections that are listed with a `can_mute` of anything but true.
+fn Room.marked(self) -> List<Int> {
+  listed = @streamer.get("{@rig}/connections")
+  ids = List.filled_by(listed.int_at("size"), at => listed.int_at("{at}.id"))
+  ids.filter(id => listed.json_at("{id - 1}.can_mute") != "true")
+}
+
+test "a change to a connection gives its delay, its mark or both, and keeps what it leaves out" {
+  with_server(() => {
+    room = add_room()
+    expect room.marked().is_empty()
+    for (body, expected) in [
+      (`{"can_mute":false}`, `"delay_ms":10,"can_mute":false}`),
+      (`{"delay_ms":3}`, `"delay_ms":3,"can_mute":false}`),
+      (`{"delay_ms":0,"can_mute":true}`, `"delay_ms":0,"can_mute":true}`),
+      (`{"delay_ms":7}`, `"delay_ms":7,"can_mute":true}`),
+    ] {
+      expect room.change(4, body).body == `{"id":4,"from":6,"to":1,` + expected
+    }
+
+    expect room.change(99, `{"can_mute":false}`).status() == 404
+  })
+}
+
+test "a change that gives neither, or a mark that isn't true or false, is refused" {
+  with_server(() => {
+    room = add_room()
+    room.mark(4)
+    for body in [`{}`, `{"from":1}`, `{"delay_ms":null,"can_mute":true}`] {
+      expect room.change(4, body).status() == 400
+    }
+
+    for value in ["null", `"no"`, `"true"`, "0", "1"] {
+      expect room.change(4, "\{\"can_mute\":{value}}").status() == 400
+      expect room.change(4, "\{\"delay_ms\":3,\"can_mute\":{value}}").status() == 400
+      body = "\{\"from\":2,\"to\":7,\"delay_ms\":10,\"can_mute\":{value}}"
+      expect room.helper.post("{room.rig}/connections", body).status() == 400
+    }
+
+    expect room.marked() == [4]
+  })
+}
+
+test "a connection can be added with its mark" {
+  with_server(() => {
+    room = add_room()
+    body = `{"from":2,"to":7,"delay_ms":10,"can_mute":false}`
+    expect room.helper.post("{room.rig}/connections", body).body
+      == `{"id":8,"from":2,"to":7,"delay_ms":10,"can_mute":false}`
+    expect room.marked() == [8]
+  })
+}
+
+test "a mark changes no report, no path and no approval" {
+  with_server(() => {
+    room = add_room()
+    (ann, scene) = (room.streamer, room.scene)
+    (report, paths) = (ann.get("{scene}/report"), ann.get("{scene}/paths?from=2&to=7"))
+    expect json.decode<Report>(report.body).leaks[0].steps.map(step => step.id) == [1, 3, 4, 5, 7]
+    expect report.int_at("leaks.0.delay_ms") == 50
+    room.mark(4)
+    expect ann.get("{scene}/report").body == report.body
+    expect ann.get("{scene}/paths?from=2&to=7").body == paths.body
+
+    room.unmark(4)
+    expect ann.put("{scene}/mutes/1", "").status() == 204 and approve(ann, scene).status() == 204
+    approved = ann.get("{scene}/report")
+    room.mark(4)
+    expect ann.get("{scene}/report").body == approved.body and status_of(ann, scene) == "approved"
+  })
+}
+
+test "a connection that an earlier release saved can be muted, and keeps its mutes" {
+  inserts: List<Sql> = [
+    "insert into rig values ('tenant:' || md5(''), 'Old')",
+    "insert into st_seat (tenant, who, role) select id, 'service:admin', 'streamer' from rig",
+    "insert into point (rig_id, name, kind, is_private) select id, 'Desk', 'mixer', false from rig",
+    "insert into connection (rig_id, from_id, to_id, delay_ms) select id, 1, 1, 5 from rig",
+    "insert into scene (rig_id, name, picture_delay_ms) select id, 'Live', 0 from rig",
+    "insert into mute select id, 1, 1 from rig",
+  ]
+  test_db.run(main, database.Migrations.steps[..16], inserts: inserts, () => {
+    rig = "/rigs/{admin().get("/rigs").text_at("items.0.id")}"
+    expect admin().get("{rig}/connections").body
+      == `[{"id":1,"from":1,"to":1,"delay_ms":5,"can_mute":true}]`
+    expect admin().get("{rig}/scenes/1").json_at("muted") == "[1]"
   })
 }
 
