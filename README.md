@@ -42,6 +42,8 @@ call GET $RIG/report            # approved
 ## Describing a rig
 A *rig* is one streamer's whole setup. It has *points*, joined by one-way *connections* that each have a `delay_ms`. A *scene* mutes some of the connections, and has a `picture_delay_ms`, which is how long its picture takes to reach the broadcast.
 
+If a connection has no mute button, like the air between speakers and a microphone, set its `can_mute` to `false`. It then carries sound in every scene, so any scene that muted it stops doing so. Muting it, or adding a scene that does, gets 409 `cannot_mute`.
+
 A scene also shows its `needs`. Each says that the listener `to` must hear the source `from`, or must not, according to `heard`.
 
 | A point's `kind` | What it is |

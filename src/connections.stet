@@ -52,6 +52,12 @@ fn change(member: Member, edit tx: Tx, id: Int, new: Changes) -> MarkedConnectio
     new.delay_ms is not none or new.can_mute is not none,
     "Give delay_ms, can_mute or both.",
   )
+
+  // A scene that mutes it would hide sound that's really there.
+  if new.can_mute is some(false) {
+    tx.execute("delete from {member.mutes()} where connection_id = {id}")
+  }
+
   error.found(tx.execute_one<MarkedConnection>("""
     update {member.connections()}
     set delay_ms = coalesce({new.delay_ms}, delay_ms), can_mute = coalesce({new.can_mute}, can_mute)

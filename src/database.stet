@@ -137,5 +137,13 @@ pub Migrations is db.Schema {
       "add_connection_can_mute",
       "alter table connection add column can_mute boolean not null default true",
     ),
+    db_rules.always(
+      "unmutable_is_live",
+      "connection",
+      """
+        can_mute
+          or not exists (select 1 from mute where rig_id = connection.rig_id and connection_id = connection.id)
+        """,
+    ),
   ]
 }

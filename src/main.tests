@@ -686,6 +686,7 @@ type Action =
   | connect(Place, Place, ShortDelay)
   | disconnect(CableAt)
   | set_delay(CableAt, ShortDelay)
+  | set_can_mute(CableAt, Bool)
   | toggle_mute(SceneAt, CableAt)
   | set_need(SceneAt, SourceAt, ListenerAt, Bool)
   | remove_need(SceneAt, SourceAt, ListenerAt)
@@ -762,8 +763,18 @@ fn Mirror.act(edit self, action: Action) {
       @model.cables[place].delay_ms = delay_ms
       @patch("{@rig}/connections/{@model.cables[place].id}", "delay_ms", "{delay_ms}")
     }
+    :set_can_mute(at, can_mute) => {
+      id = @model.cables[@cable_at(at) else return].id
+      @model.set_can_mute(id, can_mute)
+      @patch("{@rig}/connections/{id}", "can_mute", "{can_mute}")
+    }
     :toggle_mute(scene, at) => {
       id = @model.cables[@cable_at(at) else return].id
+      if @model.unmutable.has(id) {
+        expect refusal(@client.put("{@scene(scene)}/mutes/{id}", "")) == (409, "cannot_mute")
+        return
+      }
+
       method = if toggle(edit @model.scenes[scene].muted, id) { "PUT" } else { "DELETE" }
       expect @client.call(method, "{@scene(scene)}/mutes/{id}", "").status() == 204
     }
@@ -916,6 +927,11 @@ test "the server agrees with the model through every kind of action" {
     :withdraw(1),
     :replace_scene(2),
     :toggle_mute(1, 1),
+    :set_can_mute(0, false),
+    :set_can_mute(2, false),
+    :toggle_mute(0, 2),
+    :set_can_mute(2, true),
+    :toggle_mute(0, 2),
   ])
 }
 
@@ -1382,6 +1398,91 @@ test "a mark changes no report, no path and no approval" {
     approved = ann.get("{scene}/report")
     room.mark(4)
     expect ann.get("{scene}/report").body == approved.body and status_of(ann, scene) == "approved"
+  })
+}
+
+fn Room.muted(self) -> Text { @helper.get(@scene).json_at("muted") }
+
+fn refusal(reply: Reply) -> (Int, Text) { (reply.status(), reply.text_at("code")) }
+
+test "a marked connection can't be muted, even by a new scene" {
+  with_server(() => {
+    room = add_room()
+    (helper, scenes) = (room.helper, "{room.rig}/scenes")
+    room.mark(4)
+    expect refusal(helper.put("{room.scene}/mutes/4", "")) == (409, "cannot_mute")
+    expect helper.delete("{room.scene}/mutes/4").status() == 404 and room.muted() == "[]"
+    expect helper.put("{scenes}/99/mutes/4", "").status() == 404
+
+    body = `{"name":"Away","picture_delay_ms":0,"muted":[1,4]}`
+    expect refusal(helper.post(scenes, body)) == (409, "cannot_mute")
+    expect helper.post(scenes, body.replace("[1,4]", "[4,99]")).status() == 400
+    expect helper.get(scenes).int_at("size") == 1
+    room.unmark(4)
+    expect helper.post(scenes, body).json_at("muted") == "[1,4]"
+  })
+}
+
+test "marking a connection unmutes it in every scene, which shows the leak that was hidden" {
+  with_server(() => {
+    room = add_room()
+    (ann, live) = (room.streamer, room.scene)
+    away = add_scene(ann, room.rig, "Away", muted: [1, 4])
+    expect ann.put("{live}/mutes/4", "").status() == 204
+    for scene in [live, away] { expect approve(ann, scene).status() == 204 }
+    for body in [`{"delay_ms":3}`, `{"can_mute":true}`, `{"can_mute":false,"delay_ms":-1}`] {
+      _ = room.change(4, body)
+      expect room.muted() == "[4]" and status_of(ann, live) == "approved"
+    }
+
+    other_rig = add_rig(ann, "Laptop")
+    expect ann.patch("{other_rig}/connections/4", `{"can_mute":false}`).status() == 404
+    expect room.muted() == "[4]"
+
+    room.mark(4)
+    expect room.muted() == "[]" and status_of(ann, live) == "blocked"
+    expect ann.get(away).json_at("muted") == "[1]" and status_of(ann, away) == "lapsed"
+    room.unmark(4)
+    expect room.muted() == "[]"
+  })
+}
+
+test "a mute that races a mark is either refused or undone" {
+  with_server(() => {
+    room = add_room()
+    marker_at = each(0, 1, 2)
+    _ = tasks.map_index(3, at => {
+      if at == marker_at { return room.mark(4) }
+      (reply, success) = if at == (marker_at + 1) % 3 {
+        (room.streamer.put("{room.scene}/mutes/4", ""), 204)
+      } else {
+        body = `{"name":"Away","picture_delay_ms":0,"muted":[4]}`
+        (room.streamer.post("{room.rig}/scenes", body), 201)
+      }
+
+      expect reply.status() == success or refusal(reply) == (409, "cannot_mute")
+    })
+
+    expect room.marked() == [4] and test_db.rows("select * from mute").is_empty()
+  })
+}
+
+test "the database itself keeps a marked connection live" {
+  with_server(() => {
+    room = add_room()
+    room.mark(4)
+    expect room.helper.put("{room.scene}/mutes/1", "").status() == 204
+    with Db = test_db.of_scene() {
+      expect db.execute("insert into mute select rig_id, id, 4 from scene") fails error.Error {
+        status: 500,
+        ..,
+      }
+
+      expect db.execute("update connection set can_mute = false") fails error.Error {
+        status: 500,
+        ..,
+      }
+    }
   })
 }
 

@@ -34,7 +34,14 @@ pub data Model {
   mic_picture_ms: Int? = none,
   spare_point: Int? = none,  // The id of one more point, which is never connected.
   cables: List<Cable> = [],
+  unmutable: Set<Int> = Set(),  // The ids of cables.
   scenes: List<SavedScene> = [],
+}
+
+pub fn Model.set_can_mute(edit self, id: Int, can_mute: Bool) {
+  if can_mute { return @unmutable.retain(each => each != id) }
+  @unmutable.add(id)
+  for edit scene in @scenes { scene.muted.retain(each => each != id) }
 }
 
 pub fn Model.view(self, scene: SavedScene) -> View {

@@ -91,12 +91,18 @@ fn unmute(member: Member, edit tx: Tx, id: Int, connection: Int) {
 }
 
 data Mute is Row { scene_id: Int, connection_id: Int }
+data Switch is Row { id: Int, can_mute: Bool }
 
-// Returns false, and mutes nothing, if one of the connections isn't the rig's.
+// Returns false, and mutes nothing, if one of the connections isn't the rig's. Fails if one
+// can't be muted.
 pub fn add_mutes(member: Member, edit tx: Tx, scene_id: Int, wanted: [Int]) -> Bool {
-  known = tx.all<Int>("select id from {member.connections()} where id = any({wanted})")
+  known = tx.all<Switch>("select id, can_mute from {member.connections()} where id = any({wanted})")
   if known.size != Set.of(wanted).size { return false }
-  mutes = known.map(connection_id => Mute { scene_id, connection_id })
+  if known.first_where(each => not each.can_mute) is some(marked) {
+    fail error.conflict("Connection {marked.id} can't be muted.", code: "cannot_mute")
+  }
+
+  mutes = known.map(each => Mute { scene_id, connection_id: each.id })
   _ = tx.insert_all_new_and_count(member.mutes(), "rig_id, scene_id, connection_id", mutes)
   true
 }
