@@ -76,7 +76,7 @@ A path has its `from` and `to` points, its `steps`, which are connections, and i
 A microphone's delay also holds whatever bleeds into it. So a voice is lined up by its *own path*, which is its earliest that bleeds into no microphone. A voice that's on air with no such path, like a guest on speakers, is `bleed_only` and isn't lined up. Each broadcast's plan is worked out by itself, as if no other plan's delays were added.
 
 ## A scene's fix
-A fix ends every leak, echo and unwanted sound, and keeps each must-hear need that's met now. It never unmutes, so what's missing stays missing, and it doesn't aim at loops or doubling. A sound that no need asks for may be silenced, so set the needs first.
+A fix ends every leak, echo and unwanted sound, and keeps each must-hear need that's met now. It only mutes connections that can be muted. It never unmutes, so what's missing stays missing, and it doesn't aim at loops or doubling. A sound that no need asks for may be silenced, so set the needs first.
 
 | Field | What it has |
 |-|-|
@@ -86,7 +86,7 @@ A fix ends every leak, echo and unwanted sound, and keeps each must-hear need th
 
 Of all such sets, it's the one that silences the fewest arrivals at broadcasts, then the fewest elsewhere, then has the fewest mutes, then has the lower id where the lists first differ.
 
-If no set would do, the reply is 409 `no_fix`, and the rig needs rewiring. If more than 30 live connections lie on paths of leaks, echoes and unwanted sounds, it's 409 `too_tangled`, so mute some by hand first.
+If no set would do, the reply is 409 `no_fix`, and the rig needs rewiring. If more than 30 live connections lie on paths of leaks, echoes and unwanted sounds, counting those that can't be muted, it's 409 `too_tangled`, so mute some by hand first.
 
 Posting a fix's `fingerprint` makes all of its mutes at once, in that scene alone. It records no approval, and a refusal mutes nothing.
 

@@ -9,6 +9,7 @@ import server/owned
 import server/verbs { Verbs }
 import ./access { Member, Streamer }
 import ./approval { Refusal, fingerprint_of }
+import ./connections
 import ./fixes { Fix }
 import ./report { Paths, Report, Status }
 import ./routing { Connection, Point, Routing }
@@ -170,7 +171,9 @@ fn list_paths(member: Member, request: http.Request, id: Int, ends: Ends) -> Pat
 data Seen is Json { fingerprint: Text }
 
 fn show_fix(member: Member, request: http.Request, id: Int) -> Fix {
-  fix_for(request, db.snapshot(tx => load_routing(member, edit tx, id)))
+  (scene, unmutable) =
+    db.snapshot(tx => (load_routing(member, edit tx, id), connections.unmutable(member, edit tx)))
+  fix_for(request, scene, unmutable)
 }
 
 data Planned { scene_id: Int, fix: Fix }
@@ -183,9 +186,10 @@ fn plan_fix(
   id: Int,
   seen: Seen,
 ) -> Planned {
-  scene = db.snapshot(tx => load_routing(member, edit tx, id))
+  (scene, unmutable) =
+    db.snapshot(tx => (load_routing(member, edit tx, id), connections.unmutable(member, edit tx)))
   if fingerprint_of(scene) != seen.fingerprint { fail refused(:changed) }
-  Planned { scene_id: id, fix: fix_for(request, scene) }
+  Planned { scene_id: id, fix: fix_for(request, scene, unmutable) }
 }
 
 // The scene may have changed during the search. If it has the same fingerprint, it has the same
@@ -208,8 +212,8 @@ fn apply_fix(member: Member, edit tx: Tx, planned: Planned) -> Fix {
   planned.fix
 }
 
-fn fix_for(request: http.Request, scene: Routing) -> Fix {
-  request.compute(() => Fix.of(scene) catch refusal { fail unfixed(refusal) })
+fn fix_for(request: http.Request, scene: Routing, unmutable: [Int]) -> Fix {
+  request.compute(() => Fix.of(scene, unmutable) catch refusal { fail unfixed(refusal) })
 }
 
 fn unfixed(refusal: fixes.Refusal) -> error.Error {

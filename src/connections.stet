@@ -30,6 +30,11 @@ fn list(member: Member, edit tx: Tx) -> List<MarkedConnection> {
   tx.all<MarkedConnection>("select * from {member.connections()} order by id")
 }
 
+// Returns the ids of those that can't be muted.
+pub fn unmutable(member: Member, edit tx: Tx) -> List<Int> {
+  tx.all<Int>("select id from {member.connections()} where not can_mute order by id")
+}
+
 data NewConnection is Json { from: Int, to: Int, delay_ms: Delay, can_mute: Bool = true }
 
 fn add(member: Member, edit tx: Tx, new: NewConnection) -> Created<MarkedConnection> {

@@ -32,6 +32,11 @@ pub spec fn is_fixed_by(scene: Routing, after: Routing) -> Bool {
     }
 }
 
+// Whether `after` adds no mute of these connections.
+spec fn spares(scene: Routing, after: Routing, ids: [Int]) -> Bool {
+  every id in ids { after.muted.has(id) == scene.muted.has(id) }
+}
+
 // Whether this pair would be a leak, an echo or an unwanted sound, if it were heard.
 spec fn is_forbidden(scene: Routing, from: Int, to: Int) -> Bool {
   (any point in scene.points { point.id == from and point.is_private }) and scene.is_broadcast(to)
@@ -55,7 +60,8 @@ spec fn is_silenced(scene: Routing, after: Routing, from: Int, to: Int) -> Bool 
     and not is_forbidden(scene, from, to)
 }
 
-pub fn Fix.of(scene: Routing) -> Fix {
+// `unmutable` has the ids of the connections that can't be muted.
+pub fn Fix.of(scene: Routing, unmutable: [Int]) -> Fix {
   claim if succeeds { is_fixed_by(scene, scene.muting(result.mute)) }
   claim if succeeds { result.fingerprint == fingerprint_of(scene) }
   claim if succeeds {
@@ -65,7 +71,9 @@ pub fn Fix.of(scene: Routing) -> Fix {
   }
 
   claim if fails :no_fix {
-    every after: Routing { not is_fixed_by(scene, after) }
+    every after: Routing {
+      not (is_fixed_by(scene, after) and spares(scene, after, unmutable))
+    }
   }
 
   claim if fails :too_tangled {
@@ -76,7 +84,7 @@ pub fn Fix.of(scene: Routing) -> Fix {
   sounds = sounds_in(now)
   suspects = find_suspects(now, sounds)
   if suspects.size > most_suspects { fail Refusal.too_tangled }
-  mute = choose_mutes(scene, sounds, suspects) else fail Refusal.no_fix
+  mute = choose_mutes(scene, sounds, suspects, unmutable) else fail Refusal.no_fix
   after = Reach(scene.muting(mute))
   if not is_fixed(now, after) { panic("the search's mutes fix the scene") }
   Fix { fingerprint: fingerprint_of(scene), mute, silences: find_silences(now, sounds, after) }
@@ -186,17 +194,26 @@ fn find_silences(now: Reach, sounds: [Sound], after: Reach) -> List<Pair> {
 
 // ## The scene as a puzzle
 
-fn choose_mutes(scene: Routing, sounds: [Sound], suspects: [Connection]) -> List<Int>? {
+fn choose_mutes(
+  scene: Routing,
+  sounds: [Sound],
+  suspects: [Connection],
+  unmutable: [Int],
+) -> List<Int>? {
   proved require suspects.size <= 32 and every step in suspects { scene.carries(step) }
   proved require every sound in sounds { is_sound_of(scene, sound) }
   claim if result is none {
-    every after: Routing { not is_fixed_by(scene, after) }
+    every after: Routing {
+      not (is_fixed_by(scene, after) and spares(scene, after, unmutable))
+    }
   }
 
   rest = Reach(scene.muting(suspects.map(step => step.id)))
-  puzzle = puzzle_of(scene, rest, sounds, suspects)
+  puzzle = puzzle_of(scene, rest, sounds, suspects, unmutable)
   slots = puzzle.best_mutes() else {
-    prove every after: Routing { not is_fixed_by(scene, after) } by {
+    prove every after: Routing {
+      not (is_fixed_by(scene, after) and spares(scene, after, unmutable))
+    } by {
       fix_solves(scene, rest.routing, suspects, puzzle, after)
     }
 
@@ -207,7 +224,13 @@ fn choose_mutes(scene: Routing, sounds: [Sound], suspects: [Connection]) -> List
 }
 
 // `rest` is the scene without its suspects.
-fn puzzle_of(scene: Routing, rest: Reach, sounds: [Sound], suspects: [Connection]) -> Puzzle {
+fn puzzle_of(
+  scene: Routing,
+  rest: Reach,
+  sounds: [Sound],
+  suspects: [Connection],
+  unmutable: [Int],
+) -> Puzzle {
   proved require suspects.size <= 32 and every sound in sounds { is_sound_of(scene, sound) }
   claim is_puzzle_of(scene, rest.routing, suspects, result)
 
@@ -234,7 +257,8 @@ fn puzzle_of(scene: Routing, rest: Reach, sounds: [Sound], suspects: [Connection
     }
   }
 
-  Puzzle(after, ending, onward, sources)
+  marked = SmallSet.of_flags(suspects.map(step => unmutable.has(step.id)))
+  Puzzle(after, ending, onward, sources, marked)
 }
 
 fn fault_from(scene: Routing, suspects: [Connection], from: Int, sounds: [Sound]) -> Fault {

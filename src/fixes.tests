@@ -35,8 +35,8 @@ fn arrivals_with(scene: Routing, live: [Connection]) -> List<Pair> {
   pairs
 }
 
-// Tries every set of live connections, as the ticket words it.
-fn slow_fix(scene: Routing) -> Fix? {
+// Tries every set of live connections that can be muted, as the tickets word it.
+fn slow_fix(scene: Routing, unmutable: [Int]) -> Fix? {
   live = scene.connections.filter(step => not scene.muted.has(step.id))
   heard = arrivals_with(scene, live)
   is_need = Set.of(scene.needs.map(need => (need.from, need.to, need.heard)))
@@ -47,9 +47,10 @@ fn slow_fix(scene: Routing) -> Fix? {
   })
 
   var candidates = List<(Int, Int, Int, List<Int>)>()
-  for choice in 0..(1 << live.size) {
+  mutable = live.filter(step => not unmutable.has(step.id))
+  for choice in 0..(1 << mutable.size) {
     var mute = List<Int>()
-    for at, step in live {
+    for at, step in mutable {
       if (choice >> at) & 1 == 1 { mute.push(step.id) }
     }
 
@@ -106,12 +107,12 @@ fn random_scene(seed: u64) -> Routing {
 }
 
 // Returns the fix that both agree on.
-fn compare_with_model(scene: Routing) -> Fix? {
-  expected = slow_fix(scene)
+fn compare_with_model(scene: Routing, unmutable: [Int] = []) -> Fix? {
+  expected = slow_fix(scene, unmutable)
   if expected is some(fix) {
-    expect Fix.of(scene) == fix
+    expect Fix.of(scene, unmutable) == fix
   } else {
-    expect Fix.of(scene) fails :no_fix
+    expect Fix.of(scene, unmutable) fails :no_fix
   }
 
   expected
@@ -137,6 +138,27 @@ test "that holds in 500 scenes, many of which take several mutes, silence a soun
   expect min(several, min(silencing, unfixable)) >= 40
 }
 
+type CableId = Int where 0 <= it < 11
+
+test "with marks, it's the best of the sets that can be muted" (seed: u64, marked: List<CableId>) {
+  _ = compare_with_model(random_scene(seed), marked.map(id => Int(id)))
+}
+
+test "that holds as each fix's own mutes are marked in turn, until there's no fix" {
+  set_time_limit(120s)
+  var replaced = 0
+  for seed in 0..200 {
+    scene = random_scene(u64(seed))
+    var unmutable = List<Int>()
+    while compare_with_model(scene, unmutable) is some(fix) and not fix.mute.is_empty() {
+      if not unmutable.is_empty() { replaced += 1 }
+      unmutable.push(fix.mute[seed % fix.mute.size])
+    }
+  }
+
+  expect replaced >= 40
+}
+
 // ## The order of preference
 
 test "a fix keeps one sound on air before two elsewhere, and those before making fewer mutes" {
@@ -144,24 +166,25 @@ test "a fix keeps one sound on air before two elsewhere, and those before making
   // it, which takes the game (1) off air.
   kinds: List<Kind> = [:playback, :playback, :mixer, :headphones, :headphones, :broadcast]
   links: List<(Int, Int)> = [(2, 5), (0, 2), (0, 2), (2, 3), (2, 4), (1, 2)]
-  fix = Fix.of(wired(kinds, links, private: [0]))
+  fix = Fix.of(wired(kinds, links, private: [0]), [])
   expect fix.mute == [1, 2]
   expect fix.silences == [Pair { from: 0, to: 3 }, Pair { from: 0, to: 4 }]
 
   // With no game, nothing is lost after the desk, though it takes three mutes.
-  expect Fix.of(wired(kinds, links[..5] + [(2, 5), (2, 5)], private: [0])).mute == [0, 5, 6]
+  expect Fix.of(wired(kinds, links[..5] + [(2, 5), (2, 5)], private: [0]), []).mute == [0, 5, 6]
 }
 
 test "of sets that tie, a fix takes the lower id where they first differ, and not the lower sum" {
   links: List<(Int, Int)> = [(1, 2), (0, 1), (0, 1), (3, 3), (1, 2)]
-  expect Fix.of(wired([:playback, :mixer, :broadcast, :mixer], links, private: [0])).mute == [0, 4]
+  expect Fix.of(wired([:playback, :mixer, :broadcast, :mixer], links, private: [0]), []).mute
+    == [0, 4]
 }
 
 test "a private source that must be on air has no fix, unless it's already off air" {
   var scene = wired([:playback, :broadcast], [(0, 1)], private: [0])
   scene.needs = [Need { from: 0, to: 1, heard: true }]
-  expect Fix.of(scene) fails :no_fix
-  expect Fix.of(scene.muting([0])).mute.is_empty()
+  expect Fix.of(scene, []) fails :no_fix
+  expect Fix.of(scene.muting([0]), []).mute.is_empty()
 }
 
 // ## The limit
@@ -172,16 +195,27 @@ test "only live connections on a fault's own paths count toward the limit of 30"
   kinds: List<Kind> = [:playback, :broadcast, :guest, :microphone]
   var links = List<(Int, Int)>()
   for link in [(0, 1), (0, 2), (2, 1), (3, 1)] { links.grow_by(30, link) }
-  expect Fix.of(wired(kinds, links, private: [0])).mute == List.filled_by(30, id => id)
+  expect Fix.of(wired(kinds, links, private: [0]), []).mute == List.filled_by(30, id => id)
 
   tangled = wired(kinds, links + [(0, 1)], private: [0])
-  expect Fix.of(tangled) fails :too_tangled
-  expect Fix.of(tangled.muting([0])).mute.size == 30
+  expect Fix.of(tangled, []) fails :too_tangled
+  expect Fix.of(tangled.muting([0]), []).mute.size == 30
 }
 
 test "a loop that a leak can go round counts toward the limit, and isn't muted" {
   kinds: List<Kind> = [:playback, :mixer, :broadcast]
   links = List.filled(28, (1, 1)) + [(0, 1), (1, 2)]
-  expect Fix.of(wired(kinds, links, private: [0])).mute == [28]
-  expect Fix.of(wired(kinds, links + [(1, 1)], private: [0])) fails :too_tangled
+  expect Fix.of(wired(kinds, links, private: [0]), []).mute == [28]
+  expect Fix.of(wired(kinds, links + [(1, 1)], private: [0]), []) fails :too_tangled
+}
+
+test "connections that can't be muted count toward the limit" {
+  kinds: List<Kind> = [:playback, :mixer, :broadcast]
+  links = List.filled(29, (0, 1)) + [(1, 2)]
+  marked = List.filled_by(29, id => id)
+  expect Fix.of(wired(kinds, links, private: [0]), marked).mute == [29]
+  expect Fix.of(wired(kinds, links, private: [0]), marked + [29]) fails :no_fix
+  tangled = wired(kinds, links + [(1, 2)], private: [0])
+  expect Fix.of(tangled, marked) fails :too_tangled
+  expect Fix.of(tangled, marked + [29, 30]) fails :too_tangled
 }

@@ -1120,12 +1120,13 @@ test "an approval is refused for the first of leak, echo, unwanted, missing and 
 
 // ## Fixes
 
-// Returns the fix's mutes and silences in short, or else the code that it's refused with.
-fn describe(reply: Reply) -> Text {
+// Returns the fix's mutes and silences in short, or else the code that it's refused with. `names`
+// has the points' names, in order of id.
+fn describe(reply: Reply, names: [Str] = Spot.all.map(spot => spot.name)) -> Text {
   if reply.status() == 409 { return reply.text_at("code") }
   expect reply.status() == 200
   fix = json.decode<Fix>(reply.body)
-  silences = fix.silences.map(pair => "{Spot.all[pair.from - 1].name}>{Spot.all[pair.to - 1].name}")
+  silences = fix.silences.map(pair => "{names[pair.from - 1]}>{names[pair.to - 1]}")
   "{reply.json_at("mute")} {silences.join(" ")}".trim()
 }
 
@@ -1372,13 +1373,14 @@ test "a change that gives neither, or a mark that isn't true or false, is refuse
   })
 }
 
-test "a connection can be added with its mark" {
+test "a connection can be added with its mark, and a leak by that alone has no fix" {
   with_server(() => {
     room = add_room()
     body = `{"from":2,"to":7,"delay_ms":10,"can_mute":false}`
     expect room.helper.post("{room.rig}/connections", body).body
       == `{"id":8,"from":2,"to":7,"delay_ms":10,"can_mute":false}`
     expect room.marked() == [8]
+    expect status_of(room.helper, room.scene) == "blocked" and room.fix() == "no_fix"
   })
 }
 
@@ -1483,6 +1485,46 @@ test "the database itself keeps a marked connection live" {
         ..,
       }
     }
+  })
+}
+
+fn describe_in_room(reply: Reply) -> Text { describe(reply, Gear.all.map(gear => gear.name)) }
+
+fn Room.fix(self) -> Text { describe_in_room(@helper.get("{@scene}/fix")) }
+
+fn Room.apply_fix(self, seen: Reply) -> Text { describe_in_room(apply_fix(@helper, @scene, seen)) }
+
+test "a fix leaves a marked connection alone, even if it's posted as it was seen before the mark" {
+  with_server(() => {
+    room = add_room()
+    seen = room.helper.get("{room.scene}/fix")
+    expect describe_in_room(seen) == "[4]"
+    room.mark(4)
+    expect room.fix() == "[1] team>speakers" and room.apply_fix(seen) == "[1] team>speakers"
+    expect room.muted() == "[1]" and status_of(room.helper, room.scene) == "ready"
+  })
+}
+
+test "with more marks, a fix may silence more" {
+  with_server(() => {
+    room = add_room()
+    for connection in [1, 4] { room.mark(connection) }
+    expect room.fix() == "[3] team>speakers game>speakers"
+  })
+}
+
+test "there's no fix if only a marked connection would keep what must be heard" {
+  with_server(() => {
+    room = add_room()
+    (helper, scene) = (room.helper, room.scene)
+    room.mark(4)
+    expect set_need(helper, scene, Gear.team.id, Gear.speakers.id, true).status() == 204
+    expect room.fix() == "[5] mic>stream"
+    expect set_need(helper, scene, Gear.mic.id, Gear.stream.id, true).status() == 204
+    expect room.fix() == "no_fix" and room.apply_fix(helper.get("{scene}/report")) == "no_fix"
+    expect room.muted() == "[]"
+    room.unmark(4)
+    expect room.fix() == "[4]"
   })
 }
 

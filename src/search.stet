@@ -29,6 +29,7 @@ pub type Puzzle {
   pub readonly faults: List<Fault>,
   pub readonly onward: Links,
   pub readonly sources: List<Source>,
+  pub readonly unmutable: SmallSet,
 }
   claim every from in 0..32 {
     every to in 0..32 { @before[to].has(from) == @after[from].has(to) }
@@ -71,7 +72,7 @@ pub spec fn Puzzle.keeps_needs(self, live: SmallSet) -> Bool {
 }
 
 pub spec fn Puzzle.is_solved_by(self, live: SmallSet) -> Bool {
-  @ends_faults(live) and @keeps_needs(live)
+  @unmutable.is_within(live) and @ends_faults(live) and @keeps_needs(live)
 }
 
 pub fn Puzzle.new(
@@ -79,16 +80,17 @@ pub fn Puzzle.new(
   faults: List<Fault>,
   onward: Links,
   sources: List<Source>,
+  unmutable: SmallSet,
 ) -> Puzzle {
   claim result.after == after and result.faults == faults
-  claim result.onward == onward and result.sources == sources
+  claim result.onward == onward and result.sources == sources and result.unmutable == unmutable
 
   var before = [SmallSet.empty(); 32]
   for to in 0..32 {
     before[to] = SmallSet.of_flags(after.map(links => links.has_any(SmallSet.of(to))))
   }
 
-  Puzzle { after, before, faults, onward, sources }
+  Puzzle { after, before, faults, onward, sources, unmutable }
 }
 
 // Returns none if no set of mutes ends every fault and keeps every sound that's needed.
@@ -98,7 +100,7 @@ pub fn Puzzle.best_mutes(self) -> List<Slot>? {
   }
 
   var best: Cost? = none
-  @search(SmallSet.empty(), SmallSet.empty(), edit best)
+  @search(SmallSet.empty(), @unmutable, edit best)
   prove if best is none {
     every live: SmallSet { not @is_solved_by(live) }
   } by {
