@@ -176,7 +176,7 @@ fn show_fix(member: Member, request: http.Request, id: Int) -> Fix {
   fix_for(request, scene, unmutable)
 }
 
-data Planned { scene_id: Int, fix: Fix }
+data Planned { scene_id: Int, unmutable: List<Int>, fix: Fix }
 
 // The search runs before the change, so that it holds neither the rig's lock nor a connection.
 fn plan_fix(
@@ -189,11 +189,11 @@ fn plan_fix(
   (scene, unmutable) =
     db.snapshot(tx => (load_routing(member, edit tx, id), connections.unmutable(member, edit tx)))
   if fingerprint_of(scene) != seen.fingerprint { fail refused(:changed) }
-  Planned { scene_id: id, fix: fix_for(request, scene, unmutable) }
+  Planned { scene_id: id, unmutable, fix: fix_for(request, scene, unmutable) }
 }
 
-// The scene may have changed during the search. If it has the same fingerprint, it has the same
-// fix.
+// The scene may have changed during the search. If it has the same fingerprint, and the same
+// connections can be muted, it has the same fix.
 fn apply_fix(member: Member, edit tx: Tx, planned: Planned) -> Fix {
   claim before scenes.add_mutes(_, _, scene_id, mutes) {
     scene_id == planned.scene_id
@@ -205,6 +205,7 @@ fn apply_fix(member: Member, edit tx: Tx, planned: Planned) -> Fix {
 
   scene = load_routing(member, edit tx, planned.scene_id)
   if fingerprint_of(scene) != planned.fix.fingerprint { fail refused(:changed) }
+  if connections.unmutable(member, edit tx) != planned.unmutable { fail refused(:changed) }
   if not scenes.add_mutes(member, edit tx, planned.scene_id, planned.fix.mute) {
     panic("a fix only mutes its rig's connections")
   }

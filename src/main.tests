@@ -1528,6 +1528,35 @@ test "there's no fix if only a marked connection would keep what must be heard" 
   })
 }
 
+test "a fix isn't applied by marks that changed during its search" {
+  with_server(() => {
+    room = add_room()
+    seen = room.helper.get("{room.scene}/fix")
+    is_marking = each(true, false)
+    if not is_marking { room.mark(4) }
+    streamer_at = each(0, 1)
+    found = tasks.map_index(2, at => {
+      if at == streamer_at {
+        return describe_in_room(apply_fix(room.streamer, room.scene, seen))
+      }
+
+      if is_marking { room.mark(4) } else { room.unmark(4) }
+      room.muted()
+    })
+
+    // The fix is either refused, or made wholly before the change or wholly after it.
+    (reply, muted_meanwhile) = (found[streamer_at], found[1 - streamer_at])
+    if reply == "changed" {
+      expect room.muted() == "[]"
+    } else if reply == "[4]" {
+      expect room.muted() == if is_marking { "[]" } else { "[4]" }
+    } else {
+      expect reply == "[1] team>speakers" and room.muted() == "[1]"
+      expect is_marking or muted_meanwhile == "[1]"
+    }
+  })
+}
+
 test "a connection that an earlier release saved can be muted, and keeps its mutes" {
   inserts: List<Sql> = [
     "insert into rig values ('tenant:' || md5(''), 'Old')",
