@@ -88,7 +88,7 @@ Of all such sets, it's the one that silences the fewest arrivals at broadcasts, 
 
 If no set would do, the reply is 409 `no_fix`, and the rig needs rewiring. If more than 30 live connections lie on paths of leaks, echoes and unwanted sounds, counting those that can't be muted, it's 409 `too_tangled`, so mute some by hand first.
 
-Posting a fix's `fingerprint` makes all of its mutes at once, in that scene alone. It records no approval, and a refusal mutes nothing.
+Posting a fix's `fingerprint` makes all of its mutes at once, in that scene alone. It records no approval, and a refusal mutes nothing. `can_mute` isn't part of the fingerprint, so look at the fix again after changing it.
 
 Needs, `unwanted`, `missing` and `silences` are listed in order of `from`, and then `to`.
 
@@ -131,18 +131,20 @@ These are proved for any points, connections, mutes and needs that the checker i
 - An arrival has an `again_ms`, and is among the `doubled`, exactly when it has two different paths. `again_ms` is the delay of the second quickest. A voice's `is_doubled` is true in just the same case.
 - The paths between two points are all different, and earliest first. One is only left out if ten are listed and none of those is later, and `has_more` is true exactly then.
 - There's one lip-sync plan for each broadcast and no other, and each voice that reaches it is either timed by its own path or listed as `bleed_only`, once. With the plan's delays, each own path meets its picture. No delay is negative, and the picture waits no longer than it has to.
-- A fix is refused as `no_fix` only if no set of mutes would end every leak, echo and unwanted sound and keep each must-hear need that's met. It's refused as `too_tangled` only if more than 30 live connections lie on those faults' paths.
+- A fix is refused as `no_fix` only if no set of the connections that can be muted would end every leak, echo and unwanted sound and keep each must-hear need that's met. It's refused as `too_tangled` only if more than 30 live connections lie on those faults' paths.
+- A fix never mutes a connection that it's told can't be muted.
 - A fix's `silences` are just the arrivals that its mutes end, other than the faults, and its `fingerprint` is the scene's.
 
 These are proved for any rows that the database returns:
 - A scene's routing is built from the mutes, needs and picture delay that were read for it. In a rig's report, a scene is only `approved` or `lapsed` by an approval that has its id, according to whether that has its fingerprint.
 - Whichever route saves an approval, through `save_approval`, has loaded that scene in the same transaction, found no leak, no echo and no unmet need, and saves that routing's fingerprint. The route that approves only saves the fingerprint that the streamer sent, and only for the scene in its path.
-- The route that applies a fix only saves that fix's mutes, and only once it has loaded the scene in the same transaction and found that it still has the fix's fingerprint.
+- The route that applies a fix only saves that fix's mutes, and only once it has loaded the scene in the same transaction and found that it still has the fix's fingerprint. It has also read there which connections can't be muted, and saves a mute for none of those.
 
 The proofs don't see what a SQL statement does, or how a route turns its answer into a reply. They cover calls that return, and not one that runs out of time or memory. So these are only tested:
 - That the rows which are read are the ones saved for that scene, and that the routes for reports, paths and fixes hand them to the checker unchanged. Generated changes to a rig go to both the server and a plain model, and every scene's report and summary is compared after each. The fix's routes are tested by examples.
 - That a plan's voices are heard with the picture once its delays are really added to the rig.
-- That a fix is the best one by the order above, and that the search ends. Generated scenes of up to 11 connections are compared with a model that tries every set of mutes.
+- That a fix is the best one by the order above, and that the search ends. Generated scenes of up to 11 connections are compared with a model that tries every set of mutes, with and without connections that can't be muted.
+- That marking a connection deletes its mutes, that muting it gets `cannot_mute`, and that the mark otherwise changes no report, path or fingerprint.
 - That a fix is only applied with the fingerprint that was sent, and that the lists of pairs are in order.
 - The counts in a rig's report, and the JSON of the replies.
 - That fingerprints stay the same from one release to the next. Three known ones are pinned.
@@ -151,6 +153,6 @@ The proofs don't see what a SQL statement does, or how a route turns its answer 
 - That another streamer gets the same replies whether or not a rig's names, privacy, mutes and approval have changed. That leaves out how long a reply takes, and gaps in ids (NOTES.md).
 - Rigs at the quotas, through the built server. The hardest that we tried by hand, a ring of 199 microphones, takes about 0.4 s for one scene's report, and 7 s for a page of the rig's. The hardest fix that we could build, with 30 connections to choose from, takes about 0.7 s, or 3.5 s in a development build such as `stet run`'s.
 
-These are checked as it runs. Before a fix is shown or applied, the scene is traced again with its mutes. It's proved that the fix is only given if nothing then leaks, echoes or is unwanted, and each must-hear need that was met still is. The database checks the quotas, and that connections, mutes, needs and approvals stay within their rig. The checker refuses points, connections or needs that aren't in order of id, which the proofs rely on.
+These are checked as it runs. Before a fix is shown or applied, the scene is traced again with its mutes. It's proved that the fix is only given if nothing then leaks, echoes or is unwanted, and each must-hear need that was met still is. The database checks the quotas, that no scene mutes a connection that can't be muted, and that connections, mutes, needs and approvals stay within their rig. The checker refuses points, connections or needs that aren't in order of id, which the proofs rely on.
 
 The service only knows what's recorded: it doesn't listen to the real sound.

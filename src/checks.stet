@@ -176,7 +176,8 @@ fn show_fix(member: Member, request: http.Request, id: Int) -> Fix {
   fix_for(request, scene, unmutable)
 }
 
-data Planned { scene_id: Int, unmutable: List<Int>, fix: Fix }
+type Planned { scene_id: Int, unmutable: List<Int>, fix: Fix }
+  claim every id in @fix.mute { not @unmutable.has(id) }
 
 // The search runs before the change, so that it holds neither the rig's lock nor a connection.
 fn plan_fix(
@@ -201,6 +202,12 @@ fn apply_fix(member: Member, edit tx: Tx, planned: Planned) -> Fix {
       and any load_routing(_, _, id) returned scene {
         id == scene_id and fingerprint_of(scene) == planned.fix.fingerprint
       }
+  }
+
+  claim before scenes.add_mutes(_, _, _, mutes) {
+    any connections.unmutable(_, _) returned marked {
+      every id in mutes { not marked.has(id) }
+    }
   }
 
   scene = load_routing(member, edit tx, planned.scene_id)

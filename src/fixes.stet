@@ -63,6 +63,10 @@ spec fn is_silenced(scene: Routing, after: Routing, from: Int, to: Int) -> Bool 
 // `unmutable` has the ids of the connections that can't be muted.
 pub fn Fix.of(scene: Routing, unmutable: [Int]) -> Fix {
   claim if succeeds { is_fixed_by(scene, scene.muting(result.mute)) }
+  claim if succeeds {
+    every id in result.mute { not unmutable.has(id) }
+  }
+
   claim if succeeds { result.fingerprint == fingerprint_of(scene) }
   claim if succeeds {
     every pair: Pair {
@@ -202,6 +206,10 @@ fn choose_mutes(
 ) -> List<Int>? {
   proved require suspects.size <= 32 and every step in suspects { scene.carries(step) }
   proved require every sound in sounds { is_sound_of(scene, sound) }
+  claim if result is some(mute) {
+    every id in mute { not unmutable.has(id) }
+  }
+
   claim if result is none {
     every after: Routing {
       not (is_fixed_by(scene, after) and spares(scene, after, unmutable))
@@ -214,7 +222,7 @@ fn choose_mutes(
     prove every after: Routing {
       not (is_fixed_by(scene, after) and spares(scene, after, unmutable))
     } by {
-      fix_solves(scene, rest.routing, suspects, puzzle, after)
+      fix_solves(scene, rest.routing, suspects, unmutable, puzzle, after)
     }
 
     return none
@@ -233,6 +241,7 @@ fn puzzle_of(
 ) -> Puzzle {
   proved require suspects.size <= 32 and every sound in sounds { is_sound_of(scene, sound) }
   claim is_puzzle_of(scene, rest.routing, suspects, result)
+  claim are_slots_of(suspects, unmutable, result.unmutable)
 
   var after = [SmallSet.empty(); 32], onward = [SmallSet.empty(); 32]
   for slot, step in suspects {

@@ -75,6 +75,10 @@ pub spec fn Puzzle.is_solved_by(self, live: SmallSet) -> Bool {
   @unmutable.is_within(live) and @ends_faults(live) and @keeps_needs(live)
 }
 
+pub spec fn Puzzle.may_mute(self, slots: [Slot]) -> Bool {
+  every slot in slots { not @unmutable.has(slot) }
+}
+
 pub fn Puzzle.new(
   after: Links,
   faults: List<Fault>,
@@ -99,6 +103,8 @@ pub fn Puzzle.best_mutes(self) -> List<Slot>? {
     every live: SmallSet { not @is_solved_by(live) }
   }
 
+  claim if result is some(mutes) { @may_mute(mutes) }
+
   var best: Cost? = none
   @search(SmallSet.empty(), @unmutable, edit best)
   prove if best is none {
@@ -115,6 +121,9 @@ data Cost is Ordered { on_air: Int, elsewhere: Int, count: Int, mutes: List<Slot
 
 // Tries the sets that have all of `muted` and none of `spared`.
 fn Puzzle.search(self, muted: SmallSet, spared: SmallSet, edit best: Cost?) {
+  proved require @unmutable.is_within(spared) and is_apart(muted, @unmutable)
+  proved require if best is some(least) { @may_mute(least.mutes) }
+  claim if best is some(least) { @may_mute(least.mutes) }
   claim if best is none { old best is none and @is_ruled_out(muted, spared) }
 
   if @has_needless(muted) { return }
@@ -123,6 +132,8 @@ fn Puzzle.search(self, muted: SmallSet, spared: SmallSet, edit best: Cost?) {
 
   var kept = spared
   while not @has_fault(kept) {
+    invariant @unmutable.is_within(kept)
+    invariant if best is some(least) { @may_mute(least.mutes) }
     invariant if best is none {
       old best is none and every live: SmallSet {
         if @is_fullest(live) and fits(live, muted, spared) { kept.is_within(live) }
@@ -184,6 +195,10 @@ fn Puzzle.has_needless(self, muted: SmallSet) -> Bool {
 
 // Returns none if these mutes end a sound that's needed.
 fn Puzzle.cost_of(self, muted: SmallSet) -> Cost? {
+  claim if result is some(cost) {
+    every slot in cost.mutes { muted.has(slot) }
+  }
+
   claim if result is none {
     every live: SmallSet {
       if is_apart(live, muted) { not @keeps_needs(live) }
@@ -206,14 +221,20 @@ fn Puzzle.cost_of(self, muted: SmallSet) -> Cost? {
 // Returns a connection on whichever path of a fault has the fewest left to decide, which keeps the
 // search small. It's none if no fault is left.
 fn Puzzle.next_to_decide(self, muted: SmallSet, kept: SmallSet) -> Slot? {
+  claim if result is some(slot) { not kept.has(slot) }
+
   @faults.filter_map(fault => @shortest_way(fault, muted, kept)).min()?.1
 }
 
 // Returns the fewest undecided connections that a path of the fault takes, and the last of those.
 fn Puzzle.shortest_way(self, fault: Fault, muted: SmallSet, kept: SmallSet) -> (Int, Slot)? {
+  claim if result is some((_, slot)) { not kept.has(slot) }
+
   ends = spread(@before, fault.last, kept)
   var decided = muted.union(kept), start = fault.first, length = 1
   loop {
+    invariant kept.is_within(decided)
+
     reached = spread(@after, start, kept).without(decided)
     if reached.is_empty() { return none }
     if reached.intersection(ends).first() is some(slot) { return (length, slot) }

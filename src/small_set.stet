@@ -82,8 +82,15 @@ pub inline fn SmallSet.pop_first(edit self) -> Slot? {
 }
 
 pub fn SmallSet.list(self) -> List<Slot> {
+  claim every slot in result { @has(slot) }
+
   var rest = self, slots = List<Slot>()
-  while rest.pop_first() is some(slot) { slots.push(slot) }
+  while rest.pop_first() is some(slot) {
+    invariant rest.is_within(self) and every done in slots { @has(done) }
+
+    slots.push(slot)
+  }
+
   slots
 }
 

@@ -67,6 +67,12 @@ spec fn is_source_at(
     }
 }
 
+spec fn are_slots_of(suspects: [Connection], ids: [Int], slots: SmallSet) -> Bool {
+  every i in 0..32 {
+    slots.has(i) == (i < suspects.size and ids.has(suspects[i].id))
+  }
+}
+
 spec fn is_puzzle_of(
   scene: Routing,
   rest: Routing,
@@ -98,22 +104,24 @@ proof fn fix_solves(
   scene: Routing,
   rest: Routing,
   suspects: [Connection],
+  unmutable: [Int],
   puzzle: Puzzle,
   after: Routing,
 ) {
   require suspects.size <= 32, every step in suspects { scene.carries(step) }
   require rest.is_muted_from(scene), is_puzzle_of(scene, rest, suspects, puzzle)
+  require are_slots_of(suspects, unmutable, puzzle.unmutable)
   require every id: Int {
     if rest.muted.has(id) {
       scene.muted.has(id) or any step in suspects { step.id == id }
     }
   }
 
-  claim if is_fixed_by(scene, after) {
+  claim if is_fixed_by(scene, after) and spares(scene, after, unmutable) {
     any live: SmallSet { puzzle.is_solved_by(live) }
   }
 
-  if not is_fixed_by(scene, after) { return }
+  if not (is_fixed_by(scene, after) and spares(scene, after, unmutable)) { return }
   routing.ids_are_distinct(scene)
   live = SmallSet.of_flags(suspects.map(step => after.carries(step)))
   prove every fault in puzzle.faults {

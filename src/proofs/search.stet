@@ -73,4 +73,7 @@ proof fn can_be_unmuted(puzzle: Puzzle, slot: Slot, live: SmallSet, fewer: Small
         more,
       )
   }
+
+  prove if puzzle.ends_faults(fewer) { puzzle.ends_faults(more) }
+  prove if puzzle.keeps_needs(fewer) { puzzle.keeps_needs(more) }
 }
