@@ -137,12 +137,20 @@ pub Migrations is db.Schema {
       "add_connection_can_mute",
       "alter table connection add column can_mute boolean not null default true",
     ),
-    db_rules.always(
-      "unmutable_is_live",
-      "connection",
+    // A mute can only refer to a connection whose can_mute is true. A step from db_rules could say
+    // that too, but it would add a check to each mute that's made or deleted.
+    db.step(
+      "key_connection_by_can_mute",
+      "alter table connection add unique (rig_id, id, can_mute)",
+    ),
+    db.step(
+      "mute_needs_can_mute",
       """
-        can_mute
-          or not exists (select 1 from mute where rig_id = connection.rig_id and connection_id = connection.id)
+        alter table mute
+          add column can_mute boolean not null default true check (can_mute),
+          drop constraint mute_rig_id_connection_id_fkey,
+          add constraint mute_rig_id_connection_id_fkey foreign key (rig_id, connection_id, can_mute)
+            references connection (rig_id, id, can_mute) on delete cascade
         """,
     ),
   ]

@@ -1476,12 +1476,12 @@ test "the database itself keeps a marked connection live" {
     expect room.helper.put("{room.scene}/mutes/1", "").status() == 204
     with Db = test_db.of_scene() {
       expect db.execute("insert into mute select rig_id, id, 4 from scene") fails error.Error {
-        status: 500,
+        status: 409,
         ..,
       }
 
       expect db.execute("update connection set can_mute = false") fails error.Error {
-        status: 500,
+        status: 409,
         ..,
       }
     }
