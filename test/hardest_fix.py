@@ -38,6 +38,12 @@ def tangle():
     ended = set(pairs(before["arrivals"])) - set(pairs(after["arrivals"])) - set(pairs(before["leaks"]))
     assert pairs(fix["silences"]) == sorted(ended) and len(ended) > 10_000
 
+    # Marking the fix's mutes undoes them, and the next lowest ids take their places.
+    rig.mark(fix["mute"] + rig.connections[30:])
+    assert rig.get(scene + "/report") == before
+    again = rig.fix("POST", scene, {"fingerprint": fix["fingerprint"]})
+    assert again["mute"] == sorted(sorted(rig.connections[at:at + 3])[1] for at in range(0, 30, 3))
+
 
 def needy():
     """Each of 198 private microphones must be heard, from wherever it is on a ring."""

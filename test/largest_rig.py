@@ -42,6 +42,13 @@ def crowd():
     rig.approve(scenes[0], 204)
     assert collections.Counter(each["status"] for each in rig.summaries()) == {"approved": 1, "blocked": 99}
     assert sum(len(scene["muted"]) for scene in rig.get("/scenes")) == 1000 + 99 * 602
+
+    # Every scene mutes the last connection, until it's marked.
+    rig.mark(rig.connections[-1:])
+    assert sum(len(scene["muted"]) for scene in rig.get("/scenes")) == 999 + 99 * 601
+    rig.call("DELETE", scenes[2], status=204)
+    body = {"name": "silent", "picture_delay_ms": 0, "muted": rig.connections}
+    assert rig.call("POST", "/scenes", body, 409)["code"] == "cannot_mute"
     rig.call("DELETE", "", status=204)
 
 

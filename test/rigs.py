@@ -73,6 +73,10 @@ class Rig:
             path = f"{scene}/needs/{self.points[a]}/{self.points[b]}"
             self.call("PUT", path, {"heard": heard}, 204 if at < NEEDS else 409)
 
+    def mark(self, connections):
+        with ThreadPoolExecutor(4) as pool:
+            list(pool.map(lambda id: self.call("PATCH", f"/connections/{id}", {"can_mute": False}), connections))
+
     def call(self, method, path, body=None, status=200):
         got, reply = send(self.token, method, self.path + path, body)
         assert got == status, (self.name, method, path, got, reply)
