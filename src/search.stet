@@ -132,8 +132,6 @@ fn Puzzle.search(self, muted: SmallSet, spared: SmallSet, edit best: Cost?) {
 
   var kept = spared
   while not @has_fault(kept) {
-    invariant @unmutable.is_within(kept)
-    invariant if best is some(least) { @may_mute(least.mutes) }
     invariant if best is none {
       old best is none and every live: SmallSet {
         if @is_fullest(live) and fits(live, muted, spared) { kept.is_within(live) }

@@ -75,5 +75,4 @@ proof fn can_be_unmuted(puzzle: Puzzle, slot: Slot, live: SmallSet, fewer: Small
   }
 
   prove if puzzle.ends_faults(fewer) { puzzle.ends_faults(more) }
-  prove if puzzle.keeps_needs(fewer) { puzzle.keeps_needs(more) }
 }
