@@ -119,10 +119,10 @@ Send a token as `Authorization: Bearer …`. A rig's streamer and helpers may ca
 | `GET /healthz` | Anyone |
 
 ## What's proved, and what's tested
-These are proved for any points, connections, mutes and needs that the checker is given:
+The *checker* is the code that works out reports, paths and fixes, and decides on approvals. These are proved for any points, connections, mutes and needs that it's given:
 - A scene is reported as blocked, and can't be approved, exactly when a private source can reach a broadcast, a guest's voice can return to that guest, or a need is unmet. Any other scene can be approved with its current fingerprint, and with no other. A refusal gives the true reason, and the first that applies.
 - A scene that isn't blocked is `ready` if it has no approval, `approved` if its fingerprint is the one that was approved, and otherwise `lapsed`.
-- Two routings that differ only in muted connections have the same fingerprint. Names aren't part of it. Any other difference in their points, live connections, needs or picture delays gives another, barring a collision of SHA-256.
+- A scene's fingerprint changes exactly when its points, live connections, needs or picture delays do, barring a collision of SHA-256. So muting a connection changes it, but changing one that's already muted doesn't. Names aren't part of it.
 - Every path that's shown is real, uses no muted connection, and has a delay that's the exact sum of its steps.
 - The leaks are just the private sources that are on air, and the echoes just the guests who hear themselves. Each is listed once, by its earliest path.
 - The `unwanted` are just the pairs that must not be heard but are, each by its earliest path, and the `missing` just those that must be heard but aren't. Each is listed once.
@@ -130,23 +130,24 @@ These are proved for any points, connections, mutes and needs that the checker i
 - There's one arrival for each source and each listener who can hear it, with the delay of its quickest path, and there are no others.
 - An arrival has an `again_ms`, and is among the `doubled`, exactly when it has two different paths. `again_ms` is the delay of the second quickest. A voice's `is_doubled` is true in just the same case.
 - The paths between two points are all different, and earliest first. One is only left out if ten are listed and none of those is later, and `has_more` is true exactly then.
-- There's one lip-sync plan for each broadcast and no other, and each voice that reaches it is either timed by its own path or listed as `bleed_only`, once. With the plan's delays, each own path meets its picture. No delay is negative, and the picture waits no longer than it has to.
+- There's one lip-sync plan for each broadcast and no other, and each voice that reaches it is either timed by its own path or listed as `bleed_only`, once.
+- With one plan's delays, each voice's own path meets its picture at that broadcast. No delay is negative, and the picture waits no longer than it has to. Two broadcasts' plans may disagree, and a doubled voice's other paths may come early or late.
 - A fix is refused as `no_fix` only if no set of the connections that can be muted would end every leak, echo and unwanted sound and keep each must-hear need that's met. It's refused as `too_tangled` only if more than 30 live connections lie on those faults' paths.
 - A fix never mutes a connection that it's told can't be muted.
 - A fix's `silences` are just the arrivals that its mutes end, other than the faults, and its `fingerprint` is the scene's.
 
 These are proved for any rows that the database returns:
-- A scene's routing is built from the mutes, needs and picture delay that were read for it. In a rig's report, a scene is only `approved` or `lapsed` by an approval that has its id, according to whether that has its fingerprint.
-- Whichever route saves an approval, through `save_approval`, has loaded that scene in the same transaction, found no leak, no echo and no unmet need, and saves that routing's fingerprint. The route that approves only saves the fingerprint that the streamer sent, and only for the scene in its path.
-- The route that applies a fix only saves that fix's mutes, and only once it has loaded the scene in the same transaction and found that it still has the fix's fingerprint. It has also read there which connections can't be muted, and saves a mute for none of those.
+- A scene's routing is built from the mutes, needs and picture delay that were read for it. In a rig's report, its status never comes from another scene's approval.
+- An approval is only saved for the scene and the fingerprint that the streamer sent. In the same transaction, that scene was read and found to have that fingerprint, and no leak, echo or unmet need.
+- A fix is only applied if, in the same transaction, the scene still has the fix's fingerprint and each connection that the fix mutes can still be muted. Saving its mutes is only tested.
 
 The proofs don't see what a SQL statement does, or how a route turns its answer into a reply. They cover calls that return, and not one that runs out of time or memory. So these are only tested:
-- That the rows which are read are the ones saved for that scene, and that the routes for reports, paths and fixes hand them to the checker unchanged. Generated changes to a rig go to both the server and a plain model, and every scene's report and summary is compared after each. The fix's routes are tested by examples.
-- That a plan's voices are heard with the picture once its delays are really added to the rig.
+- That the rows which are read, including `can_mute`, are the ones saved for that scene, and that the routes for reports, paths and fixes hand them to the checker unchanged. Generated changes to a rig go to both the server and a plain model, and every scene's report and summary is compared after each. The fix's routes are tested by examples.
+- That a plan's voices are heard with the picture once its delays are really added to the rig. That's tried one plan at a time, and where no voice has a camera of its own.
 - That a fix is the best one by the order above, and that the search ends. Generated scenes of up to 11 connections are compared with a model that tries every set of mutes, with and without connections that can't be muted.
-- That marking a connection deletes its mutes, that muting it gets `cannot_mute`, and that the mark otherwise changes no report, path or fingerprint.
-- That a fix is only applied with the fingerprint that was sent, and that the lists of pairs are in order.
-- The counts in a rig's report, and the JSON of the replies.
+- That setting `can_mute` to `false` deletes a connection's mutes, that muting it then gets `cannot_mute`, and that `can_mute` otherwise changes no report, path or fingerprint.
+- That posting a fix saves all of its mutes and no others, in the scene that was named, and only if that has the fingerprint that was sent.
+- The counts in a rig's report, the order of the lists of pairs, and the JSON of the replies.
 - That fingerprints stay the same from one release to the next. Three known ones are pinned.
 - Retries, a restart and callers who race.
 - That only a rig's crew can reach it and only its streamer can approve, on every route of a rig.
