@@ -1574,6 +1574,80 @@ test "a connection that an earlier release saved can be muted, and keeps its mut
   })
 }
 
+// ## Sound that's left as bleed
+
+// Adds the first rig in its database, so its ids count from 1. Each point is a name and a kind, and
+// only Team is private. Each link takes 10 ms.
+fn add_named_room(points: [(Str, Str)], links: [(Str, Str)]) -> Room {
+  streamer = add_account("ann")
+  rig = add_rig(streamer)
+  var ids = Map<Text, Int>()
+  for (name, kind) in points {
+    ids[name] = add_point(streamer, rig, name, kind, is_private: name == "Team")
+  }
+
+  for (from, to) in links { _ = connect(streamer, rig, ids[from], ids[to], 10) }
+  scene = add_scene(streamer, rig, "Live")
+  Room { streamer, helper: add_helper(streamer, rig, "cy"), rig, scene }
+}
+
+// The team and the cohost share a bus, and the cohost also bleeds into the host's microphone.
+fn add_bus_room(cohost_kind: Str = "microphone") -> Room {
+  room = add_named_room(
+    [
+      ("Host", "microphone"),   // 1
+      ("Cohost", cohost_kind),  // 2
+      ("Team", "playback"),     // 3
+      ("Bus", "mixer"),         // 4
+      ("Cans", "headphones"),   // 5
+      ("Stream", "broadcast"),  // 6
+    ],
+    [
+      ("Team", "Bus"),     // 1
+      ("Cohost", "Bus"),   // 2
+      ("Bus", "Cans"),     // 3
+      ("Bus", "Stream"),   // 4
+      ("Host", "Stream"),  // 5
+      ("Cohost", "Host"),  // 6
+    ],
+  )
+  room.mark(6)
+  room
+}
+
+fn Room.must_hear(self, from: Int, to: Int) {
+  expect set_need(@helper, @scene, from, to, true).status() == 204
+}
+
+fn lists_in(fix: Reply) -> List<Text> {
+  ["mute", "silences", "bleed_only"].map(list => fix.json_at(list))
+}
+
+test "a fix keeps a source's own path on air, though its bleed would still be heard" {
+  with_server(() => {
+    room = add_bus_room(cohost_kind: each("microphone", "playback"))
+    if each(true, false) { room.must_hear(from: 2, to: 6) }
+    fix = room.helper.get("{room.scene}/fix")
+    expect fix.json_at("mute") == "[1]"
+    expect lists_in(fix) == ["[1]", `[{"from":3,"to":5}]`, "[]"]
+  })
+}
+
+test "a fix says what it leaves only as bleed, which still meets a need" {
+  with_server(() => {
+    room = add_bus_room()
+    (helper, scene) = (room.helper, room.scene)
+    room.must_hear(from: 2, to: 6)
+    room.must_hear(from: 3, to: 5)
+    fix = helper.get("{scene}/fix")
+    expect lists_in(fix) == ["[4]", "[]", `[{"from":2,"to":6}]`]
+    expect apply_fix(helper, scene, fix).body == fix.body and status_of(helper, scene) == "ready"
+
+    next = helper.get("{scene}/fix")
+    expect lists_in(next) == ["[]", "[]", "[]"] and apply_fix(helper, scene, next).status() == 200
+  })
+}
+
 // ## Paths
 
 test "the paths between two points are listed earliest first, up to ten" {
