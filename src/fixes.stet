@@ -14,7 +14,12 @@ import ./tracing { Tracer }
 
 const most_suspects = 30
 
-pub data Fix is Json { fingerprint: Text, mute: List<Int>, silences: List<Pair> }
+pub data Fix is Json {
+  fingerprint: Text,
+  mute: List<Int>,
+  silences: List<Pair>,
+  bleed_only: List<Pair>,  // The arrivals that lose their own path, but are still heard.
+}
 
 // A fingerprint is no row's text, so a retried request may be sent it again.
 pub Fix is row_ids.Searchable { skip fingerprint }
@@ -60,6 +65,14 @@ spec fn is_silenced(scene: Routing, after: Routing, from: Int, to: Int) -> Bool 
     and not is_forbidden(scene, from, to)
 }
 
+spec fn is_left_as_bleed(scene: Routing, after: Routing, from: Int, to: Int) -> Bool {
+  scene.is_source(from)
+    and scene.is_listener(to)
+    and scene.reaches_alone(from, to)
+    and after.reaches(from, to)
+    and not after.reaches_alone(from, to)
+}
+
 // `unmutable` has the ids of the connections that can't be muted.
 pub fn Fix.of(scene: Routing, unmutable: [Int]) -> Fix {
   claim if succeeds { is_fixed_by(scene, scene.muting(result.mute)) }
@@ -71,6 +84,27 @@ pub fn Fix.of(scene: Routing, unmutable: [Int]) -> Fix {
   claim if succeeds {
     every pair: Pair {
       result.silences.has(pair) == is_silenced(scene, scene.muting(result.mute), pair.from, pair.to)
+    }
+  }
+
+  claim if succeeds {
+    every pair: Pair {
+      result.bleed_only.has(pair)
+        == is_left_as_bleed(scene, scene.muting(result.mute), pair.from, pair.to)
+    }
+  }
+
+  // Nobody loses a source's own path without being told, unless that sound was a fault.
+  claim if succeeds {
+    every pair: Pair {
+      if scene.is_source(pair.from)
+          and scene.is_listener(pair.to)
+          and scene.reaches_alone(pair.from, pair.to)
+          and not is_forbidden(scene, pair.from, pair.to) {
+        scene.muting(result.mute).reaches_alone(pair.from, pair.to)
+          or result.silences.has(pair)
+          or result.bleed_only.has(pair)
+      }
     }
   }
 
@@ -91,7 +125,12 @@ pub fn Fix.of(scene: Routing, unmutable: [Int]) -> Fix {
   mute = choose_mutes(scene, sounds, suspects, unmutable) else fail Refusal.no_fix
   after = Reach(scene.muting(mute))
   if not is_fixed(now, after) { panic("the search's mutes fix the scene") }
-  Fix { fingerprint: fingerprint_of(scene), mute, silences: find_silences(now, sounds, after) }
+  Fix {
+    fingerprint: fingerprint_of(scene),
+    mute,
+    silences: find_silences(now, sounds, after),
+    bleed_only: [],
+  }
 }
 
 fn is_fixed(now: Reach, after: Reach) -> Bool {

@@ -35,10 +35,21 @@ fn arrivals_with(scene: Routing, live: [Connection]) -> List<Pair> {
   pairs
 }
 
+// The same, by paths that enter no microphone.
+fn own_arrivals_with(scene: Routing, live: [Connection]) -> List<Pair> {
+  arrivals_with(scene, live.filter(step => scene.points[step.to].kind is not :microphone))
+}
+
+// The arrivals in `own` that are still heard with these connections live, but by no own path.
+fn left_as_bleed(scene: Routing, own: [Pair], live: [Connection]) -> List<Pair> {
+  (left, left_own) = (arrivals_with(scene, live), own_arrivals_with(scene, live))
+  own.filter(pair => left.has(pair) and not left_own.has(pair))
+}
+
 // Tries every set of live connections that can be muted, as the tickets word it.
 fn slow_fix(scene: Routing, unmutable: [Int]) -> Fix? {
   live = scene.connections.filter(step => not scene.muted.has(step.id))
-  heard = arrivals_with(scene, live)
+  (heard, own) = (arrivals_with(scene, live), own_arrivals_with(scene, live))
   is_need = Set.of(scene.needs.map(need => (need.from, need.to, need.heard)))
   to_end = heard.filter(pair => {
     scene.points[pair.from].is_private and scene.points[pair.to].kind is :broadcast
@@ -54,19 +65,26 @@ fn slow_fix(scene: Routing, unmutable: [Int]) -> Fix? {
       if (choice >> at) & 1 == 1 { mute.push(step.id) }
     }
 
-    left = arrivals_with(scene, live.filter(step => not mute.has(step.id)))
+    kept = live.filter(step => not mute.has(step.id))
+    left = arrivals_with(scene, kept)
     if to_end.any(pair => left.has(pair)) { continue }
     ended = heard.filter(pair => not left.has(pair))
     if ended.any(pair => is_need.has((pair.from, pair.to, true))) { continue }
-    silences = ended.filter(pair => not to_end.has(pair))
-    on_air = silences.count(pair => scene.points[pair.to].kind is :broadcast)
-    candidates.push((on_air, silences.size - on_air, mute.size, mute))
+    lost = ended.filter(pair => not to_end.has(pair)) + left_as_bleed(scene, own, kept)
+    on_air = lost.count(pair => scene.points[pair.to].kind is :broadcast)
+    candidates.push((on_air, lost.size - on_air, mute.size, mute))
   }
 
   mute = (try candidates.min()).3
-  left = arrivals_with(scene, live.filter(step => not mute.has(step.id)))
+  kept = live.filter(step => not mute.has(step.id))
+  left = arrivals_with(scene, kept)
   silences = heard.filter(pair => not left.has(pair) and not to_end.has(pair))
-  Fix { fingerprint: fingerprint_of(scene), mute, silences }
+  Fix {
+    fingerprint: fingerprint_of(scene),
+    mute,
+    silences,
+    bleed_only: left_as_bleed(scene, own, kept),
+  }
 }
 
 // Sound mostly flows from the first points to the last, but any two may be joined.
@@ -157,6 +175,63 @@ test "that holds as each fix's own mutes are marked in turn, until there's no fi
   }
 
   expect replaced >= 40
+}
+
+// Few of the scenes above have both bleed and an own path to lose. Here sources of each kind share
+// two mixers, and any point may bleed into either microphone.
+fn bleeding_scene(seed: u64) -> Routing {
+  var rng = random.new(seed)
+  kinds: List<Kind> = [
+    :microphone,
+    :microphone,
+    :playback,
+    :guest,
+    :mixer,
+    :mixer,
+    :headphones,
+    :broadcast,
+  ]
+  (listeners, mixer) = ([3, 6, 7], 4 + rng.below(2))
+  var links = List<(Int, Int)>()
+  for source in 1..4 { links.push((source, 4 + rng.below(2))) }
+  for listener in listeners { links.push((4 + rng.below(2), listener)) }
+  links.push((mixer, 9 - mixer))
+  links.push((0, listeners[rng.below(3)]))
+  links.push((1 + rng.below(3), 0))
+  for _ in 0..2 {
+    links.push((rng.below(8), rng.below(if rng.below(2) == 0 { 2 } else { 8 })))
+  }
+
+  rng.shuffle(edit links)
+
+  var scene = wired(kinds, links, private: [1 + rng.below(3)]), needs = List<Need>()
+  if rng.below(4) == 0 { scene.muted.add(rng.below(11)) }
+  for from in 0..4 {
+    for to in listeners {
+      if from != to and rng.below(6) == 0 { needs.push(Need { from, to, heard: rng.below(4) > 0 }) }
+    }
+  }
+
+  scene.needs = needs
+  scene
+}
+
+test "with bleed, a lost own path counts as a silence does" (seed: u64, marked: List<CableId>) {
+  _ = compare_with_model(bleeding_scene(seed), marked.map(id => Int(id)))
+}
+
+test "that holds in 400 scenes, whose fixes leave each kind of source as bleed at each listener" {
+  set_time_limit(120s)
+  var left = Set<(Kind, Kind)>()
+  for seed in 0..400 {
+    scene = bleeding_scene(u64(seed))
+    fix = compare_with_model(scene) else continue
+    for pair in fix.bleed_only {
+      left.add((scene.points[pair.from].kind, scene.points[pair.to].kind))
+    }
+  }
+
+  expect left.size == 8  // The one guest can't be left hearing their own voice.
 }
 
 // ## The order of preference

@@ -1146,7 +1146,7 @@ test "a fix says what to mute and what that would silence, and changes nothing" 
     expect studio.helper.get("{talk}/fix").body
       == `{"fingerprint":`
         + fingerprint
-        + `,"mute":[2,7],"silences":[{"from":2,"to":4},{"from":3,"to":4}]}`
+        + `,"mute":[2,7],"silences":[{"from":2,"to":4},{"from":3,"to":4}],"bleed_only":[]}`
     expect studio.helper.get(talk).json_at("muted") == "[]"
     expect studio.helper.get("{studio.rig}/scenes/99/fix").status() == 404
   })
