@@ -16,6 +16,7 @@
 10. The answer is `no_fix` only when no set of the connections that can be muted would do.
 11. A fix never mutes a connection that can't be muted.
 12. A connection that can't be muted carries sound in every scene.
+13. A fix lists every sound that it ends or leaves only as bleed, other than the faults.
 
 ## Other rules
 - A loop or a doubled voice is reported, and doesn't stop an approval.
@@ -30,6 +31,7 @@
 - A point can't be deleted while it has connections. Deleting a connection deletes its mutes, and deleting a point deletes its needs.
 - Setting a need gets 404 if either point isn't the rig's, before any 400 for their kinds. Deleting a need that isn't there gets 404, even if its pair could never have one.
 - A path may go round a loop, so a loop that a fault's sound can take on its way counts toward the 30 connections that a fix can search. Past 30 the answer is always `too_tangled`, even if there's no fix.
+- An arrival that has no own path before a fix is never in its `bleed_only`. It costs the fix nothing unless it's silenced.
 - A posted fix goes by `can_mute` as it is when the mutes are made. That isn't in the fingerprint, so if it has changed, they may not be the mutes that were shown. If it changes on any of the rig's connections while the `POST` is searching, the reply is 409 `changed`, and the same request can be sent again.
 - A new scene whose `muted` has a connection that isn't the rig's gets 400, before any 409 `cannot_mute`.
 - Unmuting a connection that isn't muted, or withdrawing an approval that isn't there, gets 404.

@@ -73,24 +73,27 @@ The first three are sources, and have to say whether they're private (`is_privat
 
 A path has its `from` and `to` points, its `steps`, which are connections, and its `delay_ms`.
 
-A microphone's delay also holds whatever bleeds into it. So a voice is lined up by its *own path*, which is its earliest that bleeds into no microphone. A voice that's on air with no such path, like a guest on speakers, is `bleed_only` and isn't lined up. Each broadcast's plan is worked out by itself, as if no other plan's delays were added.
+A source's *own path* to a listener is one that enters no microphone. Any other is *bleed*.
+
+A microphone's delay also holds whatever bleeds into it. So a voice is lined up by its earliest own path. A voice that's on air with no such path, like a guest who's only played on your speakers, is `bleed_only` and isn't lined up. Each broadcast's plan is worked out by itself, as if no other plan's delays were added.
 
 ## A scene's fix
-A fix ends every leak, echo and unwanted sound, and keeps each must-hear need that's met now. It only mutes connections that can be muted. It never unmutes, so what's missing stays missing, and it doesn't aim at loops or doubling. A sound that no need asks for may be silenced, so set the needs first.
+A fix ends every leak, echo and unwanted sound, and keeps each must-hear need that's met now. It only mutes connections that can be muted. It never unmutes, so what's missing stays missing, and it doesn't aim at loops or doubling. A sound that no need asks for may be silenced, so set the needs first. Bleed meets a must-hear need, so even a needed sound may lose its own path.
 
 | Field | What it has |
 |-|-|
 | `fingerprint` | The scene's, before the fix |
 | `mute` | The ids of the live connections to mute, in rising order |
 | `silences` | The `from` and `to` of each arrival that this would end, other than the faults themselves |
+| `bleed_only` | The `from` and `to` of each arrival that has an own path now, and would still be heard but have none |
 
-Of all such sets, it's the one that silences the fewest arrivals at broadcasts, then the fewest elsewhere, then has the fewest mutes, then has the lower id where the lists first differ.
+Of all such sets, it's the one with the fewest arrivals at broadcasts in `silences` and `bleed_only` together, then the fewest elsewhere, then the fewest mutes, then the lower id where the lists first differ.
 
 If no set would do, the reply is 409 `no_fix`, and the rig needs rewiring. If more than 30 live connections lie on paths of leaks, echoes and unwanted sounds, counting those that can't be muted, it's 409 `too_tangled`, so mute some by hand first.
 
 Posting a fix's `fingerprint` makes all of its mutes at once, in that scene alone. It records no approval, and a refusal mutes nothing. `can_mute` isn't part of the fingerprint, so look at the fix again after changing it.
 
-Needs, `unwanted`, `missing` and `silences` are listed in order of `from`, and then `to`.
+Needs, `unwanted`, `missing`, and a fix's `silences` and `bleed_only` are listed in order of `from`, and then `to`.
 
 ## Routes
 Send a token as `Authorization: Bearer …`. A rig's streamer and helpers may call all of its routes, except where this says otherwise, and anyone else gets 404. A page has `items`, and a `next` to send as `?after=`. A write to a rig that's retried with the same `Idempotency-Key` header is done once.
@@ -134,7 +137,7 @@ The *checker* is the code that works out reports, paths and fixes, and decides o
 - With one plan's delays, each voice's own path meets its picture at that broadcast. No delay is negative, and the picture waits no longer than it has to. Two broadcasts' plans may disagree, and a doubled voice's other paths may come early or late.
 - A fix is refused as `no_fix` only if no set of the connections that can be muted would end every leak, echo and unwanted sound and keep each must-hear need that's met. It's refused as `too_tangled` only if more than 30 live connections lie on those faults' paths.
 - A fix never mutes a connection that it's told can't be muted.
-- A fix's `silences` are just the arrivals that its mutes end, other than the faults, and its `fingerprint` is the scene's.
+- A fix's `silences` are just the arrivals that its mutes end, other than the faults, and its `fingerprint` is the scene's. Its `bleed_only` has just the arrivals that lose their last own path and are still heard. So apart from the faults, no arrival loses its last own path without being listed.
 
 These are proved for any rows that the database returns:
 - A scene's routing is built from the mutes, needs and picture delay that were read for it. In a rig's report, its status never comes from another scene's approval.
@@ -144,7 +147,7 @@ These are proved for any rows that the database returns:
 The proofs don't see what a SQL statement does, or how a route turns its answer into a reply. They cover calls that return, and not one that runs out of time or memory. So these are only tested:
 - That the rows which are read, including `can_mute`, are the ones saved for that scene, and that the routes for reports, paths and fixes hand them to the checker unchanged. Generated changes to a rig go to both the server and a plain model, and every scene's report and summary is compared after each. The fix's routes are tested by examples.
 - That a plan's voices are heard with the picture once its delays are really added to the rig. That's tried one plan at a time, and where no voice has a camera of its own.
-- That a fix is the best one by the order above, and that the search ends. Generated scenes of up to 11 connections are compared with a model that tries every set of mutes, with and without connections that can't be muted.
+- That a fix is the best one by the order above, and that the search ends. Generated scenes of up to 11 connections are compared with a model that tries every set of mutes, with and without bleed and connections that can't be muted.
 - That setting `can_mute` to `false` deletes a connection's mutes, that muting it then gets `cannot_mute`, and that `can_mute` otherwise changes no report, path or fingerprint.
 - That posting a fix saves all of its mutes and no others, in the scene that was named, and only if that has the fingerprint that was sent.
 - The counts in a rig's report, the order of the lists of pairs, and the JSON of the replies.
@@ -152,7 +155,7 @@ The proofs don't see what a SQL statement does, or how a route turns its answer 
 - Retries, a restart and callers who race.
 - That only a rig's crew can reach it and only its streamer can approve, on every route of a rig.
 - That another streamer gets the same replies whether or not a rig's names, privacy, mutes and approval have changed. That leaves out how long a reply takes, and gaps in ids (NOTES.md).
-- Rigs at the quotas, through the built server. The hardest that we tried by hand, a ring of 199 microphones, takes about 0.4 s for one scene's report, and 7 s for a page of the rig's. The hardest fix that we could build, with 30 connections to choose from, takes about 0.7 s, or 3.5 s in a development build such as `stet run`'s.
+- Rigs at the quotas, through the built server. The hardest that we tried by hand, a ring of 199 microphones, takes about 0.4 s for one scene's report, and 7 s for a page of the rig's. The hardest fix that we could build, with 30 connections to choose from, takes about 0.9 s, or 4.5 s in a development build such as `stet run`'s.
 
 These are checked as it runs. Before a fix is shown or applied, the scene is traced again with its mutes. It's proved that the fix is only given if nothing then leaks, echoes or is unwanted, and each must-hear need that was met still is. The database checks the quotas, that no scene mutes a connection that can't be muted, and that connections, mutes, needs and approvals stay within their rig. The checker refuses points, connections or needs that aren't in order of id, which the proofs rely on.
 

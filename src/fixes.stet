@@ -8,7 +8,7 @@ import ./approval { fingerprint_of }
 import ./faults
 import ./reach { Reach }
 import ./routing { Connection, Need, Pair, Point, Routing }
-import ./search { Fault, Links, Puzzle, Source, is_cut, traps }
+import ./search { Fault, Links, OwnPaths, Puzzle, Source, is_cut, traps }
 import ./small_set { SmallSet }
 import ./tracing { Tracer }
 
@@ -129,7 +129,7 @@ pub fn Fix.of(scene: Routing, unmutable: [Int]) -> Fix {
     fingerprint: fingerprint_of(scene),
     mute,
     silences: find_silences(now, sounds, after),
-    bleed_only: [],
+    bleed_only: find_bleed_only(now, sounds, after),
   }
 }
 
@@ -148,12 +148,20 @@ fn is_fixed(now: Reach, after: Reach) -> Bool {
 // ## What's heard now
 
 // An arrival, and what it means for a fix.
-data Sound { from: Int, to: Int, is_fault: Bool, is_needed: Bool, is_on_air: Bool }
+data Sound {
+  from: Int,
+  to: Int,
+  has_own_path: Bool,
+  is_fault: Bool,
+  is_needed: Bool,
+  is_on_air: Bool,
+}
 
 spec fn is_sound_of(scene: Routing, sound: Sound) -> Bool {
   scene.is_source(sound.from)
     and scene.is_listener(sound.to)
     and scene.reaches(sound.from, sound.to)
+    and sound.has_own_path == scene.reaches_alone(sound.from, sound.to)
     and sound.is_fault == is_forbidden(scene, sound.from, sound.to)
     and sound.is_needed == scene.needs.has(Need { from: sound.from, to: sound.to, heard: true })
 }
@@ -174,12 +182,14 @@ spec fn are_sounds_of(scene: Routing, sounds: [Sound]) -> Bool {
 fn sounds_in(now: Reach) -> List<Sound> {
   claim are_sounds_of(now.routing, result)
 
+  clean = now.without_bleed()
   var sounds = List<Sound>()
   for source in now.routing.points {
     if not source.kind.is_source { continue }
     for listener in now.routing.points {
       if listener.kind.is_listener and now.reaches(source.id, listener.id) {
-        sounds.push(Sound.between(now.routing, source, listener))
+        has_own_path = clean.reaches(source.id, listener.id)
+        sounds.push(Sound.between(now.routing, source, listener, has_own_path))
       }
     }
   }
@@ -187,9 +197,11 @@ fn sounds_in(now: Reach) -> List<Sound> {
   sounds
 }
 
-fn Sound.between(scene: Routing, source: Point, listener: Point) -> Sound {
+fn Sound.between(scene: Routing, source: Point, listener: Point, has_own_path: Bool) -> Sound {
   proved require scene.points.has(source) and scene.points.has(listener)
-  claim result.from == source.id and result.to == listener.id
+  claim result.from == source.id
+    and result.to == listener.id
+    and result.has_own_path == has_own_path
   claim result.is_fault == is_forbidden(scene, source.id, listener.id)
   claim result.is_needed == scene.needs.has(Need { from: source.id, to: listener.id, heard: true })
 
@@ -201,6 +213,7 @@ fn Sound.between(scene: Routing, source: Point, listener: Point) -> Sound {
   Sound {
     from,
     to,
+    has_own_path,
     is_fault,
     is_needed: scene.needs.has(Need { from, to, heard: true }),
     is_on_air,
@@ -233,6 +246,28 @@ fn find_silences(now: Reach, sounds: [Sound], after: Reach) -> List<Pair> {
   }
 
   silenced.map(sound => Pair { from: sound.from, to: sound.to })
+}
+
+fn find_bleed_only(now: Reach, sounds: [Sound], after: Reach) -> List<Pair> {
+  proved require are_sounds_of(now.routing, sounds)
+  claim every pair: Pair {
+    result.has(pair) == is_left_as_bleed(now.routing, after.routing, pair.from, pair.to)
+  }
+
+  clean = after.without_bleed()
+  bleeding = sounds.filter(sound => {
+    sound.has_own_path
+      and after.reaches(sound.from, sound.to)
+      and not clean.reaches(sound.from, sound.to)
+  })
+
+  prove every pair: Pair {
+    if is_left_as_bleed(now.routing, after.routing, pair.from, pair.to) {
+      bleeding.any(sound => sound.from == pair.from and sound.to == pair.to)
+    }
+  }
+
+  bleeding.map(sound => Pair { from: sound.from, to: sound.to })
 }
 
 // ## The scene as a puzzle
@@ -297,16 +332,47 @@ fn puzzle_of(
       any from: Int { is_source_at(scene, rest.routing, suspects, from, source) }
     }
 
-    own = sounds.filter(sound => sound.from == point.id)
-    if own.any(sound => sound.is_fault) { ending.push(fault_from(scene, suspects, point.id, own)) }
-    at_risk = own.filter(sound => not rest.reaches(sound.from, sound.to))
+    its = sounds.filter(sound => sound.from == point.id)
+    if its.any(sound => sound.is_fault) { ending.push(fault_from(scene, suspects, point.id, its)) }
+    at_risk = its.filter(sound => {
+      (sound.is_needed or not sound.has_own_path) and not rest.reaches(sound.from, sound.to)
+    })
+
     if not at_risk.is_empty() {
       sources.push(source_at(scene, rest, suspects, point.id, at_risk))
     }
   }
 
   marked = SmallSet.of_flags(suspects.map(step => unmutable.has(step.id)))
-  Puzzle(after, ending, onward, sources, marked)
+  Puzzle(after, ending, onward, sources, own_paths(scene, rest, sounds, suspects), marked)
+}
+
+fn own_paths(scene: Routing, rest: Reach, sounds: [Sound], suspects: [Connection]) -> OwnPaths {
+  proved require suspects.size <= 32
+
+  clean = rest.without_bleed()
+  var onward = [SmallSet.empty(); 32]
+  for slot, step in suspects {
+    if clean.passes_on(step.to) { onward[slot] = fed_by(clean, suspects, step.to) }
+  }
+
+  at_risk = sounds.filter(sound => {
+    sound.has_own_path and not sound.is_fault and not clean.reaches(sound.from, sound.to)
+  })
+
+  var sources = List<Source>()
+  for from, its in at_risk.group_by(sound => sound.from) {
+    var source = Source { first: fed_by(clean, suspects, from) }
+    for sound in its {
+      source.add_cost(delivering(clean, suspects, sound.to), sound.is_on_air)
+    }
+
+    sources.push(source)
+  }
+
+  microphones = scene.points.filter(point => point.kind is :microphone).map(point => point.id)
+  bleeds = SmallSet.of_flags(suspects.map(step => microphones.has(step.to)))
+  OwnPaths { onward, sources, bleeds }
 }
 
 fn fault_from(scene: Routing, suspects: [Connection], from: Int, sounds: [Sound]) -> Fault {
@@ -331,13 +397,12 @@ fn source_at(
 
   claim is_source_at(scene, rest.routing, suspects, from, result)
 
-  var source = Source { first: fed_by(rest, suspects, from), needed: [], on_air: [], elsewhere: [] }
+  var source = Source { first: fed_by(rest, suspects, from) }
   for sound in at_risk {
-    last = SmallSet.of_flags(suspects.map(step => rest.delivers(step, sound.to)))
+    last = delivering(rest, suspects, sound.to)
     prove is_needed_by(scene, rest.routing, suspects, from, sound.to, last) or not sound.is_needed
     if sound.is_needed { source.needed.push(last) }
-    if sound.is_fault { continue }
-    if sound.is_on_air { source.on_air.push(last) } else { source.elsewhere.push(last) }
+    if not sound.is_fault and not sound.has_own_path { source.add_cost(last, sound.is_on_air) }
   }
 
   source
@@ -359,4 +424,13 @@ fn fed_by(rest: Reach, suspects: [Connection], point: Int) -> SmallSet {
   }
 
   SmallSet.of_flags(suspects.map(step => rest.feeds(point, step)))
+}
+
+fn delivering(rest: Reach, suspects: [Connection], point: Int) -> SmallSet {
+  proved require suspects.size <= 32
+  claim every n in 0..32 {
+    result.has(n) == (n < suspects.size and rest.routing.delivers(suspects[n], point))
+  }
+
+  SmallSet.of_flags(suspects.map(step => rest.delivers(step, point)))
 }

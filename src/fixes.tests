@@ -204,11 +204,14 @@ fn bleeding_scene(seed: u64) -> Routing {
 
   rng.shuffle(edit links)
 
-  var scene = wired(kinds, links, private: [1 + rng.below(3)]), needs = List<Need>()
+  // A private source that has to stay in the headphones (6) can't just be cut off where it starts.
+  private = 1 + rng.below(3)
+  var scene = wired(kinds, links, private: [private]), needs = List<Need>()
   if rng.below(4) == 0 { scene.muted.add(rng.below(11)) }
   for from in 0..4 {
     for to in listeners {
-      if from != to and rng.below(6) == 0 { needs.push(Need { from, to, heard: rng.below(4) > 0 }) }
+      has_need = rng.below(6) == 0 or (from, to) == (private, 6)
+      if from != to and has_need { needs.push(Need { from, to, heard: rng.below(4) > 0 }) }
     }
   }
 

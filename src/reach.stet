@@ -35,6 +35,17 @@ pub fn Reach.new(routing: Routing) -> Reach {
   Reach { routing, reached, guests: Set.of(guests) }
 }
 
+// The same, for sound that bleeds into no microphone.
+pub fn Reach.without_bleed(self) -> Reach {
+  claim every from: Int {
+    every to: Int {
+      result.routing.reaches(from, to) == @routing.reaches_alone(from, to)
+    }
+  }
+
+  Reach(@routing.without_bleed())
+}
+
 fn reached_from(tracer: Tracer, from: Int) -> Set<Int> {
   claim every to: Int { result.has(to) == tracer.routing.reaches(from, to) }
 

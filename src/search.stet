@@ -16,10 +16,19 @@ pub data Fault { first: SmallSet, last: SmallSet }
 // One source's sounds that muting might end. Each is given by the connections that it gets out by.
 pub data Source {
   first: SmallSet,
-  needed: List<SmallSet>,
-  on_air: List<SmallSet>,  // These two lists leave out the faults, which have to end anyway.
-  elsewhere: List<SmallSet>,
+  needed: List<SmallSet> = [],
+  on_air: List<SmallSet> = [],  // These two lists leave out the faults, which have to end anyway.
+  elsewhere: List<SmallSet> = [],
 }
+
+pub fn Source.add_cost(edit self, last: SmallSet, is_on_air: Bool) {
+  if is_on_air { @on_air.push(last) } else { @elsewhere.push(last) }
+}
+
+// A sound that has an own path costs the same whether it's silenced or left as bleed. So its cost
+// is only counted here, by paths that take none of `bleeds`, which enter a microphone. Bleed does
+// meet a need, so `needed` is only in the puzzle's other sources.
+pub data OwnPaths { onward: Links, sources: List<Source>, bleeds: SmallSet }
 
 // A fault's paths only take connections that have slots, so it goes straight from one to the next.
 // Other sounds may go through the rest of the rig in between.
@@ -29,6 +38,7 @@ pub type Puzzle {
   pub readonly faults: List<Fault>,
   pub readonly onward: Links,
   pub readonly sources: List<Source>,
+  own: OwnPaths,
   pub readonly unmutable: SmallSet,
 }
   claim every from in 0..32 {
@@ -84,6 +94,7 @@ pub fn Puzzle.new(
   faults: List<Fault>,
   onward: Links,
   sources: List<Source>,
+  own: OwnPaths,
   unmutable: SmallSet,
 ) -> Puzzle {
   claim result.after == after and result.faults == faults
@@ -94,7 +105,7 @@ pub fn Puzzle.new(
     before[to] = SmallSet.of_flags(after.map(links => links.has_any(SmallSet.of(to))))
   }
 
-  Puzzle { after, before, faults, onward, sources, unmutable }
+  Puzzle { after, before, faults, onward, sources, own, unmutable }
 }
 
 // Returns none if no set of mutes ends every fault and keeps every sound that's needed.
@@ -118,6 +129,12 @@ pub fn Puzzle.best_mutes(self) -> List<Slot>? {
 
 // These are compared field by field. Any further mute makes one greater.
 data Cost is Ordered { on_air: Int, elsewhere: Int, count: Int, mutes: List<Slot> }
+
+// `carrying` has the live connections that the source's sound gets to.
+fn Cost.add_losses(edit self, source: Source, carrying: SmallSet) {
+  @on_air += source.on_air.count(last => not carrying.has_any(last))
+  @elsewhere += source.elsewhere.count(last => not carrying.has_any(last))
+}
 
 // Tries the sets that have all of `muted` and none of `spared`.
 fn Puzzle.search(self, muted: SmallSet, spared: SmallSet, edit best: Cost?) {
@@ -204,16 +221,20 @@ fn Puzzle.cost_of(self, muted: SmallSet) -> Cost? {
   }
 
   live = muted.complement()
-  var on_air = 0, elsewhere = 0
+  mutes = muted.list()
+  var cost = Cost { on_air: 0, elsewhere: 0, count: mutes.size, mutes }
   for source in @sources {
     carrying = spread(@onward, source.first, live).intersection(live)
     if source.needed.any(last => not carrying.has_any(last)) { return none }
-    on_air += source.on_air.count(last => not carrying.has_any(last))
-    elsewhere += source.elsewhere.count(last => not carrying.has_any(last))
+    cost.add_losses(source, carrying)
   }
 
-  mutes = muted.list()
-  Cost { on_air, elsewhere, count: mutes.size, mutes }
+  clean = live.without(@own.bleeds)
+  for source in @own.sources {
+    cost.add_losses(source, spread(@own.onward, source.first, clean).intersection(clean))
+  }
+
+  cost
 }
 
 // Returns a connection on whichever path of a fault has the fewest left to decide, which keeps the

@@ -40,14 +40,15 @@ def send(token, method, path, body=None):
 
 
 class Rig:
-    """Points and connections are given by their places in the lists, and not by their ids."""
+    """Points and connections are given by their places in the lists, and not by their ids. Unless
+    `private` lists the private sources, they're the microphones."""
 
-    def __init__(self, name, kinds, links):
+    def __init__(self, name, kinds, links, private=None):
         self.name = name
         self.token = send(ADMIN, "POST", "/accounts", {"handle": name})[1]["token"]
         self.path = "/rigs/" + send(self.token, "POST", "/rigs", {"name": name})[1]["id"]
         self.points = self.fill("/points", POINTS, [
-            {"name": f"point {at}", "kind": kind, "is_private": kind == "microphone"}
+            {"name": f"point {at}", "kind": kind, "is_private": at in private if private else kind == "microphone"}
             for at, kind in enumerate(kinds)
         ])
         self.connections = self.fill("/connections", CONNECTIONS, [
