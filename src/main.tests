@@ -1505,6 +1505,29 @@ test "a fix leaves a marked connection alone, even if it's posted as it was seen
   })
 }
 
+fn post_fix(client: TestClient, scene: Str, seen: Reply, mute: [Int]) -> Reply {
+  body = json.object().put("fingerprint", seen.text_at("fingerprint")).put("mute", mute)
+  client.post("{scene}/fix", body.finish())
+}
+
+test "a posted fix makes no mutes but those that are sent with it" {
+  with_server(() => {
+    room = add_room()
+    (ann, scene) = (room.streamer, room.scene)
+    room.must_hear(from: Gear.team.id, to: Gear.speakers.id)
+    seen = ann.get("{scene}/fix")
+    expect lists_in(seen) == ["[4]", "[]", "[]"]
+    room.mark(4)
+    alone = json.object().put("fingerprint", seen.text_at("fingerprint")).finish()
+    expect ann.post("{scene}/fix", alone).status() == 400
+    expect refusal(post_fix(ann, scene, seen, [4])) == (409, "changed")
+    expect refusal(post_fix(ann, scene, seen, [5, 6])) == (409, "changed")
+    expect room.muted() == "[]"
+    expect describe_in_room(post_fix(ann, scene, seen, [5])) == "[5] mic>stream"
+    expect room.muted() == "[5]"
+  })
+}
+
 test "with more marks, a fix may silence more" {
   with_server(() => {
     room = add_room()
