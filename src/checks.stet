@@ -167,8 +167,9 @@ fn list_paths(member: Member, request: http.Request, id: Int, ends: Ends) -> Pat
 
 // ## Fixes
 
-// The fingerprint in the report or the fix that the caller looked at.
-data Seen is Json { fingerprint: Text }
+// The fix that the caller looked at. Its fingerprint alone won't do, since that leaves out which
+// connections can be muted.
+data SeenFix is Json { fingerprint: Text, mute: List<Int> }
 
 fn show_fix(member: Member, request: http.Request, id: Int) -> Fix {
   (scene, unmutable) =
@@ -185,8 +186,14 @@ fn plan_fix(
   _: http.CallKey,
   request: http.Request,
   id: Int,
-  seen: Seen,
+  seen: SeenFix,
 ) -> Planned {
+  claim if succeeds {
+    result.scene_id == id
+      and result.fix.fingerprint == seen.fingerprint
+      and result.fix.mute == seen.mute
+  }
+
   (scene, unmutable) =
     db.snapshot(tx => (load_routing(member, edit tx, id), connections.unmutable(member, edit tx)))
   if fingerprint_of(scene) != seen.fingerprint { fail refused(:changed) }
@@ -209,6 +216,8 @@ fn apply_fix(member: Member, edit tx: Tx, planned: Planned) -> Fix {
       every id in mutes { not marked.has(id) }
     }
   }
+
+  claim if succeeds { (scenes.add_mutes returned true) and result == planned.fix }
 
   scene = load_routing(member, edit tx, planned.scene_id)
   if fingerprint_of(scene) != planned.fix.fingerprint { fail refused(:changed) }
@@ -233,6 +242,9 @@ fn unfixed(refusal: fixes.Refusal) -> error.Error {
 }
 
 // ## Approvals
+
+// The fingerprint in the report that the streamer looked at.
+data Seen is Json { fingerprint: Text }
 
 fn approve(streamer: Streamer, edit tx: Tx, id: Int, seen: Seen) {
   claim before Streamer.save_approval(_, _, scene_id, granted) {

@@ -1130,8 +1130,19 @@ fn describe(reply: Reply, names: [Str] = Spot.all.map(spot => spot.name)) -> Tex
   "{reply.json_at("mute")} {silences.join(" ")}".trim()
 }
 
-fn apply_fix(client: TestClient, scene: Str, seen: Reply) -> Reply {
-  client.post("{scene}/fix", json.object().put("fingerprint", seen.text_at("fingerprint")).finish())
+// Sends the fingerprint of a report or a fix, with these mutes.
+fn post_fix(client: TestClient, scene: Str, seen: Reply, mute: [Int]) -> Reply {
+  body = json.object().put("fingerprint", seen.text_at("fingerprint")).put("mute", mute)
+  client.post("{scene}/fix", body.finish())
+}
+
+fn apply_fix(client: TestClient, scene: Str, fix: Reply) -> Reply {
+  post_fix(
+    client,
+    scene,
+    fix,
+    List.filled_by(fix.int_at("mute.size"), at => fix.int_at("mute.{at}")),
+  )
 }
 
 fn Studio.muted(self, scene: Str) -> Text { @helper.get(scene).json_at("muted") }
@@ -1161,7 +1172,8 @@ test "a fix keeps what must be heard, and there's none if it can't" {
     studio.need(talk, :bo, :stream, heard: true)
     expect studio.fix(talk) == "no_fix"
     seen = studio.helper.get("{talk}/report")
-    expect describe(apply_fix(studio.helper, talk, seen)) == "no_fix" and studio.muted(talk) == "[]"
+    expect describe(post_fix(studio.helper, talk, seen, [2, 5])) == "no_fix"
+    expect studio.muted(talk) == "[]"
   })
 }
 
@@ -1197,7 +1209,7 @@ test "ten leaks by 30 connections are each muted at the source, and 31 are too t
     _ = connect(ann, rig, 2, stream, 10)
     expect describe(ann.get("{talk}/fix")) == "too_tangled"
     expect describe(apply_fix(ann, talk, fix)) == "changed"
-    expect describe(apply_fix(ann, talk, ann.get("{talk}/report"))) == "too_tangled"
+    expect describe(post_fix(ann, talk, ann.get("{talk}/report"), [])) == "too_tangled"
     expect ann.get(talk).json_at("muted") == "[]"
   })
 }
@@ -1225,6 +1237,25 @@ test "a fix isn't applied once the scene has changed, and that's said before any
     expect describe(apply_fix(studio.streamer, talk, fix)) == "changed"
     studio.need(talk, :bo, :stream, heard: true)
     expect describe(apply_fix(studio.streamer, talk, fix)) == "changed"
+    expect studio.muted(talk) == "[]"
+  })
+}
+
+test "a fix is only applied if it's sent with exactly its list of mutes" {
+  with_server(() => {
+    studio = add_studio()
+    (helper, talk) = (studio.helper, studio.add_scene("Talk"))
+    fix = helper.get("{talk}/fix")
+    others: List<List<Int>> = [[], [2], [7, 2], [2, 7, 7], [2, 7, 11], [2, 5], [2, 99]]
+    for mute in others {
+      expect describe(post_fix(helper, talk, fix, mute)) == "changed"
+    }
+
+    for mute in ["null", "2", `["2","7"]`] {
+      body = "\{\"fingerprint\":{fix.json_at("fingerprint")},\"mute\":{mute}}"
+      expect helper.post("{talk}/fix", body).status() == 400
+    }
+
     expect studio.muted(talk) == "[]"
   })
 }
@@ -1494,20 +1525,17 @@ fn Room.fix(self) -> Text { describe_in_room(@helper.get("{@scene}/fix")) }
 
 fn Room.apply_fix(self, seen: Reply) -> Text { describe_in_room(apply_fix(@helper, @scene, seen)) }
 
-test "a fix leaves a marked connection alone, even if it's posted as it was seen before the mark" {
+test "a fix leaves a marked connection alone, and one that was seen before the mark is refused" {
   with_server(() => {
     room = add_room()
     seen = room.helper.get("{room.scene}/fix")
     expect describe_in_room(seen) == "[4]"
     room.mark(4)
-    expect room.fix() == "[1] team>speakers" and room.apply_fix(seen) == "[1] team>speakers"
+    expect room.fix() == "[1] team>speakers"
+    expect room.apply_fix(seen) == "changed" and room.muted() == "[]"
+    expect room.apply_fix(room.helper.get("{room.scene}/fix")) == "[1] team>speakers"
     expect room.muted() == "[1]" and status_of(room.helper, room.scene) == "ready"
   })
-}
-
-fn post_fix(client: TestClient, scene: Str, seen: Reply, mute: [Int]) -> Reply {
-  body = json.object().put("fingerprint", seen.text_at("fingerprint")).put("mute", mute)
-  client.post("{scene}/fix", body.finish())
 }
 
 test "a posted fix makes no mutes but those that are sent with it" {
@@ -1544,7 +1572,8 @@ test "there's no fix if only a marked connection would keep what must be heard" 
     expect set_need(helper, scene, Gear.team.id, Gear.speakers.id, true).status() == 204
     expect room.fix() == "[5] mic>stream"
     expect set_need(helper, scene, Gear.mic.id, Gear.stream.id, true).status() == 204
-    expect room.fix() == "no_fix" and room.apply_fix(helper.get("{scene}/report")) == "no_fix"
+    expect room.fix() == "no_fix"
+    expect refusal(post_fix(helper, scene, helper.get("{scene}/report"), [5])) == (409, "no_fix")
     expect room.muted() == "[]"
     room.unmark(4)
     expect room.fix() == "[4]"
@@ -1557,10 +1586,10 @@ test "a fix isn't applied by marks that changed during its search" {
     seen = room.helper.get("{room.scene}/fix")
     is_marking = each(true, false)
     if not is_marking { room.mark(4) }
-    streamer_at = each(0, 1)
+    (streamer_at, sent) = (each(0, 1), each(4, 1))
     found = tasks.map_index(2, at => {
       if at == streamer_at {
-        return describe_in_room(apply_fix(room.streamer, room.scene, seen))
+        return describe_in_room(post_fix(room.streamer, room.scene, seen, [sent]))
       }
 
       if is_marking { room.mark(4) } else { room.unmark(4) }
@@ -1571,8 +1600,8 @@ test "a fix isn't applied by marks that changed during its search" {
     (reply, muted_meanwhile) = (found[streamer_at], found[1 - streamer_at])
     if reply == "changed" {
       expect room.muted() == "[]"
-    } else if reply == "[4]" {
-      expect room.muted() == if is_marking { "[]" } else { "[4]" }
+    } else if sent == 4 {
+      expect reply == "[4]" and room.muted() == if is_marking { "[]" } else { "[4]" }
     } else {
       expect reply == "[1] team>speakers" and room.muted() == "[1]"
       expect is_marking or muted_meanwhile == "[1]"
@@ -1769,7 +1798,7 @@ test "no reply to another streamer depends on what's in a rig" {
       expect bo.delete("{own_rig}/{path}").status() == 404
     }
 
-    expect bo.post("{own_rig}/scenes/1/fix", `{"fingerprint":""}`).status() == 404
+    expect bo.post("{own_rig}/scenes/1/fix", `{"fingerprint":"","mute":[]}`).status() == 404
 
     // A name that Ann has taken in secret is still free in Bo's rig.
     _ = add_point(bo, own_rig, "Whisper", "mixer")

@@ -34,7 +34,7 @@ def tangle(name, leaking):
     before = rig.get(scene + "/report")
     fix = rig.fix("GET", scene)
     assert fix["mute"] == sorted(min(rig.connections[at:at + 3]) for at in range(0, 30, 3))
-    assert rig.fix("POST", scene, {"fingerprint": fix["fingerprint"]}) == fix
+    assert rig.fix("POST", scene, {"fingerprint": fix["fingerprint"], "mute": fix["mute"]}) == fix
     after = rig.get(scene + "/report")
     assert (after["leaks"], after["echoes"], after["unwanted"]) == ([], [], [])
     assert after["missing"] == before["missing"] and len(after["missing"]) == 90
@@ -44,8 +44,9 @@ def tangle(name, leaking):
     # Marking the fix's mutes undoes them, and the next lowest ids take their places.
     rig.mark(fix["mute"] + rig.connections[30:])
     assert rig.get(scene + "/report") == before
-    again = rig.fix("POST", scene, {"fingerprint": fix["fingerprint"]})
-    assert again["mute"] == sorted(sorted(rig.connections[at:at + 3])[1] for at in range(0, 30, 3))
+    assert rig.fix("POST", scene, {"fingerprint": fix["fingerprint"], "mute": fix["mute"]}, 409)["code"] == "changed"
+    mute = sorted(sorted(rig.connections[at:at + 3])[1] for at in range(0, 30, 3))
+    assert rig.fix("POST", scene, {"fingerprint": fix["fingerprint"], "mute": mute})["mute"] == mute
 
 
 def bleeding():
@@ -66,6 +67,7 @@ def bleeding():
     own += [(player, 3) for player in players if -player % 10 < 5]
     fix = rig.fix("GET", scene)
     assert pairs(fix["bleed_only"]) == sorted((rig.points[a], rig.points[b]) for a, b in own)
+    assert rig.fix("POST", scene, {"fingerprint": fix["fingerprint"], "mute": fix["mute"]}) == fix
 
 
 def needy():
