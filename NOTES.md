@@ -17,6 +17,7 @@
 11. A fix never mutes a connection that can't be muted.
 12. A connection that can't be muted carries sound in every scene.
 13. A fix lists every sound that it ends or leaves only as bleed, other than the faults.
+14. A posted fix makes exactly the mutes that were sent, or none.
 
 ## Other rules
 - A loop or a doubled voice is reported, and doesn't stop an approval.
@@ -32,7 +33,8 @@
 - Setting a need gets 404 if either point isn't the rig's, before any 400 for their kinds. Deleting a need that isn't there gets 404, even if its pair could never have one.
 - A path may go round a loop, so a loop that a fault's sound can take on its way counts toward the 30 connections that a fix can search. Past 30 the answer is always `too_tangled`, even if there's no fix.
 - An arrival that has no own path before a fix is never in its `bleed_only`. It costs the fix nothing unless it's silenced.
-- A posted fix goes by `can_mute` as it is when the mutes are made. That isn't in the fingerprint, so if it has changed, they may not be the mutes that were shown. If it changes on any of the rig's connections while the `POST` is searching, the reply is 409 `changed`, and the same request can be sent again.
+- A posted fix with no `mute` gets 400 before any 409, and before the 404 for a scene that isn't there. The right ids in another order, or with one of them twice, get 409 `changed`.
+- If `can_mute` changes on any of the rig's connections while a posted fix is searching, the reply is 409 `changed`, even if the fix would be the same. The same request can be sent again.
 - A new scene whose `muted` has a connection that isn't the rig's gets 400, before any 409 `cannot_mute`.
 - Unmuting a connection that isn't muted, or withdrawing an approval that isn't there, gets 404.
 - A delay is 0 to 86,400,000 ms, which is a day.

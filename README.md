@@ -91,7 +91,7 @@ Of all such sets, it's the one with the fewest arrivals at broadcasts in `silenc
 
 If no set would do, the reply is 409 `no_fix`, and the rig needs rewiring. If more than 30 live connections lie on paths of leaks, echoes and unwanted sounds, counting those that can't be muted, it's 409 `too_tangled`, so mute some by hand first.
 
-Posting a fix's `fingerprint` makes all of its mutes at once, in that scene alone. It records no approval, and a refusal mutes nothing. `can_mute` isn't part of the fingerprint, so look at the fix again after changing it.
+Posting a fix's `fingerprint` and `mute`, as they were shown, makes all of its mutes at once, in that scene alone. If the scene's fix no longer has exactly that list, as can happen when `can_mute` changes, the reply is 409 `changed`. Posting records no approval, and a refusal mutes nothing.
 
 Needs, `unwanted`, `missing`, and a fix's `silences` and `bleed_only` are listed in order of `from`, and then `to`.
 
@@ -116,7 +116,7 @@ Send a token as `Authorization: Bearer …`. A rig's streamer and helpers may ca
 | `PUT`, `DELETE /rigs/:rig/scenes/:id/needs/:from/:to` | `heard`. `from` has to be a source, and `to` another point that's a listener |
 | `GET /rigs/:rig/scenes/:id/report` | |
 | `GET /rigs/:rig/scenes/:id/paths?from=1&to=4` | The ten earliest `paths` between two points, and `has_more` |
-| `GET`, `POST /rigs/:rig/scenes/:id/fix` | `fingerprint`. `POST` makes the mutes, and replies as `GET` would have. A refusal is a 409 whose `code` is `changed`, or else `no_fix` or `too_tangled` |
+| `GET`, `POST /rigs/:rig/scenes/:id/fix` | `fingerprint`, `mute`. `POST` makes the mutes, and replies as `GET` would have. A refusal is a 409 whose `code` is `changed` for another fingerprint, or else `no_fix` or `too_tangled`, or else `changed` for other mutes |
 | `PUT`, `DELETE /rigs/:rig/scenes/:id/approval` | `fingerprint`. The streamer only. A refusal is a 409 whose `code` is the first that applies of `leak`, `echo`, `unwanted`, `missing` and `changed` |
 | `GET /rigs/:rig/report` | Every scene's status and how many faults it has, in pages of 20 |
 | `GET /healthz` | Anyone |
@@ -142,6 +142,7 @@ The *checker* is the code that works out reports, paths and fixes, and decides o
 These are proved for any rows that the database returns:
 - A scene's routing is built from the mutes, needs and picture delay that were read for it. In a rig's report, its status never comes from another scene's approval.
 - An approval is only saved for the scene and the fingerprint that the streamer sent. In the same transaction, that scene was read and found to have that fingerprint, and no leak, echo or unmet need.
+- A posted fix only goes ahead with the scene, the fingerprint and the very list of mutes that were sent.
 - A fix is only applied if, in the same transaction, the scene still has the fix's fingerprint and each connection that the fix mutes can still be muted. Saving its mutes is only tested.
 
 The proofs don't see what a SQL statement does, or how a route turns its answer into a reply. They cover calls that return, and not one that runs out of time or memory. So these are only tested:
@@ -149,7 +150,7 @@ The proofs don't see what a SQL statement does, or how a route turns its answer 
 - That a plan's voices are heard with the picture once its delays are really added to the rig. That's tried one plan at a time, and where no voice has a camera of its own.
 - That a fix is the best one by the order above, and that the search ends. Generated scenes of up to 11 connections are compared with a model that tries every set of mutes, with and without bleed and connections that can't be muted.
 - That setting `can_mute` to `false` deletes a connection's mutes, that muting it then gets `cannot_mute`, and that `can_mute` otherwise changes no report, path or fingerprint.
-- That posting a fix saves all of its mutes and no others, in the scene that was named, and only if that has the fingerprint that was sent.
+- That posting a fix as it was shown succeeds, and saves all of its mutes and no others, in the scene that was named.
 - The counts in a rig's report, the order of the lists of pairs, and the JSON of the replies.
 - That fingerprints stay the same from one release to the next. Three known ones are pinned.
 - Retries, a restart and callers who race.

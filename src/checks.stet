@@ -197,7 +197,12 @@ fn plan_fix(
   (scene, unmutable) =
     db.snapshot(tx => (load_routing(member, edit tx, id), connections.unmutable(member, edit tx)))
   if fingerprint_of(scene) != seen.fingerprint { fail refused(:changed) }
-  Planned { scene_id: id, unmutable, fix: fix_for(request, scene, unmutable) }
+  fix = fix_for(request, scene, unmutable)
+  if fix.mute != seen.mute {
+    fail error.conflict("Those aren't the mutes of the scene's fix.", code: "changed")
+  }
+
+  Planned { scene_id: id, unmutable, fix }
 }
 
 // The scene may have changed during the search. If it has the same fingerprint, and the same
