@@ -1700,6 +1700,51 @@ test "a fix says what it leaves only as bleed, which still meets a need" {
   })
 }
 
+// ## Plans that clash
+
+// The recording gets the microphone 50 ms after the stream does.
+fn add_recording_room() -> Room {
+  room = add_named_room(
+    [("Mic", "microphone"), ("Desk", "mixer"), ("Stream", "broadcast"), ("Recording", "broadcast")],
+    [("Mic", "Desk"), ("Desk", "Stream"), ("Desk", "Recording")],
+  )
+  expect room.change(3, `{"delay_ms":60}`).status() == 200
+  expect room.helper.patch(room.scene, `{"picture_delay_ms":100}`).status() == 200
+  room
+}
+
+// For each broadcast, the delay to add to the picture, and those to add to the voices.
+fn delays_in(report: Reply) -> List<(Int, List<Int>)> {
+  plans = json.decode<Report>(report.body).lip_sync
+  plans.map(plan => (plan.delay_picture_ms, plan.voices.map(voice => voice.delay_voice_ms)))
+}
+
+test "a voice that two plans delay differently clashes, which doesn't stop an approval" {
+  with_server(() => {
+    room = add_recording_room()
+    report = room.helper.get("{room.scene}/report")
+    expect delays_in(report) == [(0, [80]), (0, [30])]
+    expect report.json_at("clashing_voices") == "[1]"
+    expect approve(room.streamer, room.scene).status() == 204
+    expect status_of(room.helper, room.scene) == "approved"
+  })
+}
+
+test "a voice doesn't clash if it's in one plan, or if the plans only differ in their pictures" {
+  with_server(() => {
+    room = add_recording_room()
+    changes: List<(Str, Text, Str, List<(Int, List<Int>)>)> = [
+      ("PUT", "{room.scene}/mutes/3", "", [(0, [80]), (0, [])]),
+      ("PATCH", "{room.rig}/connections/3", `{"delay_ms":10}`, [(0, [80]), (0, [80])]),
+      ("PATCH", copy room.scene, `{"picture_delay_ms":0}`, [(20, [0]), (70, [0])]),
+    ]
+    (method, path, body, delays) = each(changes)
+    expect room.helper.call(method, path, body).status() < 300
+    report = room.helper.get("{room.scene}/report")
+    expect delays_in(report) == delays and report.json_at("clashing_voices") == "[]"
+  })
+}
+
 // ## Paths
 
 test "the paths between two points are listed earliest first, up to ten" {
