@@ -211,3 +211,39 @@ fn voices_on(
 
   (voices, bleed_only)
 }
+
+// ## All of the plans together
+// A voice is delayed before it's mixed, so it has one delay for all of the broadcasts.
+
+pub spec fn is_clashing(plans: [Plan], id: Int) -> Bool {
+  any a in plans {
+    any b in plans {
+      any x in a.voices {
+        any y in b.voices {
+          x.point == id and y.point == id and x.delay_voice_ms != y.delay_voice_ms
+        }
+      }
+    }
+  }
+}
+
+// Whether these are just the voices that two plans delay differently, each once, in rising order.
+pub spec fn are_clashing_in(plans: [Plan], ids: [Int]) -> Bool {
+  (every id: Int { ids.has(id) == is_clashing(plans, id) })
+    and every i in 1..ids.size { ids[i - 1] < ids[i] }
+}
+
+// Whether all other voices meet their pictures at each broadcast, whichever plan's delay they get.
+pub spec fn all_line_up_except(plans: [Plan], ids: [Int]) -> Bool {
+  every plan in plans {
+    every voice in plan.voices {
+      every followed in plans {
+        every delayed in followed.voices {
+          if delayed.point == voice.point and not ids.has(voice.point) {
+            voice.sound_ms + delayed.delay_voice_ms == voice.picture_ms + plan.delay_picture_ms
+          }
+        }
+      }
+    }
+  }
+}

@@ -1,3 +1,6 @@
+import random
+import ./report { Report }
+import ./routing { Delay, Kind }
 import ./samples { Sample, ShortDelay, rig }
 import ./tracing { Tracer }
 
@@ -77,4 +80,53 @@ test "once a plan's delays are added to the rig, its voices are first heard with
       expect arrival?.delay_ms == picture_delay_ms + plan.delay_picture_ms
     }
   }
+}
+
+// Three voices, which may have cameras of their own, go through two mixers to three broadcasts.
+fn simulcast(seed: u64) -> Routing {
+  var rng = random.new(seed), links = List<(Int, Int, Delay)>()
+  for from in 0..5 { links.push((from, 3 + rng.below(5), Delay(rng.below(3)))) }
+  for _ in 0..rng.below(8) {
+    links.push((rng.below(8), rng.below(8), Delay(rng.below(3))))
+  }
+
+  kinds: List<Kind> =
+    [:microphone, :microphone, :guest, :mixer, :mixer] + List.filled(3, Kind.broadcast)
+  var scene = Routing { ..rig(kinds, links), picture_delay_ms: Delay(rng.below(5)) }
+  for voice in 0..3 {
+    if rng.below(3) == 0 { scene.points[voice].picture_delay_ms = Delay(rng.below(5)) }
+  }
+
+  scene
+}
+
+// Gives each voice its delay from the first plan that has one, and returns the voices whose own
+// paths then miss their pictures at some broadcast.
+fn out_of_sync(scene: Routing, plans: [Plan]) -> List<Int> {
+  var delayed = scene, done = Set<Int>()
+  for plan in plans {
+    voices = plan.voices.filter(voice => not done.has(voice.point))
+    delayed = with_delays_added(delayed, Plan { ..plan, voices })
+    done.extend(voices.map(voice => voice.point))
+  }
+
+  heard = arrivals.find_all(Tracer(delayed.without_bleed()))
+  late = scene.points.filter(
+    point => point.kind.is_voice and plans.any(plan => {
+      picture_ms = (point.picture_delay_ms else scene.picture_delay_ms) + plan.delay_picture_ms
+      heard.any(
+        each => each.from == point.id and each.to == plan.broadcast and each.delay_ms != picture_ms
+      )
+    })
+  )
+  late.map(point => point.id)
+}
+
+test "once all of the plans' delays are added, just the clashing voices miss their pictures" (
+  seed: u64,
+) {
+  scene = simulcast(seed)
+  found = Report.of(scene, none)
+  expect out_of_sync(scene, found.lip_sync) == found.clashing_voices
+  expect out_of_sync(scene, found.lip_sync.reversed()) == found.clashing_voices
 }

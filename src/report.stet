@@ -23,6 +23,7 @@ pub data Report is Json {
   doubled: List<Arrival>,
   arrivals: List<Arrival>,
   lip_sync: List<Plan>,
+  clashing_voices: List<Int>,
 }
 
 // `approved` is the fingerprint that was last approved for this scene, if any was.
@@ -39,6 +40,8 @@ pub fn Report.of(scene: Routing, approved: Text?) -> Report {
   claim is_all_heard(scene, result.arrivals)
   claim are_doubled_in(scene, result.doubled)
   claim are_plans_for(scene, result.lip_sync)
+  claim lip_sync.are_clashing_in(result.lip_sync, result.clashing_voices)
+  claim lip_sync.all_line_up_except(result.lip_sync, result.clashing_voices)
 
   tracer = Tracer(scene)
   (leaks, echoes) = (faults.leaks(tracer), faults.echoes(tracer))
@@ -62,6 +65,7 @@ pub fn Report.of(scene: Routing, approved: Text?) -> Report {
     loops: faults.loops(tracer),
     doubled: heard.filter(arrival => arrival.is_doubled()),
     lip_sync: lip_sync.plans(scene, heard),
+    clashing_voices: [],
     arrivals: heard,
   }
 }
