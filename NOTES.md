@@ -8,7 +8,7 @@
 2. A scene is never approved while a guest can hear their own voice come back.
 3. A muted connection carries nothing.
 4. A path's delay is the exact sum of its steps, in whole milliseconds.
-5. With the suggested delays added, each voice reaches the audience at the same moment as its picture, unless the report lists it as `bleed_only`.
+5. With the delays of all the plans added, each voice that doesn't clash meets its picture by its own path, at every broadcast where it has one.
 6. An approval only counts for the routing that the streamer looked at.
 7. Only a rig's streamer and helpers can see or change it.
 8. A scene is never approved while one of its needs is unmet.
@@ -28,6 +28,7 @@
 - If the routing is put back exactly as it was approved, the approval counts again. A point or a live connection that's deleted and added again is a new one, so that doesn't put it back.
 - Any source can be doubled, even music, and two paths with the same delay count. So does sound that comes round a loop again.
 - A doubled voice is lined up by its own path alone, and marked `is_doubled`.
+- A voice in `clashing_voices` can't be lined up at every broadcast by following the plans. They aren't changed to agree, and the scene can still be approved. A delay of 0 ms in one plan clashes with any other, but being `bleed_only` there doesn't.
 - A voice that's `bleed_only` gets no delay, even if it has a slower camera of its own, and doesn't hold the picture back.
 - A point can't be deleted while it has connections. Deleting a connection deletes its mutes, and deleting a point deletes its needs.
 - Setting a need gets 404 if either point isn't the rig's, before any 400 for their kinds. Deleting a need that isn't there gets 404, even if its pair could never have one.

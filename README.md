@@ -70,12 +70,15 @@ The first three are sources, and have to say whether they're private (`is_privat
 | `arrivals` | For each source and each listener who hears it, the `delay_ms` of the earliest path, and the `again_ms` of the next if there is one |
 | `doubled` | The arrivals that come by more than one path |
 | `lip_sync` | For each broadcast, the `delay_picture_ms` to add to all of its pictures, the `delay_voice_ms` to add to each voice before it's mixed, and the voices that are `bleed_only` |
+| `clashing_voices` | The id of each voice to which two plans give different `delay_voice_ms`, in rising order |
 
 A path has its `from` and `to` points, its `steps`, which are connections, and its `delay_ms`.
 
 A source's *own path* to a listener is one that enters no microphone. Any other is *bleed*.
 
-A microphone's delay also holds whatever bleeds into it. So a voice is lined up by its earliest own path. A voice that's on air with no such path, like a guest who's only played on your speakers, is `bleed_only` and isn't lined up. Each broadcast's plan is worked out by itself, as if no other plan's delays were added.
+A microphone's delay also holds whatever bleeds into it. So a voice is lined up by its earliest own path. A voice that's on air with no such path, like a guest who's only played on your speakers, is `bleed_only` and isn't lined up.
+
+Each broadcast's plan is worked out by itself, as if no other plan's delays were added. But a voice is delayed before it's mixed, so it can only have one delay. **The plans can't all be followed for a voice in `clashing_voices`:** whichever delay you give it, it's out of step at some broadcast. A clash doesn't stop an approval. Give each other voice its delay once, however many plans have it.
 
 ## A scene's fix
 A fix ends every leak, echo and unwanted sound, and keeps each must-hear need that's met now. It only mutes connections that can be muted. It never unmutes, so what's missing stays missing, and it doesn't aim at loops or doubling. A sound that no need asks for may be silenced, so set the needs first. Bleed meets a must-hear need, so even a needed sound may lose its own path.
@@ -134,7 +137,8 @@ The *checker* is the code that works out reports, paths and fixes, and decides o
 - An arrival has an `again_ms`, and is among the `doubled`, exactly when it has two different paths. `again_ms` is the delay of the second quickest. A voice's `is_doubled` is true in just the same case.
 - The paths between two points are all different, and earliest first. One is only left out if ten are listed and none of those is later, and `has_more` is true exactly then.
 - There's one lip-sync plan for each broadcast and no other, and each voice that reaches it is either timed by its own path or listed as `bleed_only`, once.
-- With one plan's delays, each voice's own path meets its picture at that broadcast. No delay is negative, and the picture waits no longer than it has to. Two broadcasts' plans may disagree, and a doubled voice's other paths may come early or late.
+- With one plan's delays, each voice's own path meets its picture at that broadcast. No delay is negative, and the picture waits no longer than it has to. A doubled voice's other paths may come early or late.
+- The `clashing_voices` are just those that two plans delay differently, each once and in rising order. Any other voice's own path meets its picture at every broadcast where it has one, whichever plan its delay is taken from.
 - A fix is refused as `no_fix` only if no set of the connections that can be muted would end every leak, echo and unwanted sound and keep each must-hear need that's met. It's refused as `too_tangled` only if more than 30 live connections lie on those faults' paths.
 - A fix never mutes a connection that it's told can't be muted.
 - A fix's `silences` are just the arrivals that its mutes end, other than the faults, and its `fingerprint` is the scene's. Its `bleed_only` has just the arrivals that lose their last own path and are still heard. So apart from the faults, no arrival loses its last own path without being listed.
@@ -147,7 +151,7 @@ These are proved for any rows that the database returns:
 
 The proofs don't see what a SQL statement does, or how a route turns its answer into a reply. They cover calls that return, and not one that runs out of time or memory. So these are only tested:
 - That the rows which are read, including `can_mute`, are the ones saved for that scene, and that the routes for reports, paths and fixes hand them to the checker unchanged. Generated changes to a rig go to both the server and a plain model, and every scene's report and summary is compared after each. The fix's routes are tested by examples.
-- That a plan's voices are heard with the picture once its delays are really added to the rig. That's tried one plan at a time, and where no voice has a camera of its own.
+- That a plan's voices are heard with the picture once its delays are really added to the rig. That's tried with one plan, and with three at once, where just the clashing voices miss their pictures.
 - That a fix is the best one by the order above, and that the search ends. Generated scenes of up to 11 connections are compared with a model that tries every set of mutes, with and without bleed and connections that can't be muted.
 - That setting `can_mute` to `false` deletes a connection's mutes, that muting it then gets `cannot_mute`, and that `can_mute` otherwise changes no report, path or fingerprint.
 - That posting a fix as it was shown succeeds, and saves all of its mutes and no others, in the scene that was named.

@@ -247,3 +247,25 @@ pub spec fn all_line_up_except(plans: [Plan], ids: [Int]) -> Bool {
     }
   }
 }
+
+pub fn clashing_voices(plans: [Plan]) -> List<Int> {
+  claim are_clashing_in(plans, result)
+
+  voices = plans.flat_map(plan => plan.voices)
+  prove every plan in plans {
+    every voice in plan.voices { voices.has(voice) }
+  }
+
+  prove every voice in voices {
+    any plan in plans { plan.voices.has(voice) }
+  }
+
+  one_delay = Map.of(voices, voice => (voice.point, voice.delay_voice_ms))
+  differing = voices.filter(voice => voice.delay_voice_ms != one_delay[voice.point])
+  prove every voice in differing { is_clashing(plans, voice.point) }
+  prove every id: Int {
+    if is_clashing(plans, id) { differing.any(voice => voice.point == id) }
+  }
+
+  Set.of(differing.map(voice => voice.point)).keys().sorted()
+}

@@ -55,6 +55,7 @@ pub fn Report.of(scene: Routing, approved: Text?) -> Report {
   heard = arrivals.find_all(tracer)
   proof arrivals.filter_finds_doubled(scene, heard)
   fingerprint = fingerprint_of(scene)
+  plans = lip_sync.plans(scene, heard)
   Report {
     status: status_of(is_clear, fingerprint, approved),
     fingerprint,
@@ -64,8 +65,8 @@ pub fn Report.of(scene: Routing, approved: Text?) -> Report {
     missing,
     loops: faults.loops(tracer),
     doubled: heard.filter(arrival => arrival.is_doubled()),
-    lip_sync: lip_sync.plans(scene, heard),
-    clashing_voices: [],
+    clashing_voices: lip_sync.clashing_voices(plans),
+    lip_sync: plans,
     arrivals: heard,
   }
 }

@@ -58,9 +58,15 @@ def choir():
     links += [(n % 100, (n + 1) % 100, 0) for n in range(801)]
     rig = Rig("choir", ["microphone"] * 100 + ["mixer"] + ["broadcast"] * 99, links)
     scene = rig.call("POST", "/scenes", {"name": "all", "picture_delay_ms": 200}, 201)
-    plans = rig.get(f"/scenes/{scene['id']}/report")["lip_sync"]
+    report = rig.get(f"/scenes/{scene['id']}/report")
+    plans = report["lip_sync"]
     delays = [{voice["point"]: voice["delay_voice_ms"] for voice in plan["voices"]} for plan in plans]
     assert delays == [{rig.points[mic]: 99 - mic for mic in range(100)}] * 99
+    assert report["clashing_voices"] == []
+
+    # Once one broadcast gets them 1 ms sooner, its plan delays every voice by 1 ms more.
+    rig.call("PATCH", f"/connections/{rig.connections[198]}", {"delay_ms": 0})
+    assert rig.get(f"/scenes/{scene['id']}/report")["clashing_voices"] == sorted(rig.points[:100])
 
 
 server = start()
