@@ -1480,6 +1480,27 @@ test "marking a connection unmutes it in every scene, which shows the leak that 
   })
 }
 
+test "a mark's reply lists the scenes that it took a mute from" {
+  with_server(() => {
+    room = add_room()
+    ann = room.streamer
+    scenes = ["A", "B", "C"].map(name => add_scene(ann, room.rig, name))
+    for scene in reverse scenes {
+      expect ann.put("{scene}/mutes/1", "").status() == 204 and approve(ann, scene).status() == 204
+    }
+
+    expect room.change(1, `{"can_mute":false}`).json_at("unmuted_in") == "[2,3,4]"
+    for scene in scenes { expect status_of(ann, scene) == "blocked" }
+    for body in [`{"can_mute":false}`, `{"can_mute":true}`, `{"delay_ms":10}`] {
+      expect room.change(1, body).json_at("unmuted_in") == "[]"
+    }
+
+    for scene in scenes {
+      expect ann.put("{scene}/mutes/1", "").status() == 204 and status_of(ann, scene) == "approved"
+    }
+  })
+}
+
 test "a mute that races a mark is either refused or undone" {
   with_server(() => {
     room = add_room()
