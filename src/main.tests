@@ -747,6 +747,13 @@ fn Mirror.patch(self, path: Str, field: Str, value: Str) {
   expect @client.patch(path, "\{\"{field}\":{value}}").status() == 200
 }
 
+// The reply has to own up to each mute that the change takes away. `unmuted_in` is the model's
+// list.
+fn Mirror.patch_cable(self, id: Int, field: Str, value: Str, unmuted_in: [Int]) {
+  reply = @client.patch("{@rig}/connections/{id}", "\{\"{field}\":{value}}")
+  expect reply.status() == 200 and reply.json_at("unmuted_in") == json.encode(unmuted_in)
+}
+
 // Takes one action on both. Each that's valid has to be accepted.
 fn Mirror.act(edit self, action: Action) {
   match action {
@@ -761,12 +768,12 @@ fn Mirror.act(edit self, action: Action) {
     :set_delay(at, delay_ms) => {
       place = @cable_at(at) else return
       @model.cables[place].delay_ms = delay_ms
-      @patch("{@rig}/connections/{@model.cables[place].id}", "delay_ms", "{delay_ms}")
+      @patch_cable(@model.cables[place].id, "delay_ms", "{delay_ms}", unmuted_in: [])
     }
     :set_can_mute(at, can_mute) => {
       id = @model.cables[@cable_at(at) else return].id
-      @model.set_can_mute(id, can_mute)
-      @patch("{@rig}/connections/{id}", "can_mute", "{can_mute}")
+      unmuted_in = @model.set_can_mute(id, can_mute)
+      @patch_cable(id, "can_mute", "{can_mute}", unmuted_in)
     }
     :toggle_mute(scene, at) => {
       id = @model.cables[@cable_at(at) else return].id
@@ -927,6 +934,7 @@ test "the server agrees with the model through every kind of action" {
     :withdraw(1),
     :replace_scene(2),
     :toggle_mute(1, 1),
+    :set_can_mute(2, true),
     :set_can_mute(0, false),
     :set_can_mute(2, false),
     :toggle_mute(0, 2),

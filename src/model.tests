@@ -38,10 +38,17 @@ pub data Model {
   scenes: List<SavedScene> = [],
 }
 
-pub fn Model.set_can_mute(edit self, id: Int, can_mute: Bool) {
-  if can_mute { return @unmutable.retain(each => each != id) }
+// Returns the ids of the scenes that lose a mute, in rising order.
+pub fn Model.set_can_mute(edit self, id: Int, can_mute: Bool) -> List<Int> {
+  if can_mute {
+    @unmutable.retain(each => each != id)
+    return []
+  }
+
   @unmutable.add(id)
+  unmuted_in = @scenes.filter(scene => scene.muted.has(id)).map(scene => scene.id).sorted()
   for edit scene in @scenes { scene.muted.retain(each => each != id) }
+  unmuted_in
 }
 
 pub fn Model.view(self, scene: SavedScene) -> View {
