@@ -1,7 +1,7 @@
 # Notes
 
 ## Open questions
-- **What should marking a connection do, if some scenes already mute it?** The ticket doesn't say, but it has to carry sound in every scene, and a muted one carries nothing. So the mark is accepted, and deletes those mutes. Those scenes then have new fingerprints, and one that was approved is `blocked` or `lapsed`. Setting `can_mute` back to `true` doesn't bring the mutes back. The other way would be to refuse the mark until each scene has unmuted it.
+None.
 
 ## What must always hold
 1. A scene is never approved while a private source can reach the broadcast.
@@ -36,6 +36,7 @@
 - An arrival that has no own path before a fix is never in its `bleed_only`. It costs the fix nothing unless it's silenced.
 - A posted fix with no `mute` gets 400 before any 409, and before the 404 for a scene that isn't there. The right ids in another order, or with one of them twice, get 409 `changed`.
 - If `can_mute` changes on any of the rig's connections while a posted fix is searching, the reply is 409 `changed`, even if the fix would be the same. The same request can be sent again.
+- A scene that loses a mute to a mark has a new fingerprint, so one that was approved is `blocked` or `lapsed`. Only the mark's reply says which scenes those were. If that reply is lost, only a retry with the same `Idempotency-Key` gets the list again.
 - A new scene whose `muted` has a connection that isn't the rig's gets 400, before any 409 `cannot_mute`.
 - Unmuting a connection that isn't muted, or withdrawing an approval that isn't there, gets 404.
 - A delay is 0 to 86,400,000 ms, which is a day.

@@ -42,7 +42,7 @@ call GET $RIG/report            # approved
 ## Describing a rig
 A *rig* is one streamer's whole setup. It has *points*, joined by one-way *connections* that each have a `delay_ms`. A *scene* mutes some of the connections, and has a `picture_delay_ms`, which is how long its picture takes to reach the broadcast.
 
-If a connection has no mute button, like the air between speakers and a microphone, set its `can_mute` to `false`. It then carries sound in every scene, so any scene that muted it stops doing so. Muting it, or adding a scene that does, gets 409 `cannot_mute`.
+If a connection has no mute button, like the air between speakers and a microphone, set its `can_mute` to `false`. It then carries sound in every scene, so any scene that muted it stops doing so. The reply's `unmuted_in` lists those scenes. Setting `can_mute` back to `true` doesn't bring their mutes back, so keep that list if you might want them. Muting a connection that can't be muted, or adding a scene that does, gets 409 `cannot_mute`.
 
 A scene also shows its `needs`. Each says that the listener `to` must hear the source `from`, or must not, according to `heard`.
 
@@ -112,7 +112,7 @@ Send a token as `Authorization: Bearer …`. A rig's streamer and helpers may ca
 | `GET`, `POST /rigs/:rig/points` | `name`, `kind`, `is_private`, `picture_delay_ms` |
 | `PATCH`, `DELETE /rigs/:rig/points/:id` | Any of those but `kind` |
 | `GET`, `POST /rigs/:rig/connections` | `from`, `to`, `delay_ms`, and optionally `can_mute`, which is `true` if it's left out |
-| `PATCH`, `DELETE /rigs/:rig/connections/:id` | `delay_ms`, `can_mute` or both |
+| `PATCH`, `DELETE /rigs/:rig/connections/:id` | `delay_ms`, `can_mute` or both. A `PATCH` replies with the connection and `unmuted_in`, the ids of the scenes that it took a mute from, in rising order |
 | `GET`, `POST /rigs/:rig/scenes` | `name`, `picture_delay_ms`, and optionally `muted`, a list of connections |
 | `GET`, `PATCH`, `DELETE /rigs/:rig/scenes/:id` | `name`, `picture_delay_ms` |
 | `PUT`, `DELETE /rigs/:rig/scenes/:id/mutes/:connection` | |
@@ -153,7 +153,7 @@ The proofs don't see what a SQL statement does, or how a route turns its answer 
 - That the rows which are read, including `can_mute`, are the ones saved for that scene, and that the routes for reports, paths and fixes hand them to the checker unchanged. Generated changes to a rig go to both the server and a plain model, and every scene's report and summary is compared after each. The fix's routes are tested by examples.
 - That a plan's voices are heard with the picture once its delays are really added to the rig. That's tried with one plan, and with three at once, where just the clashing voices miss their pictures.
 - That a fix is the best one by the order above, and that the search ends. Generated scenes of up to 11 connections are compared with a model that tries every set of mutes, with and without bleed and connections that can't be muted.
-- That setting `can_mute` to `false` deletes a connection's mutes, that muting it then gets `cannot_mute`, and that `can_mute` otherwise changes no report, path or fingerprint.
+- That setting `can_mute` to `false` deletes a connection's mutes and lists just those scenes in `unmuted_in`, that muting it then gets `cannot_mute`, and that `can_mute` otherwise changes no report, path or fingerprint.
 - That posting a fix as it was shown succeeds, and saves all of its mutes and no others, in the scene that was named.
 - The counts in a rig's report, the order of the lists of pairs, and the JSON of the replies.
 - That fingerprints stay the same from one release to the next. Three known ones are pinned.

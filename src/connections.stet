@@ -1,6 +1,7 @@
 // A connection carries sound from one point to another. Any two points may be joined, even if that
 // makes a loop, since the record has to show the rig as it really is.
 import error
+import format
 import json { Json }
 import sql { Row }
 import server/db { Tx }
@@ -52,22 +53,31 @@ fn add(member: Member, edit tx: Tx, new: NewConnection) -> Created<MarkedConnect
 data Changes { delay_ms: Delay?, can_mute: Bool? }
 Changes is Json { null_is_none = false }
 
-fn change(member: Member, edit tx: Tx, id: Int, new: Changes) -> MarkedConnection {
+data Changed is Json {
+  connection: format.Flat<MarkedConnection>,
+  unmuted_in: List<Int>,  // The scenes that this request took a mute from.
+}
+
+fn change(member: Member, edit tx: Tx, id: Int, new: Changes) -> Changed {
   error.check(
     new.delay_ms is not none or new.can_mute is not none,
     "Give delay_ms, can_mute or both.",
   )
 
   // A scene that mutes it would hide sound that's really there.
+  var unmuted_in = List<Int>()
   if new.can_mute is some(false) {
-    tx.execute("delete from {member.mutes()} where connection_id = {id}")
+    unmuted_in = tx.execute_all<Int>(
+      "delete from {member.mutes()} where connection_id = {id} returning scene_id"
+    )
   }
 
-  error.found(tx.execute_one<MarkedConnection>("""
+  connection = error.found(tx.execute_one<MarkedConnection>("""
     update {member.connections()}
     set delay_ms = coalesce({new.delay_ms}, delay_ms), can_mute = coalesce({new.can_mute}, can_mute)
     where id = {id} returning *
     """))
+  Changed { connection: format.Flat(connection), unmuted_in: unmuted_in.sorted() }
 }
 
 fn remove(member: Member, edit tx: Tx, id: Int) {

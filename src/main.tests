@@ -1381,12 +1381,13 @@ test "a change to a connection gives its delay, its mark or both, and keeps what
     room = add_room()
     expect room.marked().is_empty()
     for (body, expected) in [
-      (`{"can_mute":false}`, `"delay_ms":10,"can_mute":false}`),
-      (`{"delay_ms":3}`, `"delay_ms":3,"can_mute":false}`),
-      (`{"delay_ms":0,"can_mute":true}`, `"delay_ms":0,"can_mute":true}`),
-      (`{"delay_ms":7}`, `"delay_ms":7,"can_mute":true}`),
+      (`{"can_mute":false}`, `"delay_ms":10,"can_mute":false`),
+      (`{"delay_ms":3}`, `"delay_ms":3,"can_mute":false`),
+      (`{"delay_ms":0,"can_mute":true}`, `"delay_ms":0,"can_mute":true`),
+      (`{"delay_ms":7}`, `"delay_ms":7,"can_mute":true`),
     ] {
-      expect room.change(4, body).body == `{"id":4,"from":6,"to":1,` + expected
+      expect room.change(4, body).body
+        == `{"id":4,"from":6,"to":1,` + expected + `,"unmuted_in":[]}`
     }
 
     expect room.change(99, `{"can_mute":false}`).status() == 404
@@ -1527,6 +1528,22 @@ test "a mute that races a mark is either refused or undone" {
 
     expect room.marked() == [4] and test_db.rows("select * from mute").is_empty()
   })
+}
+
+test "of several who mark a connection at once, one is told of its mutes, and so is their retry" {
+  with_server(() => {
+    room = add_room()
+    expect room.helper.put("{room.scene}/mutes/4", "").status() == 204
+    told = tasks.map_index(3, at => room.mark_under_key(4, "key-{at}"))
+    expect told.sorted() == ["[1]", "[]", "[]"]
+    for at, first in told { expect room.mark_under_key(4, "key-{at}") == first }
+  })
+}
+
+// Returns the reply's `unmuted_in`.
+fn Room.mark_under_key(self, connection: Int, key: Str) -> Text {
+  retrying = @helper.with_header("idempotency-key", key)
+  retrying.patch("{@rig}/connections/{connection}", `{"can_mute":false}`).json_at("unmuted_in")
 }
 
 test "the database itself keeps a marked connection live" {

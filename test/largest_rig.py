@@ -44,7 +44,8 @@ def crowd():
     assert sum(len(scene["muted"]) for scene in rig.get("/scenes")) == 1000 + 99 * 602
 
     # Every scene mutes the last connection, until it's marked.
-    rig.mark(rig.connections[-1:])
+    marked = rig.call("PATCH", f"/connections/{rig.connections[-1]}", {"can_mute": False})
+    assert marked["unmuted_in"] == [scene["id"] for scene in rig.get("/scenes")] and len(marked["unmuted_in"]) == SCENES
     assert sum(len(scene["muted"]) for scene in rig.get("/scenes")) == 999 + 99 * 601
     rig.call("DELETE", scenes[2], status=204)
     body = {"name": "silent", "picture_delay_ms": 0, "muted": rig.connections}
