@@ -55,7 +55,22 @@ A scene also shows its `needs`. Each says that the listener `to` must hear the s
 | `headphones` | Headphones or speakers |
 | `broadcast` | What an audience hears. There may be several |
 
-The first three are sources, and have to say whether they're private (`is_private`). A microphone or a guest with a camera of its own can have its own `picture_delay_ms`. Every point passes on what reaches it, except a guest. So speakers that bleed into a microphone are a connection like any other.
+The first three are sources, and have to say whether they're private (`is_private`). A microphone or a guest with a camera of its own can have its own `picture_delay_ms`. Every point passes on what reaches it, except a guest. So if your own speakers bleed into your microphone, connect the one to the other.
+
+### A guest on speakers
+**A connection from a guest carries only their voice, and never what they hear.** So if you record Team > Bo > Bo's speakers > Bo's mic > Stream, no leak is found and the scene can be approved, though Team is really on air. Another guest's echo through those speakers is missed too.
+
+To find both, add Bo's speakers (`headphones`) and Bo's mic (a `microphone`), and connect the rest of the rig to those in place of Bo:
+
+| Connections | `can_mute` |
+|-|-|
+| All that Bo is sent goes to his speakers, as in Team > Bo's speakers and Cy > Bo's speakers | As it really is |
+| All who hear Bo get it from his microphone, as in Bo's mic > Stream and Bo's mic > Cy | As it really is |
+| Bo's speakers > Bo, Bo's speakers > Bo's mic and Bo > Bo's mic, which are the air in his room | `false` |
+
+Bo has no other connections. Team then leaks by Team > Bo's speakers > Bo's mic > Stream, and the guest Cy has an echo by Cy > Bo's speakers > Bo's mic > Cy.
+
+Bo's voice now enters a microphone, so a lip-sync plan lists him as `bleed_only` and lines up Bo's mic in his place. If he has a camera of his own, give its `picture_delay_ms` to Bo's mic.
 
 ## A scene's report
 | Field | What it has |
@@ -155,6 +170,7 @@ The proofs don't see what a SQL statement does, or how a route turns its answer 
 - That a fix is the best one by the order above, and that the search ends. Generated scenes of up to 11 connections are compared with a model that tries every set of mutes, with and without bleed and connections that can't be muted.
 - That setting `can_mute` to `false` deletes a connection's mutes and lists just those scenes in `unmuted_in`, that muting it then gets `cannot_mute`, and that `can_mute` otherwise changes no report, path or fingerprint.
 - That posting a fix as it was shown succeeds, and saves all of its mutes and no others, in the scene that was named.
+- That a guest on speakers who's recorded as above has the leak and the echoes found.
 - The counts in a rig's report, the order of the lists of pairs, and the JSON of the replies.
 - That fingerprints stay the same from one release to the next. Three known ones are pinned.
 - Retries, a restart and callers who race.

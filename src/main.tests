@@ -12,6 +12,7 @@ import server/two_worlds
 import ./fixes { Fix }
 import ./model { Cable, Findings, Model, SavedScene }
 import ./report { Report }
+import ./routing { Path }
 import ./samples { Place, ShortDelay }
 
 with scenarios
@@ -1676,7 +1677,7 @@ test "a connection that an earlier release saved can be muted, and keeps its mut
 
 // Adds the first rig in its database, so its ids count from 1. Each point is a name and a kind, and
 // only Team is private. Each link takes 10 ms.
-fn add_named_room(points: [(Str, Str)], links: [(Str, Str)]) -> Room {
+fn add_named_room(points: [(Text, Text)], links: [(Str, Str)]) -> Room {
   streamer = add_account("ann")
   rig = add_rig(streamer)
   var ids = Map<Text, Int>()
@@ -1788,6 +1789,66 @@ test "a voice doesn't clash if it's in one plan, or if the plans only differ in 
     expect room.helper.call(method, path, body).status() < 300
     report = room.helper.get("{room.scene}/report")
     expect delays_in(report) == delays and report.json_at("clashing_voices") == "[]"
+  })
+}
+
+// ## A guest on speakers
+
+const call_points: List<(Text, Text)> = [
+  ("Team", "playback"),             // 1
+  ("Bo", "guest"),                  // 2
+  ("Bo's speakers", "headphones"),  // 3
+  ("Bo's mic", "microphone"),       // 4
+  ("Stream", "broadcast"),          // 5
+  ("Cy", "guest"),                  // 6
+]
+
+fn step_ids(paths: [Path]) -> List<List<Int>> { paths.map(path => path.steps.map(step => step.id)) }
+
+fn Room.report(self) -> Report { json.decode<Report>(@helper.get("{@scene}/report").body) }
+
+test "a connection from a guest carries only their voice, even to their speakers" {
+  with_server(() => {
+    room = add_named_room(call_points, [
+      ("Team", "Bo"),
+      ("Bo", "Bo's speakers"),
+      ("Bo's speakers", "Bo's mic"),
+      ("Bo's mic", "Stream"),
+    ])
+    expect room.report().leaks.is_empty() and room.report().status is :ready
+    expect connect(room.helper, room.rig, 1, 3, 10) == 5
+    found = room.report()
+    expect found.status is :blocked and step_ids(found.leaks) == [[5, 3, 4]]
+    expect found.leaks[0].delay_ms == 30
+  })
+}
+
+test "a guest on speakers who's recorded as README.md shows has a leak, and gives another an echo" {
+  with_server(() => {
+    room = add_named_room(call_points, [
+      ("Bo's speakers", "Bo"),        // 1
+      ("Bo's speakers", "Bo's mic"),  // 2
+      ("Bo", "Bo's mic"),             // 3
+      ("Team", "Bo's speakers"),      // 4
+      ("Cy", "Bo's speakers"),        // 5
+      ("Bo's mic", "Stream"),         // 6
+      ("Bo's mic", "Cy"),             // 7
+    ])
+    for air in 1..=3 { room.mark(air) }
+    found = room.report()
+    expect found.status is :blocked and step_ids(found.leaks) == [[4, 2, 6]]
+    expect step_ids(found.echoes) == [[5, 2, 7]]
+
+    // The fix only uses real switches, and Bo's microphone is lined up in Bo's place.
+    fix = room.helper.get("{room.scene}/fix")
+    expect apply_fix(room.helper, room.scene, fix).json_at("mute") == "[4,7]"
+    fixed = room.report()
+    expect fixed.status is :ready and fixed.lip_sync[0].voices.map(voice => voice.point) == [4]
+    expect fixed.lip_sync[0].bleed_only == [2, 6]
+
+    // Bo's own echo is still found.
+    expect connect(room.helper, room.rig, 4, 3, 10) == 8
+    expect step_ids(room.report().echoes) == [[3, 8, 1]]
   })
 }
 
