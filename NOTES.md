@@ -22,12 +22,13 @@ None.
 ## Other rules
 - A loop or a doubled voice is reported, and doesn't stop an approval.
 - It isn't a leak if a guest hears a private source, even a guest who's on air. A need can forbid it.
-- A need that can never be met is accepted, since a source's privacy can change later.
+- A need that can never be met is accepted, since a source's privacy can change later. If that's why there's no fix, `no_fix` still says to rewire, and doesn't name the need.
+- A helper may make a private source public. An approved scene is then only `lapsed`, and a report never says what changed.
 - A new connection is live in every scene until that scene mutes it.
 - An approval lapses if the scene's live connections or any of their delays change, if a picture's delay changes, if its needs change, or if a point is added, deleted or has its privacy changed. Names, `can_mute` and muted connections don't count.
 - If the routing is put back exactly as it was approved, the approval counts again. A point or a live connection that's deleted and added again is a new one, so that doesn't put it back.
 - Any source can be doubled, even music, and two paths with the same delay count. So does sound that comes round a loop again.
-- A doubled voice is lined up by its own path alone, and marked `is_doubled`.
+- A doubled voice is lined up by its own path alone, and marked `is_doubled`. The plan doesn't say how early or late its other copies will come.
 - A voice in `clashing_voices` can't be lined up at every broadcast by following the plans. They aren't changed to agree, and the scene can still be approved. A delay of 0 ms in one plan clashes with any other, but being `bleed_only` there doesn't.
 - A voice that's `bleed_only` gets no delay, even if it has a slower camera of its own, and doesn't hold the picture back.
 - A point can't be deleted while it has connections. Deleting a connection deletes its mutes, and deleting a point deletes its needs.
@@ -44,6 +45,8 @@ None.
 - A handle has up to 40 lower-case letters, digits, hyphens or underscores.
 - A streamer can have 50 rigs, and so can the admin. A rig can have 20 helpers, 200 points, 1,000 connections and 100 scenes, and a scene can have 200 needs. One more gets 409.
 - There's no rate limit, and no limit on the idempotency keys that are kept for a day.
-- A streamer can make any account their helper without asking, and again after it leaves.
+- A streamer can make any account their helper without asking, and again after it leaves. The list of rigs doesn't say whose each is, and two can have the same name.
 - The ids of points, connections and scenes are counted across all rigs, so gaps in them show how many others have added, but not who or what.
 - The admin's token doesn't open anyone's rig. But the admin can replace anyone's token, and so get into any rig, which locks its streamer out.
+- A build from before needs still starts on today's database, and can approve a scene whose needs are unmet.
+- `GET /healthz` gets 200 even while the database is down.

@@ -1,4 +1,5 @@
 # Reviews
+The owner has settled all of the questions below. README.md and NOTES.md say what holds today.
 
 ## 2027-01-07, at 262a837
 **No bug found.**
