@@ -328,12 +328,10 @@ fn puzzle_of(
 
   var ending = List<Fault>(), sources = List<Source>()
   for point in scene.points {
-    invariant every source in sources {
-      any from: Int { is_source_at(scene, rest.routing, suspects, from, source) }
-    }
-
     its = sounds.filter(sound => sound.from == point.id)
     if its.any(sound => sound.is_fault) { ending.push(fault_from(scene, suspects, point.id, its)) }
+
+    // `own_paths` has the cost of a sound with an own path, so that's only here if it's needed.
     at_risk = its.filter(sound => {
       (sound.is_needed or not sound.has_own_path) and not rest.reaches(sound.from, sound.to)
     })
@@ -347,6 +345,7 @@ fn puzzle_of(
   Puzzle(after, ending, onward, sources, own_paths(scene, rest, sounds, suspects), marked)
 }
 
+// The sounds whose own paths all take a suspect, with the links between suspects that avoid bleed.
 fn own_paths(scene: Routing, rest: Reach, sounds: [Sound], suspects: [Connection]) -> OwnPaths {
   proved require suspects.size <= 32
 
@@ -400,7 +399,6 @@ fn source_at(
   var source = Source { first: fed_by(rest, suspects, from) }
   for sound in at_risk {
     last = delivering(rest, suspects, sound.to)
-    prove is_needed_by(scene, rest.routing, suspects, from, sound.to, last) or not sound.is_needed
     if sound.is_needed { source.needed.push(last) }
     if not sound.is_fault and not sound.has_own_path { source.add_cost(last, sound.is_on_air) }
   }

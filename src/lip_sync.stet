@@ -260,6 +260,7 @@ pub fn clashing_voices(plans: [Plan]) -> List<Int> {
     any plan in plans { plan.voices.has(voice) }
   }
 
+  // If a voice has two delays, then one of them differs from whichever this keeps.
   one_delay = Map.of(voices, voice => (voice.point, voice.delay_voice_ms))
   differing = voices.filter(voice => voice.delay_voice_ms != one_delay[voice.point])
   prove every voice in differing { is_clashing(plans, voice.point) }
