@@ -1888,7 +1888,8 @@ fn set_up_crew(name: Str) -> Customer {
   _ = show.helper.get("{talk}/paths?from={show.mic}&to={show.stream}")
   _ = show.helper.put("{talk}/mutes/{show.desk_to_guest}", "")
   _ = set_need(show.helper, talk, show.mic, show.stream, true)
-  _ = show.add_safe_scene("Pause of {name}")
+  pause = add_scene(show.helper, show.rig, "Pause of {name}")
+  expect apply_fix(show.helper, pause, show.helper.get("{pause}/fix")).int_at("mute.size") == 2
   next_scene = show.helper.get("{show.rig}/report?limit=1").text_at("next")
   _ = show.helper.get("{show.rig}/report?after={next_scene}")
   _ = add_rig(show.streamer, "Laptop of {name}")
