@@ -176,7 +176,7 @@ The proofs don't see what a SQL statement does, or how a route turns its answer 
 - Retries, a restart and callers who race.
 - That only a rig's crew can reach it and only its streamer can approve, on every route of a rig.
 - That another streamer gets the same replies whether or not a rig's names, privacy, mutes and approval have changed. That leaves out how long a reply takes, and gaps in ids (NOTES.md).
-- Rigs at the quotas, through the built server. The hardest that we tried by hand, a ring of 199 microphones, takes about 0.4 s for one scene's report, and 7 s for a page of the rig's. The hardest fix that we could build, with 30 connections to choose from, takes about 0.9 s, or 4.5 s in a development build such as `stet run`'s.
+- Rigs at the quotas, through the built server. The hardest that we tried by hand, a ring of 199 microphones, takes about 0.4 s for one scene's report, and 7 s for a page of the rig's. The hardest fix that we could build, with 30 connections to choose from, takes about 1 s, or 4.5 s in a development build such as `stet run`'s.
 
 These are checked as it runs. Before a fix is shown or applied, the scene is traced again with its mutes. It's proved that the fix is only given if nothing then leaks, echoes or is unwanted, and each must-hear need that was met still is. The database checks the quotas, that no scene mutes a connection that can't be muted, and that connections, mutes, needs and approvals stay within their rig. The checker refuses points, connections or needs that aren't in order of id, which the proofs rely on.
 
