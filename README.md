@@ -10,6 +10,8 @@ It keeps its data in Postgres 14 or later. This builds it and serves it at http:
 
 `stet release` writes a build to out/, which takes `DATABASE_URL`, `ADMIN_TOKEN`, and optionally `HOST`, `PORT` and `HOSTS` (the names that it answers to). Several copies can share one database. Outside a container, also set `STET_MEMORY`, as in `STET_MEMORY=1G`, or a flood of requests can use the whole machine's memory.
 
+`GET /healthz` only shows that the server is up, so it gets 200 even while the database is down. Don't run a build from before scenes had needs on today's database, since it will start, and can approve a scene whose needs are unmet.
+
 ## A first check
 In a shell with the same `ADMIN_TOKEN`, on a new database, so that the ids count from 1:
 
@@ -138,6 +140,14 @@ Send a token as `Authorization: Bearer …`. A rig's streamer and helpers may ca
 | `PUT`, `DELETE /rigs/:rig/scenes/:id/approval` | `fingerprint`. The streamer only. A refusal is a 409 whose `code` is the first that applies of `leak`, `echo`, `unwanted`, `missing` and `changed` |
 | `GET /rigs/:rig/report` | Every scene's status and how many faults it has, in pages of 20 |
 | `GET /healthz` | Anyone |
+
+## Limits
+- A streamer can have 50 rigs, and so can the admin. A rig can have 20 helpers, 200 points, 1,000 connections and 100 scenes, and a scene can have 200 needs. One more gets 409.
+- A delay is 0 to 86,400,000 ms, which is a day.
+- A name has up to 100 characters and isn't blank. No two points in a rig have the same name, and no two scenes do. Names are compared exactly, so "Mic", "mic" and "Mic " are three.
+- A handle has up to 40 lower-case letters, digits, hyphens or underscores.
+- A fix has to come within 5 s, even in a rig at these quotas.
+- There's no rate limit, and no limit on the idempotency keys that are kept for a day.
 
 ## What's proved, and what's tested
 The *checker* is the code that works out reports, paths and fixes, and decides on approvals. These are proved for any points, connections, mutes and needs that it's given:
