@@ -1,7 +1,6 @@
 // These tests run the real server beside an empty database, on a simulated network and clock.
 import error
 import json
-import keys { FakeKeys }
 import sql
 import tasks
 import server/access_test { Customer }
@@ -14,65 +13,14 @@ import ./model { Cable, Findings, Model, SavedScene }
 import ./report { Report }
 import ./routing { Path }
 import ./samples { Place, ShortDelay }
-
-with scenarios
-
-const admin_token: Str = "the admin's token for tests"
-
-// The test database accepts any client, so its password is empty.
-with Keys, KeyChecks =
-  FakeKeys.with_keys([("DATABASE_URL", "".bytes), ("ADMIN_TOKEN", admin_token.bytes)])
-
-fn with_server(scene: fn()) { test_db.run(main, database.Migrations.steps, scene) }
-
-// ## Accounts
-
-fn with_token(name: Str, token: Str) -> TestClient {
-  as_user(name).with_header("authorization", "Bearer {token}")
+import ./api_tests/calls {
+  add_account, add_helper, add_point, add_rig, add_scene, admin, apply_fix, approve,
+  approve_as_seen, connect, post_fix, refusal, set_need, status_of, try_to_connect,
 }
 
-fn admin() -> TestClient { with_token("admin", admin_token) }
-
-fn add_account(handle: Str) -> TestClient {
-  reply = admin().post("/accounts", json.object().put("handle", handle).finish())
-  with_token(handle, reply.text_at("token"))
-}
-
-test "only the admin adds accounts, and each has a handle of its own" {
-  with_server(() => {
-    ann = add_account("ann")
-    expect anonymous().post("/accounts", `{"handle":"bo"}`).status() == 401
-    expect ann.post("/accounts", `{"handle":"bo"}`).status() == 403
-    expect admin().post("/accounts", `{"handle":"ann"}`).text_at("code") == "handle_taken"
-    expect admin().post("/accounts", `{"handle":"service:admin"}`).status() == 400
-  })
-}
-
-test "a new token ends the last one" {
-  with_server(() => {
-    ann = add_account("ann")
-    renewed = with_token("ann", admin().post("/accounts/ann/token", "").text_at("token"))
-    expect ann.post("/accounts/ann/token", "").status() == 401
-    expect renewed.post("/accounts/ann/token", "").status() == 403
-    expect admin().post("/accounts/nobody/token", "").status() == 404
-  })
-}
-
-test "the admin's own account can't be given a token or made a helper" {
-  with_server(() => {
-    ann = add_account("ann")
-    _ = add_rig(admin())
-    expect admin().post("/accounts/service:admin/token", "").status() == 404
-    expect ann.put("{add_rig(ann)}/helpers/service:admin", "").status() == 404
-  })
-}
+with main
 
 // ## Rigs
-
-// Returns the rig's path.
-fn add_rig(streamer: TestClient, name: Str = "Studio") -> Text {
-  "/rigs/{streamer.post("/rigs", json.object().put("name", name).finish()).text_at("id")}"
-}
 
 test "a rig is only there for its streamer" {
   with_server(() => {
@@ -111,7 +59,7 @@ test "an admin who already has too many rigs can delete them, and add one once t
     "insert into rig select 'tenant:' || md5(n::text), 'Old' from generate_series(1, 52) n",
     "insert into st_seat (tenant, who, role) select id, 'service:admin', 'streamer' from rig",
   ]
-  test_db.run(main, database.Migrations.steps, inserts: inserts, () => {
+  with_saved_rows(database.Migrations.steps, inserts, () => {
     for _ in 0..3 {
       expect admin().post("/rigs", `{"name":"More"}`).status() == 409
       expect admin().delete("/rigs/{admin().get("/rigs").text_at("items.0.id")}").status() == 204
@@ -123,12 +71,6 @@ test "an admin who already has too many rigs can delete them, and add one once t
 }
 
 // ## Helpers
-
-fn add_helper(streamer: TestClient, rig: Str, handle: Str) -> TestClient {
-  helper = add_account(handle)
-  expect streamer.put("{rig}/helpers/{handle}", "").status() == 204
-  helper
-}
 
 test "a helper sees the rig until they leave or are removed" {
   with_server(() => {
@@ -170,11 +112,6 @@ test "a rig's 21st helper is refused" {
 
 // ## Points
 
-fn add_point(client: TestClient, rig: Str, name: Str, kind: Str, is_private: Bool = false) -> Int {
-  body = json.object().put("name", name).put("kind", kind).put("is_private", is_private)
-  client.post("{rig}/points", body.finish()).int_at("id")
-}
-
 test "a helper records points, and a change keeps what it doesn't mention" {
   with_server(() => {
     ann = add_account("ann")
@@ -212,15 +149,6 @@ test "a point that makes no sense is refused" {
 }
 
 // ## Connections
-
-fn try_to_connect(client: TestClient, rig: Str, from: Int, to: Int, delay_ms: Int) -> Reply {
-  body = json.object().put("from", from).put("to", to).put("delay_ms", delay_ms)
-  client.post("{rig}/connections", body.finish())
-}
-
-fn connect(client: TestClient, rig: Str, from: Int, to: Int, delay_ms: Int) -> Int {
-  try_to_connect(client, rig, from, to, delay_ms).int_at("id")
-}
 
 test "a connection joins two of its own rig's points, with a delay in whole milliseconds" {
   with_server(() => {
@@ -271,12 +199,6 @@ test "a retry doesn't record a connection twice, which would look like a doubled
 }
 
 // ## Scenes
-
-// Returns the scene's path.
-fn add_scene(client: TestClient, rig: Str, name: Str, muted: [Int] = []) -> Text {
-  body = json.object().put("name", name).put("picture_delay_ms", 120).put("muted", muted)
-  "{rig}/scenes/{client.post("{rig}/scenes", body.finish()).int_at("id")}"
-}
 
 // A talk show. The talkback leaks and the guest has an echo, unless a scene mutes those
 // connections.
@@ -441,10 +363,6 @@ test "no two scenes or points in a rig have the same name, even by a rename" {
 
 // ## Reports
 
-fn status_of(client: TestClient, scene: Str) -> Text {
-  client.get("{scene}/report").text_at("status")
-}
-
 test "a report shows the leak and the echo, with their paths" {
   with_server(() => {
     show = add_show()
@@ -491,17 +409,6 @@ test "a doubled voice and a loop are reported, but don't block the scene" {
 }
 
 // ## Approvals
-
-fn approve_as_seen(client: TestClient, scene: Str, report: Reply) -> Reply {
-  client.put(
-    "{scene}/approval",
-    json.object().put("fingerprint", report.text_at("fingerprint")).finish(),
-  )
-}
-
-fn approve(client: TestClient, scene: Str) -> Reply {
-  approve_as_seen(client, scene, client.get("{scene}/report"))
-}
 
 test "a scene is only approved once its leak and its echo are muted, and only by the streamer" {
   with_server(() => {
@@ -946,10 +853,6 @@ test "the server agrees with the model through every kind of action" {
 
 // ## Needs
 
-fn set_need(client: TestClient, scene: Str, from: Int, to: Int, heard: Bool) -> Reply {
-  client.put("{scene}/needs/{from}/{to}", json.object().put("heard", heard).finish())
-}
-
 // A gaming stream with a guest. It's the first rig in its database, so its ids count from 1.
 data Studio { streamer: TestClient, helper: TestClient, rig: Text }
 
@@ -1137,21 +1040,6 @@ fn describe(reply: Reply, names: [Str] = Spot.all.map(spot => spot.name)) -> Tex
   fix = json.decode<Fix>(reply.body)
   silences = fix.silences.map(pair => "{names[pair.from - 1]}>{names[pair.to - 1]}")
   "{reply.json_at("mute")} {silences.join(" ")}".trim()
-}
-
-// Sends the fingerprint of a report or a fix, with these mutes.
-fn post_fix(client: TestClient, scene: Str, seen: Reply, mute: [Int]) -> Reply {
-  body = json.object().put("fingerprint", seen.text_at("fingerprint")).put("mute", mute)
-  client.post("{scene}/fix", body.finish())
-}
-
-fn apply_fix(client: TestClient, scene: Str, fix: Reply) -> Reply {
-  post_fix(
-    client,
-    scene,
-    fix,
-    List.filled_by(fix.int_at("mute.size"), at => fix.int_at("mute.{at}")),
-  )
 }
 
 fn Studio.muted(self, scene: Str) -> Text { @helper.get(scene).json_at("muted") }
@@ -1446,8 +1334,6 @@ test "a mark changes no report, no path and no approval" {
 
 fn Room.muted(self) -> Text { @helper.get(@scene).json_at("muted") }
 
-fn refusal(reply: Reply) -> (Int, Text) { (reply.status(), reply.text_at("code")) }
-
 test "a marked connection can't be muted, even by a new scene" {
   with_server(() => {
     room = add_room()
@@ -1665,7 +1551,7 @@ test "a connection that an earlier release saved can be muted, and keeps its mut
     "insert into scene (rig_id, name, picture_delay_ms) select id, 'Live', 0 from rig",
     "insert into mute select id, 1, 1 from rig",
   ]
-  test_db.run(main, database.Migrations.steps[..16], inserts: inserts, () => {
+  with_saved_rows(database.Migrations.steps[..16], inserts, () => {
     rig = "/rigs/{admin().get("/rigs").text_at("items.0.id")}"
     expect admin().get("{rig}/connections").body
       == `[{"id":1,"from":1,"to":1,"delay_ms":5,"can_mute":true}]`
