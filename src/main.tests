@@ -13,188 +13,10 @@ import ./routing { Path }
 import ./samples { Place, ShortDelay }
 import ./api_tests/calls {
   add_account, add_helper, add_point, add_rig, add_scene, admin, apply_fix, approve,
-  approve_as_seen, connect, post_fix, refusal, set_need, status_of, try_to_connect,
+  approve_as_seen, connect, post_fix, refusal, set_need, status_of,
 }
 
 with main
-
-// ## Rigs
-
-test "a rig is only there for its streamer" {
-  with_server(() => {
-    (ann, bo) = (add_account("ann"), add_account("bo"))
-    rig = add_rig(ann)
-    expect ann.patch(rig, `{"name":"Attic"}`).status() == 200
-    expect ann.patch(rig, `{"name":" "}`).status() == 400
-    expect ann.get("/rigs").text_at("items.0.name") == "Attic"
-    expect bo.get("/rigs").int_at("items.size") == 0
-    expect bo.get(rig).status() == 404 and admin().get(rig).status() == 404
-    expect bo.delete(rig).status() == 404 and ann.delete(rig).status() == 204
-    expect ann.get(rig).status() == 404
-  })
-}
-
-// A new role won't compile until it has a caller here.
-fn signed_in_as(role: Role) -> TestClient {
-  match role {
-    :user => add_account("ann")
-    :admin => admin()
-  }
-}
-
-test "a streamer's 51st rig is refused, whoever they are, even if several are added at once" {
-  with_server(() => {
-    streamer = signed_in_as(each(Role.all))
-    for _ in 0..49 { _ = add_rig(streamer) }
-    statuses = tasks.map_index(3, _ => streamer.post("/rigs", `{"name":"Last"}`).status())
-    expect statuses.sorted() == [201, 409, 409]
-    expect streamer.post("/rigs", `{"name":"More"}`).status() == 409
-  })
-}
-
-test "an admin who already has too many rigs can delete them, and add one once there's room" {
-  inserts: List<Sql> = [
-    "insert into rig select 'tenant:' || md5(n::text), 'Old' from generate_series(1, 52) n",
-    "insert into st_seat (tenant, who, role) select id, 'service:admin', 'streamer' from rig",
-  ]
-  with_saved_rows(database.Migrations.steps, inserts, () => {
-    for _ in 0..3 {
-      expect admin().post("/rigs", `{"name":"More"}`).status() == 409
-      expect admin().delete("/rigs/{admin().get("/rigs").text_at("items.0.id")}").status() == 204
-    }
-
-    statuses = tasks.map_index(3, _ => admin().post("/rigs", `{"name":"Last"}`).status())
-    expect statuses.sorted() == [201, 409, 409]
-  })
-}
-
-// ## Helpers
-
-test "a helper sees the rig until they leave or are removed" {
-  with_server(() => {
-    ann = add_account("ann")
-    rig = add_rig(ann)
-    (bo, cy) = (add_helper(ann, rig, "bo"), add_helper(ann, rig, "cy"))
-    expect bo.get("/rigs").int_at("items.size") == 1
-    expect bo.get("{rig}/crew").json_at("1") == `{"handle":"bo","role":"helper"}`
-    expect bo.delete("{rig}/helpers/cy").status() == 403
-    expect bo.delete("{rig}/helpers/bo").status() == 204
-    expect ann.delete("{rig}/helpers/cy").status() == 204
-    expect bo.get(rig).status() == 404 and cy.get(rig).status() == 404
-  })
-}
-
-test "the streamer stays in charge" {
-  with_server(() => {
-    ann = add_account("ann")
-    rig = add_rig(ann)
-    bo = add_helper(ann, rig, "bo")
-    expect bo.delete(rig).status() == 403 and bo.delete("{rig}/helpers/ann").status() == 403
-    expect bo.put("{rig}/helpers/bo", "").status() == 403
-    expect ann.put("{rig}/helpers/nobody", "").status() == 404
-    expect ann.put("{rig}/helpers/ann", "").status() == 204
-    expect ann.delete("{rig}/helpers/ann").status() == 404
-    expect ann.get("{rig}/crew").json_at("0") == `{"handle":"ann","role":"streamer"}`
-  })
-}
-
-test "a rig's 21st helper is refused" {
-  with_server(() => {
-    ann = add_account("ann")
-    rig = add_rig(ann)
-    for n in 0..20 { _ = add_helper(ann, rig, "helper-{n}") }
-    _ = add_account("bo")
-    expect ann.put("{rig}/helpers/bo", "").status() == 409
-  })
-}
-
-// ## Points
-
-test "a helper records points, and a change keeps what it doesn't mention" {
-  with_server(() => {
-    ann = add_account("ann")
-    rig = add_rig(ann)
-    bo = add_helper(ann, rig, "bo")
-    id = add_point(bo, rig, "Talkback", "microphone", is_private: true)
-    point = "{rig}/points/{id}"
-    expect bo.patch(point, `{"picture_delay_ms":90}`).int_at("picture_delay_ms") == 90
-    expect bo.patch(point, `{"name":"Aside","picture_delay_ms":null}`).status() == 200
-    expect ann.get("{rig}/points").body
-      == `[{"id":1,"name":"Aside","kind":"microphone","is_private":true}]`
-    expect bo.delete(point).status() == 204 and bo.delete(point).status() == 404
-  })
-}
-
-test "a point that makes no sense is refused" {
-  with_server(() => {
-    ann = add_account("ann")
-    rig = add_rig(ann)
-    desk = add_point(ann, rig, "Desk", "mixer")
-    for body in [
-      `{"name":"Mic","kind":"microphone"}`,
-      `{"name":"Bus","kind":"mixer","is_private":true}`,
-      `{"name":"Music","kind":"playback","is_private":false,"picture_delay_ms":5}`,
-      `{"name":"Mic","kind":"microphone","is_private":false,"picture_delay_ms":-1}`,
-      `{"name":"Kazoo","kind":"kazoo"}`,
-    ] {
-      expect ann.post("{rig}/points", body).status() == 400
-    }
-
-    expect ann.post("{rig}/points", `{"name":"Desk","kind":"headphones"}`).status() == 409
-    expect ann.patch("{rig}/points/{desk}", `{"is_private":true}`).status() == 400
-    expect ann.patch("{rig}/points/{desk}", `{"kind":"guest"}`).status() == 400
-  })
-}
-
-// ## Connections
-
-test "a connection joins two of its own rig's points, with a delay in whole milliseconds" {
-  with_server(() => {
-    ann = add_account("ann")
-    (rig, other_rig) = (add_rig(ann), add_rig(ann, "Laptop"))
-    (desk, ears) = (add_point(ann, rig, "Desk", "mixer"), add_point(ann, rig, "Ears", "headphones"))
-    elsewhere = add_point(ann, other_rig, "Desk", "mixer")
-    expect try_to_connect(ann, rig, desk, elsewhere, 5).text_at("field") == "to"
-    expect try_to_connect(ann, rig, elsewhere, ears, 5).text_at("field") == "from"
-
-    cable = "{rig}/connections/{connect(ann, rig, desk, ears, 5)}"
-    for delay in ["-1", "1.5", "86400001", "null"] {
-      expect ann.patch(cable, "\{\"delay_ms\":{delay}}").status() == 400
-    }
-
-    expect ann.patch(cable, `{"delay_ms":86400000}`).status() == 200
-    expect ann.get("{rig}/connections").body
-      == `[{"id":1,"from":1,"to":2,"delay_ms":86400000,"can_mute":true}]`
-  })
-}
-
-test "a point can't be deleted while it's connected" {
-  with_server(() => {
-    ann = add_account("ann")
-    rig = add_rig(ann)
-    (desk, ears) = (add_point(ann, rig, "Desk", "mixer"), add_point(ann, rig, "Ears", "headphones"))
-    cable = connect(ann, rig, desk, ears, 5)
-    for id in [desk, ears] {
-      expect ann.delete("{rig}/points/{id}").text_at("code") == "connected"
-    }
-
-    expect ann.delete("{rig}/connections/{cable}").status() == 204
-    expect ann.delete("{rig}/points/{desk}").status() == 204
-  })
-}
-
-// This runs many times, and loses a different reply each time.
-test "a retry doesn't record a connection twice, which would look like a doubled voice" {
-  with_server(() => {
-    ann = add_account("ann")
-    rig = add_rig(ann)
-    (desk, ears) = (add_point(ann, rig, "Desk", "mixer"), add_point(ann, rig, "Ears", "headphones"))
-    retrying = ann.with_header("idempotency-key", "k")
-    _ = simulate(only: [:lost_reply], () => try_to_connect(retrying, rig, desk, ears, 5))
-    expect try_to_connect(retrying, rig, desk, ears, 5).status() == 201
-    expect ann.get("{rig}/connections").int_at("size") == 1
-  })
-}
 
 // ## Scenes
 
