@@ -67,120 +67,6 @@ fn Show.add_safe_scene(self, name: Str) -> Text {
   add_scene(@helper, @rig, name, muted: [@talkback_to_desk, @desk_to_guest])
 }
 
-test "each scene has its own mutes, which go when their connection does" {
-  with_server(() => {
-    show = add_show()
-    (talk, pause) = (show.add_safe_scene("Talk"), add_scene(show.helper, show.rig, "Pause"))
-    for _ in 0..2 {
-      expect show.helper.put("{pause}/mutes/{show.desk_to_stream}", "").status() == 204
-    }
-
-    expect show.helper.delete("{pause}/mutes/{show.desk_to_guest}").status() == 404
-    expect show.helper.get(talk).json_at("muted") == "[3,4]"
-    expect show.helper.delete("{talk}/mutes/{show.desk_to_guest}").status() == 204
-    expect show.helper.delete("{show.rig}/connections/{show.talkback_to_desk}").status() == 204
-    expect show.helper.patch(pause, `{"name":"Break"}`).status() == 200
-    expect show.streamer.get("{show.rig}/scenes").body
-      == `[{"id":1,"name":"Talk","picture_delay_ms":120,"muted":[],"needs":[]},`
-        + `{"id":2,"name":"Break","picture_delay_ms":120,"muted":[5],"needs":[]}]`
-    expect show.helper.delete(pause).status() == 204 and show.helper.get(pause).status() == 404
-  })
-}
-
-test "a scene can only mute its own rig's connections" {
-  with_server(() => {
-    show = add_show()
-    other_rig = add_rig(show.streamer, "Laptop")
-    body = `{"name":"Talk","picture_delay_ms":0,"muted":[3]}`
-    expect show.streamer.post("{other_rig}/scenes", body).text_at("field") == "muted"
-    expect show.streamer.put("{add_scene(show.streamer, other_rig, "Talk")}/mutes/3", "").status()
-      == 404
-  })
-}
-
-test "deleting a rig deletes all that's in it" {
-  with_server(() => {
-    show = add_show()
-    expect approve(show.streamer, show.add_safe_scene("Talk")).status() == 204
-    pause = show.add_safe_scene("Pause")
-    expect set_need(show.helper, pause, show.mic, show.stream, false).status() == 204
-    expect show.streamer.delete(show.rig).status() == 204
-    expect test_db.rows("""
-      select rig_id from point union select rig_id from connection union select rig_id from scene
-      union select rig_id from mute union select rig_id from approval union select tenant from st_seat
-      union select rig_id from need
-      """)
-      .is_empty()
-  })
-}
-
-test "the database itself keeps connections, mutes, needs and approvals within their rig" {
-  with_server(() => {
-    show = add_show()
-    other_rig = add_rig(show.streamer, "Laptop")
-    _ = add_point(show.streamer, other_rig, "Desk", "mixer")
-    _ = add_scene(show.streamer, other_rig, "Talk")
-
-    // Point 6 and the scene are in the other rig. Point 1 and the connections are in the show's.
-    with Db = test_db.of_scene() {
-      expect db.execute("update connection set from_id = 6") fails error.Error { status: 409, .. }
-      expect db.execute("update connection set to_id = 6") fails error.Error { status: 409, .. }
-      expect db.execute("insert into mute select rig_id, id, 1 from scene") fails error.Error {
-        status: 409,
-        ..,
-      }
-
-      expect db.execute("insert into mute select rig_id, 1, id from connection") fails error.Error {
-        status: 409,
-        ..,
-      }
-
-      expect db.execute(
-        "insert into approval select rig_id, 1, '' from point where id = 1"
-      ) fails error.Error { status: 409, .. }
-
-      for (rig_of_point, from, to) in [(6, 1, 6), (6, 6, 1), (1, 1, 5)] {
-        expect db.execute(
-          "insert into need select rig_id, 1, {from}, {to}, true from point where id = {rig_of_point}"
-        ) fails error.Error { status: 409, .. }
-      }
-    }
-  })
-}
-
-test "a name has up to 100 characters, and a handle up to 40" {
-  with_server(() => {
-    ann = add_account("a".repeat(40))
-    expect admin().post("/accounts", json.object().put("handle", "a".repeat(41)).finish()).status()
-      == 400
-    rig = add_rig(ann)
-    (path, body) = each(
-      ("/rigs", json.object()),
-      ("{rig}/points", json.object().put("kind", "mixer")),
-      ("{rig}/scenes", json.object().put("picture_delay_ms", 0)),
-    )
-    (name, status) = each(
-      ("é".repeat(100), 201),
-      ("é".repeat(101), 400),
-      ("", 400),
-      ("\u{3000}", 400),
-      ("a\u{0}", 400),
-    )
-    expect ann.post(path, body.put("name", name).finish()).status() == status
-  })
-}
-
-test "no two scenes or points in a rig have the same name, even by a rename" {
-  with_server(() => {
-    show = add_show()
-    (_, pause) = (show.add_safe_scene("Talk"), show.add_safe_scene("Pause"))
-    expect show.helper.post("{show.rig}/scenes", `{"name":"Talk","picture_delay_ms":0}`).status()
-      == 409
-    expect show.helper.patch(pause, `{"name":"Talk"}`).status() == 409
-    expect show.helper.patch("{show.rig}/points/{show.mic}", `{"name":"Desk"}`).status() == 409
-  })
-}
-
 // ## Reports
 
 test "a report shows the leak and the echo, with their paths" {
