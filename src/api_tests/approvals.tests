@@ -1,0 +1,128 @@
+import tasks
+import server/db
+import server/scenarios { kill, start }
+import server/test_db
+import /src/main { with_server }
+import ./calls { add_point, approve, approve_as_seen, status_of }
+import ./sample_rigs { add_safe_scene, add_show }
+
+with main
+
+test "a scene is only approved once its leak and its echo are muted, and only by the streamer" {
+  with_server(() => {
+    show = add_show()
+    scene = show.add_scene("Talk")
+    expect approve(show.streamer, scene).text_at("code") == "leak"
+    _ = show.helper.put("{scene}/mutes/{show.connection("Talkback", "Desk")}", "")
+    expect approve(show.streamer, scene).text_at("code") == "echo"
+    _ = show.helper.put("{scene}/mutes/{show.connection("Desk", "Guest")}", "")
+    expect approve(show.helper, scene).status() == 403 and status_of(show.helper, scene) == "ready"
+    expect approve(show.streamer, scene).status() == 204
+
+    kill()
+    start([])
+    expect status_of(show.helper, scene) == "approved"
+    expect show.helper.delete("{scene}/approval").status() == 403
+    expect show.streamer.delete("{scene}/approval").status() == 204
+    expect status_of(show.helper, scene) == "ready"
+  })
+}
+
+test "a change to a scene's routing ends its approval, and other changes don't" {
+  with_server(() => {
+    show = add_show()
+    (talk, other) = (add_safe_scene(show, "Talk"), add_safe_scene(show, "Other"))
+    (mic, connections) = ("{show.path}/points/{show.point("Mic")}", "{show.path}/connections")
+    ears = "{show.path}/points/{add_point(show.helper, show.path, "Ears", "headphones")}"
+    expect approve(show.streamer, talk).status() == 204
+
+    (method, path, body, expected) = each(
+      ("DELETE", "{talk}/mutes/{show.connection("Talkback", "Desk")}", "", "blocked"),
+      ("DELETE", "{talk}/mutes/{show.connection("Desk", "Guest")}", "", "blocked"),
+      ("PATCH", copy mic, `{"is_private":true}`, "blocked"),
+      ("POST", copy connections, `{"from":2,"to":1,"delay_ms":0}`, "blocked"),
+      ("PATCH", "{show.path}/points/{show.point("Talkback")}", `{"is_private":false}`, "lapsed"),
+      ("PATCH", "{connections}/{show.connection("Desk", "Stream")}", `{"delay_ms":31}`, "lapsed"),
+      ("DELETE", "{connections}/{show.connection("Desk", "Stream")}", "", "lapsed"),
+      ("PUT", "{talk}/mutes/{show.connection("Desk", "Stream")}", "", "lapsed"),
+      ("PATCH", copy talk, `{"picture_delay_ms":0}`, "lapsed"),
+      ("PATCH", copy mic, `{"picture_delay_ms":0}`, "lapsed"),
+      ("POST", "{show.path}/points", `{"name":"Bus","kind":"mixer"}`, "lapsed"),
+      ("DELETE", copy ears, "", "lapsed"),
+      ("POST", copy connections, `{"from":1,"to":6,"delay_ms":0}`, "lapsed"),
+      ("PATCH", copy mic, `{"name":"Boom"}`, "approved"),
+      ("PATCH", copy talk, `{"name":"Chat"}`, "approved"),
+      ("DELETE", "{connections}/{show.connection("Talkback", "Desk")}", "", "approved"),
+      ("PATCH", copy other, `{"picture_delay_ms":0}`, "approved"),
+      ("DELETE", copy other, "", "approved"),
+      (
+        "PATCH",
+        "{connections}/{show.connection("Talkback", "Desk")}",
+        `{"delay_ms":9}`,
+        "approved",
+      ),
+      ("DELETE", "{other}/mutes/{show.connection("Talkback", "Desk")}", "", "approved"),
+    )
+    expect show.helper.call(method, path, body).status() < 300
+    expect status_of(show.streamer, talk) == expected
+  })
+}
+
+test "an approval is for the routing in the report that the streamer saw" {
+  with_server(() => {
+    show = add_show()
+    talk = add_safe_scene(show, "Talk")
+    seen = show.streamer.get("{talk}/report")
+
+    // This puts the talkback on air in a way that the check itself allows.
+    _ = show.helper.patch("{show.path}/points/{show.point("Talkback")}", `{"is_private":false}`)
+    _ = show.helper.delete("{talk}/mutes/{show.connection("Talkback", "Desk")}")
+    expect approve_as_seen(show.streamer, talk, seen).text_at("code") == "changed"
+    expect approve(show.streamer, talk).status() == 204
+
+    _ = show.helper.put("{talk}/mutes/{show.connection("Talkback", "Desk")}", "")
+    expect status_of(show.streamer, talk) == "lapsed"
+    _ = show.helper.delete("{talk}/mutes/{show.connection("Talkback", "Desk")}")
+    expect status_of(show.streamer, talk) == "approved"
+
+    _ = show.helper.put("{talk}/mutes/{show.connection("Talkback", "Desk")}", "")
+    expect approve(show.streamer, talk).status() == 204
+    expect status_of(show.streamer, talk) == "approved"
+  })
+}
+
+// approval.tests pins how a routing is encoded. This also pins how it's loaded.
+test "an approval that an earlier release saved still counts" {
+  with_server(() => {
+    show = add_show()
+    talk = add_safe_scene(show, "Talk")
+    saved = "bfb001f77156ae9650ed35c011bf9feff804534309b6b177d20948a0b4b16482"
+    with db.Db = test_db.of_scene() {
+      expect db.execute("insert into approval select rig_id, id, {saved} from scene") == 1
+    }
+
+    expect status_of(show.helper, talk) == "approved"
+    expect show.helper.get(talk).json_at("needs") == "[]"
+  })
+}
+
+test "a helper's change that races an approval isn't approved with it" {
+  with_server(() => {
+    show = add_show()
+    talk = add_safe_scene(show, "Talk")
+    seen = show.streamer.get("{talk}/report")
+    (changed, expected) = each(
+      (("DELETE", show.connection("Talkback", "Desk")), ["blocked", "blocked"]),
+      (("PUT", show.connection("Desk", "Stream")), ["lapsed", "ready"]),
+    )
+    streamer_at = each(0, 1)
+    statuses = tasks.map_index(2, at => {
+      if at == streamer_at { return approve_as_seen(show.streamer, talk, seen).status() }
+      show.helper.call(changed.0, "{talk}/mutes/{changed.1}", "").status()
+    })
+
+    expect statuses[1 - streamer_at] == 204 and statuses[streamer_at] is 204 | 409
+    expect status_of(show.streamer, talk)
+      == expected[if statuses[streamer_at] == 204 { 0 } else { 1 }]
+  })
+}
