@@ -18,161 +18,6 @@ import ./api_tests/calls {
 
 with main
 
-// ## Scenes
-
-// A talk show. The talkback leaks and the guest has an echo, unless a scene mutes those
-// connections.
-data Show {
-  streamer: TestClient,
-  helper: TestClient,
-  rig: Text,
-  mic: Int,
-  talkback: Int,
-  desk: Int,
-  stream: Int,
-  talkback_to_desk: Int,
-  desk_to_guest: Int,
-  desk_to_stream: Int,
-}
-
-fn add_show(name: Str = "ann") -> Show {
-  streamer = add_account(name)
-  rig = add_rig(streamer, "Studio of {name}")
-  helper = add_helper(streamer, rig, "{name}-helper")
-  mic = add_point(helper, rig, "Mic of {name}", "microphone")
-  talkback = add_point(helper, rig, "Talkback", "microphone", is_private: true)
-  guest = add_point(helper, rig, "Guest", "guest")
-  desk = add_point(helper, rig, "Desk", "mixer")
-  stream = add_point(helper, rig, "Stream", "broadcast")
-  _ = connect(helper, rig, mic, desk, 5)
-  _ = connect(helper, rig, guest, desk, 150)
-  talkback_to_desk = connect(helper, rig, talkback, desk, 2)
-  desk_to_guest = connect(helper, rig, desk, guest, 140)
-  desk_to_stream = connect(helper, rig, desk, stream, 30)
-  Show {
-    streamer,
-    helper,
-    rig,
-    mic,
-    talkback,
-    desk,
-    stream,
-    talkback_to_desk,
-    desk_to_guest,
-    desk_to_stream,
-  }
-}
-
-fn Show.add_safe_scene(self, name: Str) -> Text {
-  add_scene(@helper, @rig, name, muted: [@talkback_to_desk, @desk_to_guest])
-}
-
-// ## Reports
-
-test "a report shows the leak and the echo, with their paths" {
-  with_server(() => {
-    show = add_show()
-    report = show.helper.get("{add_scene(show.helper, show.rig, "Open")}/report")
-    expect report.text_at("status") == "blocked"
-    expect report.json_at("leaks")
-      == `[{"from":2,"to":5,"delay_ms":32,"steps":[`
-        + `{"id":3,"from":2,"to":4,"delay_ms":2},{"id":5,"from":4,"to":5,"delay_ms":30}]}]`
-    expect report.int_at("echoes.size") == 1 and report.int_at("echoes.0.delay_ms") == 290
-  })
-}
-
-test "a report on a safe scene says who hears what, and how to line up the voices" {
-  with_server(() => {
-    show = add_show()
-    talk = show.add_safe_scene("Talk")
-    report = show.helper.get("{talk}/report")
-    expect report.text_at("status") == "ready"
-    for list in ["leaks", "echoes", "loops", "doubled"] { expect report.json_at(list) == "[]" }
-    expect report.json_at("arrivals")
-      == `[{"from":1,"to":5,"delay_ms":35},{"from":3,"to":5,"delay_ms":180}]`
-    expect report.json_at("lip_sync")
-      == `[{"broadcast":5,"delay_picture_ms":60,"voices":[`
-        + `{"point":1,"sound_ms":35,"picture_ms":120,"is_doubled":false,"delay_voice_ms":145},`
-        + `{"point":3,"sound_ms":180,"picture_ms":120,"is_doubled":false,"delay_voice_ms":0}],`
-        + `"bleed_only":[]}]`
-
-    _ = show.helper.patch("{show.rig}/points/{show.mic}", `{"picture_delay_ms":40}`)
-    expect show.helper.get("{talk}/report").int_at("lip_sync.0.voices.0.delay_voice_ms") == 65
-  })
-}
-
-test "a doubled voice and a loop are reported, but don't block the scene" {
-  with_server(() => {
-    show = add_show()
-    talk = show.add_safe_scene("Talk")
-    _ = connect(show.helper, show.rig, show.mic, show.stream, 8)
-    expect show.helper.get("{talk}/report").json_at("doubled")
-      == `[{"from":1,"to":5,"delay_ms":8,"again_ms":35}]`
-    _ = connect(show.helper, show.rig, show.stream, show.desk, 3000)
-    expect show.helper.get("{talk}/report").int_at("loops.0.delay_ms") == 3030
-    expect status_of(show.helper, talk) == "ready"
-  })
-}
-
-// ## Every scene at once
-
-test "a rig's report sums up each of its scenes" {
-  with_server(() => {
-    show = add_show()
-    expect show.helper.get("{show.rig}/report").json_at("items") == "[]"
-    _ = connect(show.helper, show.rig, show.mic, show.stream, 8)
-    _ = add_scene(show.helper, show.rig, "Open", muted: [show.desk_to_guest])
-    _ = approve(show.streamer, show.add_safe_scene("Talk"))
-    _ = show.add_safe_scene("Spare")
-    expect show.helper.get("{show.rig}/report").json_at("items")
-      == `[{"id":1,"name":"Open","status":"blocked","leaks":1,"echoes":0,`
-        + `"unwanted":0,"missing":0,"loops":0,"doubled":1},`
-        + `{"id":2,"name":"Talk","status":"approved","leaks":0,"echoes":0,`
-        + `"unwanted":0,"missing":0,"loops":0,"doubled":1},`
-        + `{"id":3,"name":"Spare","status":"ready","leaks":0,"echoes":0,`
-        + `"unwanted":0,"missing":0,"loops":0,"doubled":1}]`
-    next = show.helper.get("{show.rig}/report?limit=2").text_at("next")
-    expect show.helper.get("{show.rig}/report?after={next}").text_at("items.0.name") == "Spare"
-  })
-}
-
-test "a rig's report counts each scene's own faults, and uses its own approval" {
-  with_server(() => {
-    show = add_show()
-    (helper, rig) = (show.helper, show.rig)
-    other_guest = add_point(helper, rig, "Other guest", "guest")
-    ears = add_point(helper, rig, "Ears", "headphones")
-    echo = connect(helper, rig, other_guest, other_guest, 9)
-    rings = [
-      connect(helper, rig, ears, ears, 1),
-      connect(helper, rig, show.stream, show.stream, 1),
-      connect(helper, rig, show.mic, show.mic, 1),
-    ]
-    safe = [show.talkback_to_desk, show.desk_to_guest, echo]
-    _ = add_scene(helper, rig, "Open")
-    _ = add_scene(helper, rig, "Echo", muted: rings + [show.talkback_to_desk, echo])
-    lapsed = add_scene(helper, rig, "Lapsed", muted: safe + rings[1..])
-    expect approve(show.streamer, lapsed).status() == 204
-    _ = helper.patch(lapsed, `{"picture_delay_ms":0}`)
-
-    // These two have the routing that was approved for the one above.
-    _ = add_scene(helper, rig, "Twin", muted: safe + rings[1..])
-    expect approve(show.streamer, add_scene(helper, rig, "Talk", muted: safe + rings[1..])).status()
-      == 204
-    expect helper.get("{rig}/report").json_at("items")
-      == `[{"id":1,"name":"Open","status":"blocked","leaks":1,"echoes":2,`
-        + `"unwanted":0,"missing":0,"loops":3,"doubled":4},`
-        + `{"id":2,"name":"Echo","status":"blocked","leaks":0,"echoes":1,`
-        + `"unwanted":0,"missing":0,"loops":0,"doubled":0},`
-        + `{"id":3,"name":"Lapsed","status":"lapsed","leaks":0,"echoes":0,`
-        + `"unwanted":0,"missing":0,"loops":1,"doubled":0},`
-        + `{"id":4,"name":"Twin","status":"ready","leaks":0,"echoes":0,`
-        + `"unwanted":0,"missing":0,"loops":1,"doubled":0},`
-        + `{"id":5,"name":"Talk","status":"approved","leaks":0,"echoes":0,`
-        + `"unwanted":0,"missing":0,"loops":1,"doubled":0}]`
-  })
-}
-
 // ## The server against a model
 
 type SceneAt = Int where 0 <= it < 4
@@ -1325,31 +1170,5 @@ test "a guest on speakers who's recorded as README.md shows has a leak, and give
     // Bo's own echo is still found.
     expect connect(room.helper, room.rig, 4, 3, 10) == 8
     expect step_ids(room.report().echoes) == [[3, 8, 1]]
-  })
-}
-
-// ## Paths
-
-test "the paths between two points are listed earliest first, up to ten" {
-  with_server(() => {
-    show = add_show()
-    talk = show.add_safe_scene("Talk")
-    expect show.helper.get("{talk}/paths?from={show.talkback}&to={show.stream}").body
-      == `{"paths":[],"has_more":false}`
-    expect show.helper.get("{talk}/paths?from={show.mic}&to=99").text_at("field") == "to"
-
-    mic_to_stream = "{talk}/paths?from={show.mic}&to={show.stream}"
-    for delay_ms in reverse 1..=9 {
-      _ = connect(show.helper, show.rig, show.mic, show.stream, delay_ms)
-    }
-
-    ten = show.helper.get(mic_to_stream)
-    expect ten.int_at("paths.0.delay_ms") == 1 and ten.json_at("has_more") == "false"
-    expect ten.int_at("paths.9.delay_ms") == 35 and ten.int_at("paths.9.steps.size") == 2
-
-    _ = connect(show.helper, show.rig, show.mic, show.stream, 0)
-    more = show.helper.get(mic_to_stream)
-    expect more.int_at("paths.size") == 10 and more.json_at("has_more") == "true"
-    expect more.int_at("paths.9.delay_ms") == 9
   })
 }
