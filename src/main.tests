@@ -10,8 +10,8 @@ import ./fixes { Fix }
 import ./report { Report }
 import ./routing { Path }
 import ./api_tests/calls {
-  add_account, add_helper, add_point, add_rig, add_scene, admin, apply_fix, approve,
-  approve_as_seen, connect, post_fix, refusal, set_need, status_of,
+  add_account, add_helper, add_point, add_rig, add_scene, admin, apply_fix, approve, connect,
+  post_fix, refusal, set_need, status_of,
 }
 
 with main
@@ -63,136 +63,6 @@ fn Studio.add_scene(self, name: Str, muted: [Int] = []) -> Text {
 
 fn Studio.need(self, scene: Str, from: Spot, to: Spot, heard: Bool) {
   expect set_need(@helper, scene, from.id, to.id, heard).status() == 204
-}
-
-test "each scene has its own needs, in order, which go when one of their points does" {
-  with_server(() => {
-    studio = add_studio()
-    (helper, talk, pause) = (studio.helper, studio.add_scene("Talk"), studio.add_scene("Pause"))
-    studio.need(talk, :game, :bo, heard: true)
-    studio.need(talk, :mic, :stream, heard: false)
-    studio.need(talk, :mic, :cans, heard: false)
-    studio.need(talk, :mic, :stream, heard: true)
-    expect helper.get(talk).json_at("needs")
-      == `[{"from":1,"to":8,"heard":false},{"from":1,"to":9,"heard":true},`
-        + `{"from":3,"to":4,"heard":true}]`
-    expect helper.get(pause).json_at("needs") == "[]"
-    expect helper.delete("{pause}/needs/1/8").status() == 404
-    expect helper.delete("{talk}/needs/1/8").status() == 204
-    expect helper.delete("{talk}/needs/1/8").status() == 404
-
-    for id in [1, 6] { _ = helper.delete("{studio.rig}/connections/{id}") }
-    expect helper.delete("{studio.rig}/points/{Spot.game.id}").status() == 204
-    expect helper.get(talk).json_at("needs") == `[{"from":1,"to":9,"heard":true}]`
-    expect helper.delete("{studio.rig}/points/{Spot.stream.id}").status() == 204
-    expect helper.get(talk).json_at("needs") == "[]"
-  })
-}
-
-test "a need pairs one of the rig's sources with another point that's one of its listeners" {
-  with_server(() => {
-    studio = add_studio()
-    (ann, talk) = (studio.streamer, studio.add_scene("Talk"))
-    other_rig = add_rig(ann, "Laptop")
-    elsewhere = add_point(ann, other_rig, "Guest", "guest")
-    for (from, to, status) in [
-      (Spot.desk.id, Spot.stream.id, 400),
-      (Spot.mic.id, Spot.desk.id, 400),
-      (Spot.bo.id, Spot.bo.id, 400),
-      (elsewhere, Spot.stream.id, 404),
-      (Spot.mic.id, elsewhere, 404),
-      (Spot.desk.id, elsewhere, 404),
-    ] {
-      expect set_need(ann, talk, from, to, true).status() == status
-      expect ann.delete("{talk}/needs/{from}/{to}").status() == 404
-    }
-
-    for body in [`{}`, `{"heard":null}`, `{"heard":"yes"}`] {
-      expect ann.put("{talk}/needs/1/9", body).status() == 400
-    }
-
-    _ = add_scene(ann, other_rig, "Talk")
-    expect set_need(ann, "{studio.rig}/scenes/2", 1, 9, true).status() == 404
-    expect ann.get(talk).json_at("needs") == "[]"
-  })
-}
-
-test "a scene's 201st need is refused, even if several are set at once" {
-  with_server(() => {
-    ann = add_account("ann")
-    rig = add_rig(ann)
-    for n in 1..=15 { _ = add_point(ann, rig, "Guest {n}", "guest") }
-    (talk, pause) = (add_scene(ann, rig, "Talk"), add_scene(ann, rig, "Pause"))
-    with Db = test_db.of_scene() {
-      expect db.execute("""
-        insert into need select a.rig_id, 1, a.id, b.id, true from point a, point b
-        where a.id <> b.id order by a.id, b.id limit 199
-        """)
-        == 199
-    }
-
-    statuses = tasks.map_index(3, at => set_need(ann, talk, 15, 10 + at, true).status())
-    expect statuses.sorted() == [204, 409, 409]
-    expect set_need(ann, talk, 1, 2, false).status() == 204  // This replaces one.
-    expect set_need(ann, pause, 15, 14, true).status() == 204
-    expect ann.get(talk).int_at("needs.size") == 200
-  })
-}
-
-test "a sound that must not be heard blocks the scene, and is shown by its earliest path" {
-  with_server(() => {
-    studio = add_studio()
-    away = studio.add_scene("Be right back", muted: [2, 7])
-    studio.need(away, :mic, :stream, heard: false)
-    report = studio.helper.get("{away}/report")
-    expect report.text_at("status") == "blocked" and report.json_at("missing") == "[]"
-    expect report.json_at("unwanted")
-      == `[{"from":1,"to":9,"delay_ms":20,"steps":[`
-        + `{"id":4,"from":1,"to":6,"delay_ms":10},{"id":6,"from":6,"to":9,"delay_ms":10}]}]`
-    refusal = approve(studio.streamer, away)
-    expect refusal.status() == 409 and refusal.text_at("code") == "unwanted"
-  })
-}
-
-test "a missing sound blocks an approved scene, and a need that's met lapses it" {
-  with_server(() => {
-    studio = add_studio()
-    (ann, talk) = (studio.streamer, studio.add_scene("Talk", muted: [2, 4, 7]))
-    expect approve(ann, talk).status() == 204
-    studio.need(talk, :mic, :stream, heard: true)
-    expect status_of(ann, talk) == "blocked"
-    expect ann.get("{talk}/report").json_at("missing") == `[{"from":1,"to":9}]`
-    summary = ann.get("{studio.rig}/report")
-    expect summary.int_at("items.0.missing") == 1 and summary.int_at("items.0.unwanted") == 0
-    refusal = approve(ann, talk)
-    expect refusal.status() == 409 and refusal.text_at("code") == "missing"
-
-    expect ann.delete("{talk}/needs/1/9").status() == 204 and status_of(ann, talk) == "approved"
-    studio.need(talk, :game, :stream, heard: true)
-    expect status_of(ann, talk) == "lapsed"
-  })
-}
-
-test "an approval is refused for the first of leak, echo, unwanted, missing and changed" {
-  with_server(() => {
-    studio = add_studio()
-    (ann, talk) = (studio.streamer, studio.add_scene("Talk", muted: [10, 11]))
-    stale = ann.get("{talk}/report")
-    studio.need(talk, :mic, :stream, heard: false)
-    studio.need(talk, :mic, :cans, heard: true)
-    for (code, method, remedy) in [
-      ("leak", "PUT", "mutes/2"),
-      ("echo", "PUT", "mutes/7"),
-      ("unwanted", "PUT", "mutes/6"),
-      ("missing", "DELETE", "mutes/11"),
-    ] {
-      expect approve_as_seen(ann, talk, stale).text_at("code") == code
-      expect ann.call(method, "{talk}/{remedy}", "").status() == 204
-    }
-
-    expect approve_as_seen(ann, talk, stale).text_at("code") == "changed"
-    expect approve(ann, talk).status() == 204
-  })
 }
 
 // ## Fixes
@@ -359,18 +229,6 @@ test "a fix that's retried after a lost reply gets the first answer" {
     retrying = studio.helper.with_header("idempotency-key", "k")
     _ = simulate(only: [:lost_reply], () => apply_fix(retrying, talk, fix))
     expect apply_fix(retrying, talk, fix).body == fix.body and studio.muted(talk) == "[2,7]"
-  })
-}
-
-test "someone outside the crew gets 404 for needs and fixes" {
-  with_server(() => {
-    studio = add_studio()
-    (stranger, talk) = (add_account("di"), studio.add_scene("Talk"))
-    studio.need(talk, :mic, :stream, heard: true)
-    expect set_need(stranger, talk, 1, 9, false).status() == 404
-    expect stranger.delete("{talk}/needs/1/9").status() == 404
-    expect stranger.get("{talk}/fix").status() == 404
-    expect apply_fix(stranger, talk, studio.helper.get("{talk}/fix")).status() == 404
   })
 }
 

@@ -6,7 +6,7 @@ import ./calls {
   add_account, add_helper, add_point, add_rig, add_scene, apply_fix, approve, connect, set_need,
   try_to_connect,
 }
-import ./sample_rigs { add_safe_scene, add_show }
+import ./sample_rigs { add_safe_scene, add_show, add_studio }
 
 with main
 
@@ -88,5 +88,17 @@ test "no reply to another streamer depends on what's in a rig" {
     // A name that Ann has taken in secret is still free in Bo's rig.
     _ = add_point(bo, own_rig, "Whisper", "mixer")
     _ = add_scene(bo, own_rig, "Whisper")
+  })
+}
+
+test "someone outside the crew gets 404 for needs and fixes" {
+  with_server(() => {
+    studio = add_studio()
+    (stranger, talk) = (add_account("di"), studio.add_scene("Talk"))
+    studio.need(talk, "Mic", "Stream", heard: true)
+    expect set_need(stranger, talk, 1, 9, false).status() == 404
+    expect stranger.delete("{talk}/needs/1/9").status() == 404
+    expect stranger.get("{talk}/fix").status() == 404
+    expect apply_fix(stranger, talk, studio.helper.get("{talk}/fix")).status() == 404
   })
 }

@@ -4,7 +4,7 @@ import server/scenarios { kill, start }
 import server/test_db
 import /src/main { with_server }
 import ./calls { add_point, approve, approve_as_seen, status_of }
-import ./sample_rigs { add_safe_scene, add_show }
+import ./sample_rigs { add_safe_scene, add_show, add_studio }
 
 with main
 
@@ -36,15 +36,17 @@ test "a change to a scene's routing ends its approval, and other changes don't" 
     ears = "{show.path}/points/{add_point(show.helper, show.path, "Ears", "headphones")}"
     expect approve(show.streamer, talk).status() == 204
 
+    (leak, echo) = (show.connection("Talkback", "Desk"), show.connection("Desk", "Guest"))
+    on_air = show.connection("Desk", "Stream")
     (method, path, body, expected) = each(
-      ("DELETE", "{talk}/mutes/{show.connection("Talkback", "Desk")}", "", "blocked"),
-      ("DELETE", "{talk}/mutes/{show.connection("Desk", "Guest")}", "", "blocked"),
+      ("DELETE", "{talk}/mutes/{leak}", "", "blocked"),
+      ("DELETE", "{talk}/mutes/{echo}", "", "blocked"),
       ("PATCH", copy mic, `{"is_private":true}`, "blocked"),
       ("POST", copy connections, `{"from":2,"to":1,"delay_ms":0}`, "blocked"),
       ("PATCH", "{show.path}/points/{show.point("Talkback")}", `{"is_private":false}`, "lapsed"),
-      ("PATCH", "{connections}/{show.connection("Desk", "Stream")}", `{"delay_ms":31}`, "lapsed"),
-      ("DELETE", "{connections}/{show.connection("Desk", "Stream")}", "", "lapsed"),
-      ("PUT", "{talk}/mutes/{show.connection("Desk", "Stream")}", "", "lapsed"),
+      ("PATCH", "{connections}/{on_air}", `{"delay_ms":31}`, "lapsed"),
+      ("DELETE", "{connections}/{on_air}", "", "lapsed"),
+      ("PUT", "{talk}/mutes/{on_air}", "", "lapsed"),
       ("PATCH", copy talk, `{"picture_delay_ms":0}`, "lapsed"),
       ("PATCH", copy mic, `{"picture_delay_ms":0}`, "lapsed"),
       ("POST", "{show.path}/points", `{"name":"Bus","kind":"mixer"}`, "lapsed"),
@@ -52,16 +54,11 @@ test "a change to a scene's routing ends its approval, and other changes don't" 
       ("POST", copy connections, `{"from":1,"to":6,"delay_ms":0}`, "lapsed"),
       ("PATCH", copy mic, `{"name":"Boom"}`, "approved"),
       ("PATCH", copy talk, `{"name":"Chat"}`, "approved"),
-      ("DELETE", "{connections}/{show.connection("Talkback", "Desk")}", "", "approved"),
+      ("DELETE", "{connections}/{leak}", "", "approved"),
       ("PATCH", copy other, `{"picture_delay_ms":0}`, "approved"),
       ("DELETE", copy other, "", "approved"),
-      (
-        "PATCH",
-        "{connections}/{show.connection("Talkback", "Desk")}",
-        `{"delay_ms":9}`,
-        "approved",
-      ),
-      ("DELETE", "{other}/mutes/{show.connection("Talkback", "Desk")}", "", "approved"),
+      ("PATCH", "{connections}/{leak}", `{"delay_ms":9}`, "approved"),
+      ("DELETE", "{other}/mutes/{leak}", "", "approved"),
     )
     expect show.helper.call(method, path, body).status() < 300
     expect status_of(show.streamer, talk) == expected
@@ -124,5 +121,27 @@ test "a helper's change that races an approval isn't approved with it" {
     expect statuses[1 - streamer_at] == 204 and statuses[streamer_at] is 204 | 409
     expect status_of(show.streamer, talk)
       == expected[if statuses[streamer_at] == 204 { 0 } else { 1 }]
+  })
+}
+
+test "an approval is refused for the first of leak, echo, unwanted, missing and changed" {
+  with_server(() => {
+    studio = add_studio()
+    (ann, talk) = (studio.streamer, studio.add_scene("Talk", muted: [10, 11]))
+    stale = ann.get("{talk}/report")
+    studio.need(talk, "Mic", "Stream", heard: false)
+    studio.need(talk, "Mic", "Cans", heard: true)
+    for (code, method, remedy) in [
+      ("leak", "PUT", "mutes/2"),
+      ("echo", "PUT", "mutes/7"),
+      ("unwanted", "PUT", "mutes/6"),
+      ("missing", "DELETE", "mutes/11"),
+    ] {
+      expect approve_as_seen(ann, talk, stale).text_at("code") == code
+      expect ann.call(method, "{talk}/{remedy}", "").status() == 204
+    }
+
+    expect approve_as_seen(ann, talk, stale).text_at("code") == "changed"
+    expect approve(ann, talk).status() == 204
   })
 }

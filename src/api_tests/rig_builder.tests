@@ -1,7 +1,7 @@
 // Builds a rig on the server from a description, so that a test can call its points by name.
 import server/scenarios { TestClient }
 import /src/routing { Kind }
-import ./calls { add_account, add_helper, add_point, add_rig, add_scene, connect }
+import ./calls { add_account, add_helper, add_point, add_rig, add_scene, connect, set_need }
 
 pub data Rig {
   streamer: TestClient,
@@ -48,4 +48,8 @@ pub fn Rig.connect(self, from: Str, to: Str, delay_ms: Int) -> Int {
 // Returns the scene's path.
 pub fn Rig.add_scene(self, name: Str, muted: [Int] = []) -> Text {
   add_scene(@helper, @path, name, muted)
+}
+
+pub fn Rig.need(self, scene: Str, from: Str, to: Str, heard: Bool) {
+  expect set_need(@helper, scene, @point(from), @point(to), heard).status() == 204
 }

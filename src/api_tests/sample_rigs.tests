@@ -28,3 +28,34 @@ pub fn add_show(handle: Str = "ann", mic: Text = "Mic") -> Rig {
 pub fn add_safe_scene(show: Rig, name: Str) -> Text {
   show.add_scene(name, [show.connection("Talkback", "Desk"), show.connection("Desk", "Guest")])
 }
+
+// A gaming stream with a guest, Bo. The team leaks by 2, and Bo has an echo by 7.
+pub fn add_studio() -> Rig {
+  build_rig(
+    [
+      ("Mic", :microphone),    // 1
+      ("Team", :playback),     // 2
+      ("Game", :playback),     // 3
+      ("Bo", :guest),          // 4
+      ("Pc", :mixer),          // 5
+      ("Desk", :mixer),        // 6
+      ("Send", :mixer),        // 7
+      ("Cans", :headphones),   // 8
+      ("Stream", :broadcast),  // 9
+    ],
+    [
+      ("Game", "Pc", 10),      // 1
+      ("Team", "Pc", 10),      // 2
+      ("Pc", "Desk", 10),      // 3
+      ("Mic", "Desk", 10),     // 4
+      ("Bo", "Desk", 10),      // 5
+      ("Desk", "Stream", 10),  // 6
+      ("Desk", "Send", 10),    // 7
+      ("Mic", "Send", 10),     // 8
+      ("Send", "Bo", 10),      // 9
+      ("Team", "Cans", 10),    // 10
+      ("Desk", "Cans", 10),    // 11
+    ],
+    private: ["Team"],
+  )
+}
