@@ -16,220 +16,16 @@ import ./api_tests/calls {
 
 with main
 
-// ## Needs
-
-// A gaming stream with a guest. It's the first rig in its database, so its ids count from 1.
-data Studio { streamer: TestClient, helper: TestClient, rig: Text }
-
-table Spot | kind: Str    | id: Int {
-  mic      | "microphone" | 1
-  team     | "playback"   | 2
-  game     | "playback"   | 3
-  bo       | "guest"      | 4
-  pc       | "mixer"      | 5
-  desk     | "mixer"      | 6
-  send     | "mixer"      | 7
-  cans     | "headphones" | 8
-  stream   | "broadcast"  | 9
-}
-
-fn add_studio() -> Studio {
-  streamer = add_account("ann")
-  rig = add_rig(streamer)
-  for spot in Spot.all {
-    expect add_point(streamer, rig, spot.name, spot.kind, is_private: spot is :team) == spot.id
-  }
-
-  links: List<(Spot, Spot)> = [
-    (:game, :pc),      // 1
-    (:team, :pc),      // 2
-    (:pc, :desk),      // 3
-    (:mic, :desk),     // 4
-    (:bo, :desk),      // 5
-    (:desk, :stream),  // 6
-    (:desk, :send),    // 7
-    (:mic, :send),     // 8
-    (:send, :bo),      // 9
-    (:team, :cans),    // 10
-    (:desk, :cans),    // 11
-  ]
-  for at, (from, to) in links { expect connect(streamer, rig, from.id, to.id, 10) == at + 1 }
-  Studio { streamer, helper: add_helper(streamer, rig, "cy"), rig }
-}
-
-fn Studio.add_scene(self, name: Str, muted: [Int] = []) -> Text {
-  add_scene(@helper, @rig, name, muted)
-}
-
-fn Studio.need(self, scene: Str, from: Spot, to: Spot, heard: Bool) {
-  expect set_need(@helper, scene, from.id, to.id, heard).status() == 204
-}
-
 // ## Fixes
 
 // Returns the fix's mutes and silences in short, or else the code that it's refused with. `names`
 // has the points' names, in order of id.
-fn describe(reply: Reply, names: [Str] = Spot.all.map(spot => spot.name)) -> Text {
+fn describe(reply: Reply, names: [Str]) -> Text {
   if reply.status() == 409 { return reply.text_at("code") }
   expect reply.status() == 200
   fix = json.decode<Fix>(reply.body)
   silences = fix.silences.map(pair => "{names[pair.from - 1]}>{names[pair.to - 1]}")
   "{reply.json_at("mute")} {silences.join(" ")}".trim()
-}
-
-fn Studio.muted(self, scene: Str) -> Text { @helper.get(scene).json_at("muted") }
-
-fn Studio.fix(self, scene: Str) -> Text { describe(@helper.get("{scene}/fix")) }
-
-test "a fix says what to mute and what that would silence, and changes nothing" {
-  with_server(() => {
-    studio = add_studio()
-    talk = studio.add_scene("Talk")
-    fingerprint = studio.helper.get("{talk}/report").json_at("fingerprint")
-    expect studio.helper.get("{talk}/fix").body
-      == `{"fingerprint":`
-        + fingerprint
-        + `,"mute":[2,7],"silences":[{"from":2,"to":4},{"from":3,"to":4}],"bleed_only":[]}`
-    expect studio.helper.get(talk).json_at("muted") == "[]"
-    expect studio.helper.get("{studio.rig}/scenes/99/fix").status() == 404
-  })
-}
-
-test "a fix keeps what must be heard, and there's none if it can't" {
-  with_server(() => {
-    studio = add_studio()
-    talk = studio.add_scene("Talk")
-    studio.need(talk, :game, :bo, heard: true)
-    expect studio.fix(talk) == "[2,5] team>bo bo>cans bo>stream"
-    studio.need(talk, :bo, :stream, heard: true)
-    expect studio.fix(talk) == "no_fix"
-    seen = studio.helper.get("{talk}/report")
-    expect describe(post_fix(studio.helper, talk, seen, [2, 5])) == "no_fix"
-    expect studio.muted(talk) == "[]"
-  })
-}
-
-test "a fix ends an unwanted sound, and leaves a missing one" {
-  with_server(() => {
-    studio = add_studio()
-    away = studio.add_scene("Be right back", muted: [2, 7])
-    studio.need(away, :mic, :stream, heard: false)
-    expect studio.fix(away) == "[4] mic>cans"
-    studio.need(away, :mic, :cans, heard: true)
-    expect studio.fix(away) == "[6] game>stream bo>stream"
-
-    talk = studio.add_scene("Talk", muted: [2, 4, 7])
-    studio.need(talk, :mic, :stream, heard: true)
-    expect studio.fix(talk) == "[]"
-  })
-}
-
-test "ten leaks by 30 connections are each muted at the source, and 31 are too tangled" {
-  with_server(() => {
-    ann = add_account("ann")
-    rig = add_rig(ann)
-    stream = add_point(ann, rig, "Stream", "broadcast")
-    for n in 0..10 {
-      source = add_point(ann, rig, "Call {n}", "playback", is_private: true)
-      (a, b) = (add_point(ann, rig, "A {n}", "mixer"), add_point(ann, rig, "B {n}", "mixer"))
-      for (from, to) in [(source, a), (a, b), (b, stream)] { _ = connect(ann, rig, from, to, 10) }
-    }
-
-    talk = add_scene(ann, rig, "Talk")
-    fix = ann.get("{talk}/fix")
-    expect describe(fix) == "[1,4,7,10,13,16,19,22,25,28]"
-    _ = connect(ann, rig, 2, stream, 10)
-    expect describe(ann.get("{talk}/fix")) == "too_tangled"
-    expect describe(apply_fix(ann, talk, fix)) == "changed"
-    expect describe(post_fix(ann, talk, ann.get("{talk}/report"), [])) == "too_tangled"
-    expect ann.get(talk).json_at("muted") == "[]"
-  })
-}
-
-test "a helper applies a fix to one scene, which is then ready and has nothing to fix" {
-  with_server(() => {
-    studio = add_studio()
-    (talk, other) = (studio.add_scene("Talk"), studio.add_scene("Other", muted: [11]))
-    fix = studio.helper.get("{talk}/fix")
-    applied = apply_fix(studio.helper, talk, fix)
-    expect applied.status() == 200 and applied.body == fix.body
-    expect studio.muted(talk) == "[2,7]" and studio.muted(other) == "[11]"
-    expect status_of(studio.helper, talk) == "ready" and studio.fix(talk) == "[]"
-    expect describe(apply_fix(studio.helper, talk, studio.helper.get("{talk}/fix"))) == "[]"
-    expect apply_fix(studio.helper, "{studio.rig}/scenes/99", fix).status() == 404
-  })
-}
-
-test "a fix isn't applied once the scene has changed, and that's said before any other refusal" {
-  with_server(() => {
-    studio = add_studio()
-    talk = studio.add_scene("Talk")
-    fix = studio.streamer.get("{talk}/fix")
-    studio.need(talk, :game, :bo, heard: true)
-    expect describe(apply_fix(studio.streamer, talk, fix)) == "changed"
-    studio.need(talk, :bo, :stream, heard: true)
-    expect describe(apply_fix(studio.streamer, talk, fix)) == "changed"
-    expect studio.muted(talk) == "[]"
-  })
-}
-
-test "a fix is only applied if it's sent with exactly its list of mutes" {
-  with_server(() => {
-    studio = add_studio()
-    (helper, talk) = (studio.helper, studio.add_scene("Talk"))
-    fix = helper.get("{talk}/fix")
-    others: List<List<Int>> = [[], [2], [7, 2], [2, 7, 7], [2, 7, 11], [2, 5], [2, 99]]
-    for mute in others {
-      expect describe(post_fix(helper, talk, fix, mute)) == "changed"
-    }
-
-    for mute in ["null", "2", `["2","7"]`] {
-      body = "\{\"fingerprint\":{fix.json_at("fingerprint")},\"mute\":{mute}}"
-      expect helper.post("{talk}/fix", body).status() == 400
-    }
-
-    expect studio.muted(talk) == "[]"
-  })
-}
-
-test "of several who apply a fix at once, one makes its mutes and the others are told it changed" {
-  with_server(() => {
-    studio = add_studio()
-    talk = studio.add_scene("Talk")
-    fix = studio.streamer.get("{talk}/fix")
-    replies = tasks.map_index(3, _ => describe(apply_fix(studio.helper, talk, fix)))
-    expect replies.sorted() == ["[2,7] team>bo game>bo", "changed", "changed"]
-    expect studio.muted(talk) == "[2,7]"
-  })
-}
-
-test "a need that's set during a fix's search isn't overridden by it" {
-  with_server(() => {
-    studio = add_studio()
-    talk = studio.add_scene("Talk")
-    fix = studio.streamer.get("{talk}/fix")
-    streamer_at = each(0, 1)
-    seen = tasks.map_index(2, at => {
-      if at == streamer_at { return describe(apply_fix(studio.streamer, talk, fix)) }
-      studio.need(talk, :game, :bo, heard: true)
-      studio.muted(talk)
-    })
-
-    // The mutes are either made before the need is set, or never.
-    expected = if seen[streamer_at] == "changed" { "[]" } else { "[2,7]" }
-    expect seen[1 - streamer_at] == expected and studio.muted(talk) == expected
-  })
-}
-
-test "a fix that's retried after a lost reply gets the first answer" {
-  with_server(() => {
-    studio = add_studio()
-    talk = studio.add_scene("Talk")
-    fix = studio.helper.get("{talk}/fix")
-    retrying = studio.helper.with_header("idempotency-key", "k")
-    _ = simulate(only: [:lost_reply], () => apply_fix(retrying, talk, fix))
-    expect apply_fix(retrying, talk, fix).body == fix.body and studio.muted(talk) == "[2,7]"
-  })
 }
 
 // ## Connections that can't be muted

@@ -1,5 +1,5 @@
 // Builds a rig on the server from a description, so that a test can call its points by name.
-import server/scenarios { TestClient }
+import server/scenarios { Reply, TestClient }
 import /src/routing { Kind }
 import ./calls { add_account, add_helper, add_point, add_rig, add_scene, connect, set_need }
 
@@ -16,7 +16,7 @@ pub data Rig {
 pub fn build_rig(
   points: [(Text, Kind)],
   connections: [(Text, Text, Int)],
-  private: [Str] = [],
+  private: [Text] = [],
   handle: Str = "ann",
 ) -> Rig {
   streamer = add_account(handle)
@@ -52,4 +52,28 @@ pub fn Rig.add_scene(self, name: Str, muted: [Int] = []) -> Text {
 
 pub fn Rig.need(self, scene: Str, from: Str, to: Str, heard: Bool) {
   expect set_need(@helper, scene, @point(from), @point(to), heard).status() == 204
+}
+
+// ## What the helper sees
+
+pub fn Rig.muted(self, scene: Str) -> Text { @helper.get(scene).json_at("muted") }
+
+pub fn Rig.fix(self, scene: Str) -> Text { @describe_fix(@helper.get("{scene}/fix")) }
+
+// Returns a fix in short, as in "[4] silences Mic>Cans bleed_only Bo>Stream", or else the code that
+// it's refused with. A list of pairs is left out only if it's empty.
+pub fn Rig.describe_fix(self, reply: Reply) -> Text {
+  if reply.status() == 409 { return reply.text_at("code") }
+  expect reply.status() == 200
+  names = Map.of(@points.entry_list(), point => (point.value, point.key))
+  var text = reply.json_at("mute")
+  for list in ["silences", "bleed_only"] {
+    for at in 0..reply.int_at("{list}.size") {
+      if at == 0 { text.add(" {list}") }
+      (from, to) = (reply.int_at("{list}.{at}.from"), reply.int_at("{list}.{at}.to"))
+      text.add(" {names[from]}>{names[to]}")
+    }
+  }
+
+  text
 }
