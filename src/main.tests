@@ -1,5 +1,4 @@
 // These tests run the real server beside an empty database, on a simulated network and clock.
-import error
 import json
 import sql
 import tasks
@@ -10,8 +9,8 @@ import ./fixes { Fix }
 import ./report { Report }
 import ./routing { Path }
 import ./api_tests/calls {
-  add_account, add_helper, add_point, add_rig, add_scene, admin, apply_fix, approve, connect,
-  post_fix, refusal, set_need, status_of,
+  add_account, add_helper, add_point, add_rig, add_scene, apply_fix, approve, connect, post_fix,
+  refusal, set_need, status_of,
 }
 
 with main
@@ -77,199 +76,7 @@ fn Room.unmark(self, connection: Int) {
   expect @change(connection, `{"can_mute":true}`).json_at("can_mute") == "true"
 }
 
-// Returns the connections that are listed with a `can_mute` of anything but true.
-fn Room.marked(self) -> List<Int> {
-  listed = @streamer.get("{@rig}/connections")
-  ids = List.filled_by(listed.int_at("size"), at => listed.int_at("{at}.id"))
-  ids.filter(id => listed.json_at("{id - 1}.can_mute") != "true")
-}
-
-test "a change to a connection gives its delay, its mark or both, and keeps what it leaves out" {
-  with_server(() => {
-    room = add_room()
-    expect room.marked().is_empty()
-    for (body, expected) in [
-      (`{"can_mute":false}`, `"delay_ms":10,"can_mute":false`),
-      (`{"delay_ms":3}`, `"delay_ms":3,"can_mute":false`),
-      (`{"delay_ms":0,"can_mute":true}`, `"delay_ms":0,"can_mute":true`),
-      (`{"delay_ms":7}`, `"delay_ms":7,"can_mute":true`),
-    ] {
-      expect room.change(4, body).body
-        == `{"id":4,"from":6,"to":1,` + expected + `,"unmuted_in":[]}`
-    }
-
-    expect room.change(99, `{"can_mute":false}`).status() == 404
-  })
-}
-
-test "a change that gives neither, or a mark that isn't true or false, is refused" {
-  with_server(() => {
-    room = add_room()
-    room.mark(4)
-    for body in [`{}`, `{"from":1}`, `{"delay_ms":null,"can_mute":true}`] {
-      expect room.change(4, body).status() == 400
-    }
-
-    for value in ["null", `"no"`, `"true"`, "0", "1"] {
-      expect room.change(4, "\{\"can_mute\":{value}}").status() == 400
-      expect room.change(4, "\{\"delay_ms\":3,\"can_mute\":{value}}").status() == 400
-      body = "\{\"from\":2,\"to\":7,\"delay_ms\":10,\"can_mute\":{value}}"
-      expect room.helper.post("{room.rig}/connections", body).status() == 400
-    }
-
-    expect room.marked() == [4]
-  })
-}
-
-test "a connection can be added with its mark, and a leak by that alone has no fix" {
-  with_server(() => {
-    room = add_room()
-    body = `{"from":2,"to":7,"delay_ms":10,"can_mute":false}`
-    expect room.helper.post("{room.rig}/connections", body).body
-      == `{"id":8,"from":2,"to":7,"delay_ms":10,"can_mute":false}`
-    expect room.marked() == [8]
-    expect status_of(room.helper, room.scene) == "blocked" and room.fix() == "no_fix"
-  })
-}
-
-test "a mark changes no report, no path and no approval" {
-  with_server(() => {
-    room = add_room()
-    (ann, scene) = (room.streamer, room.scene)
-    (report, paths) = (ann.get("{scene}/report"), ann.get("{scene}/paths?from=2&to=7"))
-    expect json.decode<Report>(report.body).leaks[0].steps.map(step => step.id) == [1, 3, 4, 5, 7]
-    expect report.int_at("leaks.0.delay_ms") == 50
-    room.mark(4)
-    expect ann.get("{scene}/report").body == report.body
-    expect ann.get("{scene}/paths?from=2&to=7").body == paths.body
-
-    room.unmark(4)
-    expect ann.put("{scene}/mutes/1", "").status() == 204 and approve(ann, scene).status() == 204
-    approved = ann.get("{scene}/report")
-    room.mark(4)
-    expect ann.get("{scene}/report").body == approved.body and status_of(ann, scene) == "approved"
-  })
-}
-
 fn Room.muted(self) -> Text { @helper.get(@scene).json_at("muted") }
-
-test "a marked connection can't be muted, even by a new scene" {
-  with_server(() => {
-    room = add_room()
-    (helper, scenes) = (room.helper, "{room.rig}/scenes")
-    room.mark(4)
-    expect refusal(helper.put("{room.scene}/mutes/4", "")) == (409, "cannot_mute")
-    expect helper.delete("{room.scene}/mutes/4").status() == 404 and room.muted() == "[]"
-    expect helper.put("{scenes}/99/mutes/4", "").status() == 404
-
-    body = `{"name":"Away","picture_delay_ms":0,"muted":[1,4]}`
-    expect refusal(helper.post(scenes, body)) == (409, "cannot_mute")
-    expect helper.post(scenes, body.replace("[1,4]", "[4,99]")).status() == 400
-    expect helper.get(scenes).int_at("size") == 1
-    room.unmark(4)
-    expect helper.post(scenes, body).json_at("muted") == "[1,4]"
-  })
-}
-
-test "marking a connection unmutes it in every scene, which shows the leak that was hidden" {
-  with_server(() => {
-    room = add_room()
-    (ann, live) = (room.streamer, room.scene)
-    away = add_scene(ann, room.rig, "Away", muted: [1, 4])
-    expect ann.put("{live}/mutes/4", "").status() == 204
-    for scene in [live, away] { expect approve(ann, scene).status() == 204 }
-    for body in [`{"delay_ms":3}`, `{"can_mute":true}`, `{"can_mute":false,"delay_ms":-1}`] {
-      _ = room.change(4, body)
-      expect room.muted() == "[4]" and status_of(ann, live) == "approved"
-    }
-
-    other_rig = add_rig(ann, "Laptop")
-    expect ann.patch("{other_rig}/connections/4", `{"can_mute":false}`).status() == 404
-    expect room.muted() == "[4]"
-
-    room.mark(4)
-    expect room.muted() == "[]" and status_of(ann, live) == "blocked"
-    expect ann.get(away).json_at("muted") == "[1]" and status_of(ann, away) == "lapsed"
-    room.unmark(4)
-    expect room.muted() == "[]"
-  })
-}
-
-test "a mark's reply lists the scenes that it took a mute from" {
-  with_server(() => {
-    room = add_room()
-    ann = room.streamer
-    scenes = ["A", "B", "C"].map(name => add_scene(ann, room.rig, name))
-    for scene in reverse scenes {
-      expect ann.put("{scene}/mutes/1", "").status() == 204 and approve(ann, scene).status() == 204
-    }
-
-    expect room.change(1, `{"can_mute":false}`).json_at("unmuted_in") == "[2,3,4]"
-    for scene in scenes { expect status_of(ann, scene) == "blocked" }
-    for body in [`{"can_mute":false}`, `{"can_mute":true}`, `{"delay_ms":10}`] {
-      expect room.change(1, body).json_at("unmuted_in") == "[]"
-    }
-
-    for scene in scenes {
-      expect ann.put("{scene}/mutes/1", "").status() == 204 and status_of(ann, scene) == "approved"
-    }
-  })
-}
-
-test "a mute that races a mark is either refused or undone" {
-  with_server(() => {
-    room = add_room()
-    marker_at = each(0, 1, 2)
-    _ = tasks.map_index(3, at => {
-      if at == marker_at { return room.mark(4) }
-      (reply, success) = if at == (marker_at + 1) % 3 {
-        (room.streamer.put("{room.scene}/mutes/4", ""), 204)
-      } else {
-        body = `{"name":"Away","picture_delay_ms":0,"muted":[4]}`
-        (room.streamer.post("{room.rig}/scenes", body), 201)
-      }
-
-      expect reply.status() == success or refusal(reply) == (409, "cannot_mute")
-    })
-
-    expect room.marked() == [4] and test_db.rows("select * from mute").is_empty()
-  })
-}
-
-test "of several who mark a connection at once, one is told of its mutes, and so is their retry" {
-  with_server(() => {
-    room = add_room()
-    expect room.helper.put("{room.scene}/mutes/4", "").status() == 204
-    told = tasks.map_index(3, at => room.mark_under_key(4, "key-{at}"))
-    expect told.sorted() == ["[1]", "[]", "[]"]
-    for at, first in told { expect room.mark_under_key(4, "key-{at}") == first }
-  })
-}
-
-// Returns the reply's `unmuted_in`.
-fn Room.mark_under_key(self, connection: Int, key: Str) -> Text {
-  retrying = @helper.with_header("idempotency-key", key)
-  retrying.patch("{@rig}/connections/{connection}", `{"can_mute":false}`).json_at("unmuted_in")
-}
-
-test "the database itself keeps a marked connection live" {
-  with_server(() => {
-    room = add_room()
-    room.mark(4)
-    expect room.helper.put("{room.scene}/mutes/1", "").status() == 204
-    with Db = test_db.of_scene() {
-      expect db.execute("insert into mute select rig_id, id, 4 from scene") fails error.Error {
-        status: 409,
-        ..,
-      }
-
-      expect db.execute("update connection set can_mute = false") fails error.Error {
-        status: 409,
-        ..,
-      }
-    }
-  })
-}
 
 fn describe_in_room(reply: Reply) -> Text { describe(reply, Gear.all.map(gear => gear.name)) }
 
@@ -358,23 +165,6 @@ test "a fix isn't applied by marks that changed during its search" {
       expect reply == "[1] team>speakers" and room.muted() == "[1]"
       expect is_marking or muted_meanwhile == "[1]"
     }
-  })
-}
-
-test "a connection that an earlier release saved can be muted, and keeps its mutes" {
-  inserts: List<Sql> = [
-    "insert into rig values ('tenant:' || md5(''), 'Old')",
-    "insert into st_seat (tenant, who, role) select id, 'service:admin', 'streamer' from rig",
-    "insert into point (rig_id, name, kind, is_private) select id, 'Desk', 'mixer', false from rig",
-    "insert into connection (rig_id, from_id, to_id, delay_ms) select id, 1, 1, 5 from rig",
-    "insert into scene (rig_id, name, picture_delay_ms) select id, 'Live', 0 from rig",
-    "insert into mute select id, 1, 1 from rig",
-  ]
-  with_saved_rows(database.Migrations.steps[..16], inserts, () => {
-    rig = "/rigs/{admin().get("/rigs").text_at("items.0.id")}"
-    expect admin().get("{rig}/connections").body
-      == `[{"id":1,"from":1,"to":1,"delay_ms":5,"can_mute":true}]`
-    expect admin().get("{rig}/scenes/1").json_at("muted") == "[1]"
   })
 }
 

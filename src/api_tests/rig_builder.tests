@@ -45,6 +45,14 @@ pub fn Rig.connect(self, from: Str, to: Str, delay_ms: Int) -> Int {
   connect(@helper, @path, @point(from), @point(to), delay_ms)
 }
 
+pub fn Rig.patch_connection(self, id: Int, body: Str) -> Reply {
+  @helper.patch("{@path}/connections/{id}", body)
+}
+
+pub fn Rig.set_can_mute(self, id: Int, can_mute: Bool) {
+  expect @patch_connection(id, "\{\"can_mute\":{can_mute}}").json_at("can_mute") == "{can_mute}"
+}
+
 // Returns the scene's path.
 pub fn Rig.add_scene(self, name: Str, muted: [Int] = []) -> Text {
   add_scene(@helper, @path, name, muted)

@@ -59,3 +59,28 @@ pub fn add_studio() -> Rig {
     private: ["Team"],
   )
 }
+
+// Speakers bleed into the microphone by connection 4, which puts the team on air.
+pub fn add_room() -> Rig {
+  build_rig(
+    [
+      ("Mic", :microphone),       // 1
+      ("Team", :playback),        // 2
+      ("Game", :playback),        // 3
+      ("Desk", :mixer),           // 4
+      ("Monitor", :mixer),        // 5
+      ("Speakers", :headphones),  // 6
+      ("Stream", :broadcast),     // 7
+    ],
+    [
+      ("Team", "Monitor", 10),      // 1
+      ("Game", "Monitor", 10),      // 2
+      ("Monitor", "Speakers", 10),  // 3
+      ("Speakers", "Mic", 10),      // 4
+      ("Mic", "Desk", 10),          // 5
+      ("Game", "Desk", 10),         // 6
+      ("Desk", "Stream", 10),       // 7
+    ],
+    private: ["Team"],
+  )
+}
