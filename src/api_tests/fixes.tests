@@ -1,11 +1,12 @@
 // Showing a fix, and posting it. ../fixes.tests compares the search with a slow model.
+import json
 import tasks
 import server/scenarios
 import /src/main { with_server }
 import /src/routing { Kind }
-import ./calls { apply_fix, post_fix, status_of }
-import ./rig_builder { build_rig }
-import ./sample_rigs { add_studio }
+import ./calls { apply_fix, post_fix, refusal, status_of }
+import ./rig_builder { Rig, build_rig }
+import ./sample_rigs { add_room, add_studio }
 
 with main
 
@@ -51,6 +52,82 @@ test "a fix ends an unwanted sound, and leaves a missing one" {
     talk = studio.add_scene("Talk", muted: [2, 4, 7])
     studio.need(talk, "Mic", "Stream", heard: true)
     expect studio.fix(talk) == "[]"
+  })
+}
+
+test "with fewer connections that can be muted, a fix may silence more" {
+  with_server(() => {
+    room = add_room()
+    live = room.add_scene("Live")
+    for connection in [1, 4] { room.set_can_mute(connection, false) }
+    expect room.fix(live) == "[3] silences Team>Speakers Game>Speakers"
+  })
+}
+
+test "there's no fix if the only mute that keeps what must be heard can't be made" {
+  with_server(() => {
+    room = add_room()
+    live = room.add_scene("Live")
+    helper = room.helper
+    room.set_can_mute(4, false)
+    room.need(live, "Team", "Speakers", heard: true)
+    expect room.fix(live) == "[5] silences Mic>Stream"
+    room.need(live, "Mic", "Stream", heard: true)
+    expect room.fix(live) == "no_fix"
+    expect refusal(post_fix(helper, live, helper.get("{live}/report"), [5])) == (409, "no_fix")
+    expect room.muted(live) == "[]"
+    room.set_can_mute(4, true)
+    expect room.fix(live) == "[4]"
+  })
+}
+
+// The team and the cohost share a bus, and the cohost also bleeds into the host's microphone.
+fn add_shared_bus(cohost: Kind = :microphone) -> Rig {
+  rig = build_rig(
+    [
+      ("Host", :microphone),   // 1
+      ("Cohost", cohost),      // 2
+      ("Team", :playback),     // 3
+      ("Bus", :mixer),         // 4
+      ("Cans", :headphones),   // 5
+      ("Stream", :broadcast),  // 6
+    ],
+    [
+      ("Team", "Bus", 10),     // 1
+      ("Cohost", "Bus", 10),   // 2
+      ("Bus", "Cans", 10),     // 3
+      ("Bus", "Stream", 10),   // 4
+      ("Host", "Stream", 10),  // 5
+      ("Cohost", "Host", 10),  // 6
+    ],
+    private: ["Team"],
+  )
+  rig.set_can_mute(6, false)
+  rig
+}
+
+test "a fix keeps a source's own path on air, though its bleed would still be heard" {
+  with_server(() => {
+    rig = add_shared_bus(cohost: each(Kind.microphone, Kind.playback))
+    live = rig.add_scene("Live")
+    if each(true, false) { rig.need(live, "Cohost", "Stream", heard: true) }
+    expect rig.fix(live) == "[1] silences Team>Cans"
+  })
+}
+
+test "a fix says what it leaves only as bleed, which still meets a need" {
+  with_server(() => {
+    rig = add_shared_bus()
+    (helper, live) = (rig.helper, rig.add_scene("Live"))
+    rig.need(live, "Cohost", "Stream", heard: true)
+    rig.need(live, "Team", "Cans", heard: true)
+    fix = helper.get("{live}/fix")
+    expect rig.describe_fix(fix) == "[4] bleed_only Cohost>Stream"
+    expect fix.json_at("bleed_only") == `[{"from":2,"to":6}]`
+    expect apply_fix(helper, live, fix).body == fix.body and status_of(helper, live) == "ready"
+
+    next = helper.get("{live}/fix")
+    expect rig.describe_fix(next) == "[]" and apply_fix(helper, live, next).status() == 200
   })
 }
 
@@ -126,6 +203,43 @@ test "a fix is only applied if it's sent with exactly its list of mutes" {
   })
 }
 
+test "a fix spares a connection that can no longer be muted, and one from before then is refused" {
+  with_server(() => {
+    room = add_room()
+    live = room.add_scene("Live")
+    seen = room.helper.get("{live}/fix")
+    expect room.describe_fix(seen) == "[4]"
+    room.set_can_mute(4, false)
+    expect room.fix(live) == "[1] silences Team>Speakers"
+    expect room.describe_fix(apply_fix(room.helper, live, seen)) == "changed"
+    expect room.muted(live) == "[]"
+    next = room.helper.get("{live}/fix")
+    expect room.describe_fix(apply_fix(room.helper, live, next)) == "[1] silences Team>Speakers"
+    expect room.muted(live) == "[1]" and status_of(room.helper, live) == "ready"
+  })
+}
+
+test "a posted fix makes no mutes but those that are sent with it" {
+  with_server(() => {
+    room = add_room()
+    live = room.add_scene("Live")
+    ann = room.streamer
+    room.need(live, "Team", "Speakers", heard: true)
+    seen = ann.get("{live}/fix")
+    expect room.describe_fix(seen) == "[4]"
+    room.set_can_mute(4, false)
+    no_mute = json.object().put("fingerprint", seen.text_at("fingerprint")).finish()
+    expect ann.post("{live}/fix", no_mute).status() == 400
+    expect refusal(post_fix(ann, live, seen, [4])) == (409, "changed")
+    expect refusal(post_fix(ann, live, seen, [5, 6])) == (409, "changed")
+    expect room.muted(live) == "[]"
+    expect room.describe_fix(post_fix(ann, live, seen, [5])) == "[5] silences Mic>Stream"
+    expect room.muted(live) == "[5]"
+  })
+}
+
+// ## Races and retries
+
 test "of several who apply a fix at once, one makes its mutes and the others are told it changed" {
   with_server(() => {
     studio = add_studio()
@@ -155,6 +269,36 @@ test "a need that's set during a fix's search isn't overridden by it" {
     // The mutes are either made before the need is set, or never.
     expected = if seen[streamer_at] == "changed" { "[]" } else { "[2,7]" }
     expect seen[1 - streamer_at] == expected and studio.muted(talk) == expected
+  })
+}
+
+test "a fix isn't applied by a can_mute that changed during its search" {
+  with_server(() => {
+    room = add_room()
+    live = room.add_scene("Live")
+    seen = room.helper.get("{live}/fix")
+    can_mute = each(false, true)  // What connection 4's is changed to.
+    if can_mute { room.set_can_mute(4, false) }
+    (streamer_at, sent) = (each(0, 1), each(4, 1))
+    found = tasks.map_index(2, at => {
+      if at == streamer_at {
+        return room.describe_fix(post_fix(room.streamer, live, seen, [sent]))
+      }
+
+      room.set_can_mute(4, can_mute)
+      room.muted(live)
+    })
+
+    // The fix is either refused, or made wholly before the change or wholly after it.
+    (reply, muted_meanwhile) = (found[streamer_at], found[1 - streamer_at])
+    if reply == "changed" {
+      expect room.muted(live) == "[]"
+    } else if sent == 4 {
+      expect reply == "[4]" and room.muted(live) == if can_mute { "[4]" } else { "[]" }
+    } else {
+      expect reply == "[1] silences Team>Speakers" and room.muted(live) == "[1]"
+      expect not can_mute or muted_meanwhile == "[1]"
+    }
   })
 }
 
