@@ -52,8 +52,15 @@ pub fn connect(client: TestClient, rig: Str, from: Int, to: Int, delay_ms: Int) 
 }
 
 // Returns the scene's path.
-pub fn add_scene(client: TestClient, rig: Str, name: Str, muted: [Int] = []) -> Text {
-  body = json.object().put("name", name).put("picture_delay_ms", 120).put("muted", muted)
+pub fn add_scene(
+  client: TestClient,
+  rig: Str,
+  name: Str,
+  muted: [Int] = [],
+  picture_delay_ms: Int = 120,
+) -> Text {
+  body =
+    json.object().put("name", name).put("picture_delay_ms", picture_delay_ms).put("muted", muted)
   "{rig}/scenes/{client.post("{rig}/scenes", body.finish()).int_at("id")}"
 }
 

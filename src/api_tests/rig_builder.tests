@@ -1,5 +1,7 @@
 // Builds a rig on the server from a description, so that a test can call its points by name.
+import json
 import server/scenarios { Reply, TestClient }
+import /src/report { Report }
 import /src/routing { Kind }
 import ./calls { add_account, add_helper, add_point, add_rig, add_scene, connect, set_need }
 
@@ -54,8 +56,8 @@ pub fn Rig.set_can_mute(self, id: Int, can_mute: Bool) {
 }
 
 // Returns the scene's path.
-pub fn Rig.add_scene(self, name: Str, muted: [Int] = []) -> Text {
-  add_scene(@helper, @path, name, muted)
+pub fn Rig.add_scene(self, name: Str, muted: [Int] = [], picture_delay_ms: Int = 120) -> Text {
+  add_scene(@helper, @path, name, muted, picture_delay_ms)
 }
 
 pub fn Rig.need(self, scene: Str, from: Str, to: Str, heard: Bool) {
@@ -65,6 +67,10 @@ pub fn Rig.need(self, scene: Str, from: Str, to: Str, heard: Bool) {
 // ## What the helper sees
 
 pub fn Rig.muted(self, scene: Str) -> Text { @helper.get(scene).json_at("muted") }
+
+pub fn Rig.report(self, scene: Str) -> Report {
+  json.decode<Report>(@helper.get("{scene}/report").body)
+}
 
 pub fn Rig.fix(self, scene: Str) -> Text { @describe_fix(@helper.get("{scene}/fix")) }
 
