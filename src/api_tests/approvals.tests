@@ -4,7 +4,7 @@ import server/scenarios { kill, start }
 import server/test_db
 import /src/main { with_server }
 import ./calls { add_point, approve, approve_as_seen, status_of }
-import ./sample_rigs { add_safe_scene, add_show, add_studio }
+import ./sample_rigs { add_room, add_safe_scene, add_show, add_studio }
 
 with main
 
@@ -88,7 +88,20 @@ test "an approval is for the routing in the report that the streamer saw" {
   })
 }
 
-// approval.tests pins how a routing is encoded. This also pins how it's loaded.
+test "a live connection that's deleted and added again lapses an approval, though it sounds the same" {
+  with_server(() => {
+    room = add_room()
+    live = room.add_scene("Live", muted: [4])
+    expect approve(room.streamer, live).status() == 204
+    before = room.report(live)
+    expect room.helper.delete("{room.path}/connections/6").status() == 204
+    _ = room.connect("Game", "Desk", 10)
+    after = room.report(live)
+    expect after.arrivals == before.arrivals and after.status is :lapsed
+  })
+}
+
+// ../approval.tests pins how a routing is encoded. This also pins how it's loaded.
 test "an approval that an earlier release saved still counts" {
   with_server(() => {
     show = add_show()

@@ -152,6 +152,17 @@ test "setting can_mute to false replies with the scenes that lost a mute" {
   })
 }
 
+test "one change can set a delay and take away a mute, and the leak then has that delay" {
+  with_server(() => {
+    room = add_room()
+    live = room.add_scene("Live", muted: [4])
+    expect room.patch_connection(4, `{"delay_ms":3,"can_mute":false}`).body
+      == `{"id":4,"from":6,"to":1,"delay_ms":3,"can_mute":false,"unmuted_in":[1]}`
+    expect room.report(live).leaks.map(leak => (leak.from, leak.delay_ms))
+      == [(room.point("Team"), 43)]
+  })
+}
+
 test "a mute that races a change of can_mute is either refused or undone" {
   with_server(() => {
     room = add_room()

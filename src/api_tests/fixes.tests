@@ -4,7 +4,7 @@ import tasks
 import server/scenarios
 import /src/main { with_server }
 import /src/routing { Kind }
-import ./calls { apply_fix, post_fix, refusal, status_of }
+import ./calls { apply_fix, approve, post_fix, refusal, status_of }
 import ./rig_builder { Rig, build_rig }
 import ./sample_rigs { add_room, add_studio }
 
@@ -235,6 +235,27 @@ test "a posted fix makes no mutes but those that are sent with it" {
     expect room.muted(live) == "[]"
     expect room.describe_fix(post_fix(ann, live, seen, [5])) == "[5] silences Mic>Stream"
     expect room.muted(live) == "[5]"
+  })
+}
+
+test "a fix that puts back the routing that was approved needs no new approval" {
+  with_server(() => {
+    room = add_room()
+    (helper, live) = (room.helper, room.add_scene("Live", muted: [4]))
+    expect approve(room.streamer, live).status() == 204
+    expect helper.delete("{live}/mutes/4").status() == 204 and status_of(helper, live) == "blocked"
+    expect room.describe_fix(apply_fix(helper, live, helper.get("{live}/fix"))) == "[4]"
+    expect status_of(helper, live) == "approved"
+  })
+}
+
+test "a fix that's posted with no mute gets 400, before the 404 for a scene that isn't there" {
+  with_server(() => {
+    room = add_room()
+    _ = room.add_scene("Live")
+    fix = "{room.path}/scenes/99/fix"
+    expect room.helper.post(fix, `{"fingerprint":"a"}`).status() == 400
+    expect room.helper.post(fix, `{"fingerprint":"a","mute":[4]}`).status() == 404
   })
 }
 

@@ -49,3 +49,38 @@ test "a voice doesn't clash if it's in one plan, or if the plans only differ in 
     expect delays_in(report) == delays and report.json_at("clashing_voices") == "[]"
   })
 }
+
+test "a delay of 0 ms in one plan clashes with another plan's delay" {
+  with_server(() => {
+    rig = build_rig(
+      [("Mic", :microphone), ("Stream", :broadcast), ("Recording", :broadcast)],
+      [("Mic", "Stream", 10), ("Mic", "Recording", 150)],
+    )
+    report = rig.helper.get("{rig.add_scene("Live", picture_delay_ms: 100)}/report")
+    expect delays_in(report) == [(0, [90]), (50, [0])]
+    expect report.json_at("clashing_voices") == "[1]"
+  })
+}
+
+test "a voice that's only bleed in one plan doesn't clash with its delay in another" {
+  with_server(() => {
+    rig = build_rig(
+      [
+        ("Host", :microphone),
+        ("Cohost", :microphone),
+        ("Stream", :broadcast),
+        ("Recording", :broadcast),
+      ],
+      [
+        ("Host", "Stream", 10),
+        ("Host", "Recording", 10),
+        ("Cohost", "Stream", 30),
+        ("Cohost", "Host", 10),
+      ],
+    )
+    report = rig.helper.get("{rig.add_scene("Live", picture_delay_ms: 100)}/report")
+    expect delays_in(report) == [(0, [90, 70]), (0, [90])]
+    expect report.json_at("lip_sync.1.bleed_only") == "[2]"
+    expect report.json_at("clashing_voices") == "[]"
+  })
+}

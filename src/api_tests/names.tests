@@ -1,7 +1,7 @@
 import json
 import /src/main { with_server }
 import ./calls { add_account, add_rig, admin }
-import ./sample_rigs { add_safe_scene, add_show }
+import ./sample_rigs { add_room, add_safe_scene, add_show }
 
 with main
 
@@ -36,5 +36,15 @@ test "no two scenes or points in a rig have the same name, even by a rename" {
     expect show.helper.patch(pause, `{"name":"Talk"}`).status() == 409
     expect show.helper.patch("{show.path}/points/{show.point("Mic")}", `{"name":"Desk"}`).status()
       == 409
+  })
+}
+
+test "names are compared exactly" {
+  with_server(() => {
+    room = add_room()
+    for (name, status) in [("mic", 201), ("Mic ", 201), ("Mic", 409)] {
+      body = json.object().put("name", name).put("kind", "mixer").finish()
+      expect room.helper.post("{room.path}/points", body).status() == status
+    }
   })
 }

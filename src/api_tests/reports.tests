@@ -1,6 +1,7 @@
+import json
 import /src/main { with_server }
 import ./calls { add_point, add_scene, approve, connect, status_of }
-import ./sample_rigs { add_safe_scene, add_show }
+import ./sample_rigs { add_room, add_safe_scene, add_show }
 
 with main
 
@@ -107,6 +108,19 @@ test "a rig's report counts each scene's own faults, and uses its own approval" 
         + `"unwanted":0,"missing":0,"loops":1,"doubled":0},`
         + `{"id":5,"name":"Talk","status":"approved","leaks":0,"echoes":0,`
         + `"unwanted":0,"missing":0,"loops":1,"doubled":0}]`
+  })
+}
+
+test "a rig's report comes in pages of 20 scenes" {
+  with_server(() => {
+    room = add_room()
+    for n in 1..=21 { _ = room.add_scene("Scene {n}") }
+    first = room.helper.get("{room.path}/report")
+    expect first.int_at("items.size") == 20
+    for at in 0..20 { expect first.int_at("items.{at}.id") == at + 1 }
+    last = room.helper.get("{room.path}/report?after={first.text_at("next")}")
+    expect last.int_at("items.size") == 1 and last.int_at("items.0.id") == 21
+    expect json.parse(last.body).at("next").opt_text() is none
   })
 }
 
