@@ -148,6 +148,7 @@ test "ten leaks by 30 connections are each muted at the source, and 31 are too t
     expect rig.describe_fix(fix) == "[1,4,7,10,13,16,19,22,25,28]"
     _ = rig.connect("Call 0", "Stream", 10)
     expect rig.fix(talk) == "too_tangled"
+    expect ann.get("{talk}/fix").text_at("error") == "Over 30 connections carry the scene's faults."
     expect rig.describe_fix(apply_fix(ann, talk, fix)) == "changed"
     expect rig.describe_fix(post_fix(ann, talk, ann.get("{talk}/report"), [])) == "too_tangled"
     expect rig.muted(talk) == "[]"
@@ -256,6 +257,21 @@ test "a fix that's posted with no mute gets 400, before the 404 for a scene that
     fix = "{room.path}/scenes/99/fix"
     expect room.helper.post(fix, `{"fingerprint":"a"}`).status() == 400
     expect room.helper.post(fix, `{"fingerprint":"a","mute":[4]}`).status() == 404
+  })
+}
+
+test "a refused fix says in words what changed, or that there's none" {
+  with_server(() => {
+    studio = add_studio()
+    (helper, talk) = (studio.helper, studio.add_scene("Talk"))
+    fix = helper.get("{talk}/fix")
+    expect post_fix(helper, talk, fix, [2]).text_at("error")
+      == "Those aren't the mutes of the scene's fix."
+    studio.need(talk, "Team", "Stream", heard: true)
+    expect apply_fix(helper, talk, fix).text_at("error")
+      == "The scene has changed since that report."
+    expect helper.get("{talk}/fix").text_at("error")
+      == "No set of mutes would do, so rewire the rig."
   })
 }
 

@@ -1,6 +1,6 @@
 import /src/main { with_server }
 import ./calls { add_rig, add_scene }
-import ./sample_rigs { add_safe_scene, add_show }
+import ./sample_rigs { add_room, add_safe_scene, add_show }
 
 with main
 
@@ -35,5 +35,20 @@ test "a scene can only mute its own rig's connections" {
     expect show.streamer.post("{other_rig}/scenes", body).text_at("field") == "muted"
     expect show.streamer.put("{add_scene(show.streamer, other_rig, "Talk")}/mutes/3", "").status()
       == 404
+  })
+}
+
+test "a refused mute says why in words, and one that's listed twice is made once" {
+  with_server(() => {
+    room = add_room()
+    (helper, live) = (room.helper, room.add_scene("Live", muted: [2, 1, 2]))
+    room.set_can_mute(4, false)
+    expect helper.put("{live}/mutes/4", "").text_at("error") == "Connection 4 can't be muted."
+    expect helper.put("{live}/mutes/99", "").body == `{"error":"it wasn't found"}`
+    expect helper.post(
+      "{room.path}/scenes",
+      `{"name":"Away","picture_delay_ms":0,"muted":[99]}`,
+    ).body == `{"error":"muted: Only this rig's connections can be muted.","field":"muted"}`
+    expect room.muted(live) == "[1,2]"
   })
 }
