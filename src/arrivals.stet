@@ -11,7 +11,7 @@ pub Arrival is Json
 
 pub fn Arrival.is_doubled(self) -> Bool { @again_ms is not none }
 
-// Whether a listener hears a source when this says, and again just if there's a second way.
+// Whether a listener hears a source when this says, and again just if there's a second path.
 pub spec fn is_heard(scene: Routing, arrival: Arrival) -> Bool {
   scene.is_source(arrival.from)
     and scene.is_listener(arrival.to)
@@ -41,7 +41,7 @@ pub spec fn is_all_heard(scene: Routing, arrivals: [Arrival]) -> Bool {
     }
 }
 
-// Whether these are the arrivals that come by two ways or more, each once.
+// Whether these are the arrivals that come by two paths or more, each once.
 pub spec fn are_doubled_in(scene: Routing, arrivals: [Arrival]) -> Bool {
   (every arrival in arrivals {
     is_heard(scene, arrival) and scene.is_doubled(arrival.from, arrival.to)

@@ -12,13 +12,13 @@ pub fn leaks(tracer: Tracer) -> List<Path> {
   proof ids_are_distinct(tracer.routing)
   var found = List<Path>()
   for point in tracer.routing.points {
-    if point.is_private and way_on_air(tracer, point.id) is some(path) { found.push(path) }
+    if point.is_private and path_on_air(tracer, point.id) is some(path) { found.push(path) }
   }
 
   found
 }
 
-fn way_on_air(tracer: Tracer, source: Int) -> Path? {
+fn path_on_air(tracer: Tracer, source: Int) -> Path? {
   claim (result is not none) == tracer.routing.is_on_air(source)
   claim if result is some(path) {
     path.from == source and is_first_on_air(tracer.routing, path)
@@ -40,7 +40,9 @@ pub fn echoes(tracer: Tracer) -> List<Path> {
       any done in tracer.routing.points[..at] { done.id == path.from }
     }
 
-    if point.kind is :guest and way(tracer, point.id, point.id) is some(path) { found.push(path) }
+    if point.kind is :guest and earliest_path(tracer, point.id, point.id) is some(path) {
+      found.push(path)
+    }
   }
 
   found
@@ -55,7 +57,7 @@ pub fn loops(tracer: Tracer) -> List<Path> {
   var found = List<Path>()
   for point in tracer.routing.points {
     if point.kind is :guest or found.any(path => path.passes(point.id)) { continue }
-    if way(tracer, point.id, point.id) is some(path) { found.push(path) }
+    if earliest_path(tracer, point.id, point.id) is some(path) { found.push(path) }
   }
 
   found
@@ -73,7 +75,9 @@ pub fn unwanted(tracer: Tracer) -> List<Path> {
       any done in tracer.routing.needs[..at] { done.from == path.from and done.to == path.to }
     }
 
-    if not need.heard and way(tracer, need.from, need.to) is some(path) { found.push(path) }
+    if not need.heard and earliest_path(tracer, need.from, need.to) is some(path) {
+      found.push(path)
+    }
   }
 
   found
@@ -85,11 +89,11 @@ pub fn missing(tracer: Tracer) -> List<Pair> {
   claim result.is_empty() == not tracer.routing.has_missing()
 
   tracer.routing.needs
-    .filter(need => need.heard and way(tracer, need.from, need.to) is none)
+    .filter(need => need.heard and earliest_path(tracer, need.from, need.to) is none)
     .map(need => Pair { from: need.from, to: need.to })
 }
 
-fn way(tracer: Tracer, from: Int, to: Int) -> Path? {
+fn earliest_path(tracer: Tracer, from: Int, to: Int) -> Path? {
   claim (result is not none) == tracer.routing.reaches(from, to)
   claim if result is some(path) {
     path.from == from and path.to == to and is_earliest(tracer.routing, path)

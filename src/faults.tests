@@ -3,7 +3,7 @@ import ./samples { Sample, rig }
 
 fn step_ids(paths: [Path]) -> List<List<Int>> { paths.map(path => path.steps.map(step => step.id)) }
 
-test "a private source leaks until every way to the broadcast is muted" {
+test "a private source leaks until every path to the broadcast is muted" {
   var desk = rig(
     [:playback, :mixer, :headphones, :broadcast],
     [(0, 1, 1), (1, 2, 1), (1, 3, 1), (0, 3, 9)],

@@ -68,9 +68,9 @@ spec fn is_silenced(scene: Routing, after: Routing, from: Int, to: Int) -> Bool 
 spec fn is_left_as_bleed(scene: Routing, after: Routing, from: Int, to: Int) -> Bool {
   scene.is_source(from)
     and scene.is_listener(to)
-    and scene.reaches_alone(from, to)
+    and scene.has_own_path(from, to)
     and after.reaches(from, to)
-    and not after.reaches_alone(from, to)
+    and not after.has_own_path(from, to)
 }
 
 // `unmutable` has the ids of the connections that can't be muted.
@@ -99,9 +99,9 @@ pub fn Fix.of(scene: Routing, unmutable: [Int]) -> Fix {
     every pair: Pair {
       if scene.is_source(pair.from)
           and scene.is_listener(pair.to)
-          and scene.reaches_alone(pair.from, pair.to)
+          and scene.has_own_path(pair.from, pair.to)
           and not is_forbidden(scene, pair.from, pair.to) {
-        scene.muting(result.mute).reaches_alone(pair.from, pair.to)
+        scene.muting(result.mute).has_own_path(pair.from, pair.to)
           or result.silences.has(pair)
           or result.bleed_only.has(pair)
       }
@@ -161,7 +161,7 @@ spec fn is_sound_of(scene: Routing, sound: Sound) -> Bool {
   scene.is_source(sound.from)
     and scene.is_listener(sound.to)
     and scene.reaches(sound.from, sound.to)
-    and sound.has_own_path == scene.reaches_alone(sound.from, sound.to)
+    and sound.has_own_path == scene.has_own_path(sound.from, sound.to)
     and sound.is_fault == is_forbidden(scene, sound.from, sound.to)
     and sound.is_needed == scene.needs.has(Need { from: sound.from, to: sound.to, heard: true })
 }
@@ -182,13 +182,13 @@ spec fn are_sounds_of(scene: Routing, sounds: [Sound]) -> Bool {
 fn sounds_in(now: Reach) -> List<Sound> {
   claim are_sounds_of(now.routing, result)
 
-  clean = now.without_bleed()
+  without_bleed = now.without_bleed()
   var sounds = List<Sound>()
   for source in now.routing.points {
     if not source.kind.is_source { continue }
     for listener in now.routing.points {
       if listener.kind.is_listener and now.reaches(source.id, listener.id) {
-        has_own_path = clean.reaches(source.id, listener.id)
+        has_own_path = without_bleed.reaches(source.id, listener.id)
         sounds.push(Sound.between(now.routing, source, listener, has_own_path))
       }
     }
@@ -254,11 +254,11 @@ fn find_bleed_only(now: Reach, sounds: [Sound], after: Reach) -> List<Pair> {
     result.has(pair) == is_left_as_bleed(now.routing, after.routing, pair.from, pair.to)
   }
 
-  clean = after.without_bleed()
+  without_bleed = after.without_bleed()
   bleeding = sounds.filter(sound => {
     sound.has_own_path
       and after.reaches(sound.from, sound.to)
-      and not clean.reaches(sound.from, sound.to)
+      and not without_bleed.reaches(sound.from, sound.to)
   })
 
   prove every pair: Pair {
@@ -349,21 +349,21 @@ fn puzzle_of(
 fn own_paths(scene: Routing, rest: Reach, sounds: [Sound], suspects: [Connection]) -> OwnPaths {
   proved require suspects.size <= 32
 
-  clean = rest.without_bleed()
+  without_bleed = rest.without_bleed()
   var onward = [SmallSet.empty(); 32]
   for slot, step in suspects {
-    if clean.passes_on(step.to) { onward[slot] = fed_by(clean, suspects, step.to) }
+    if without_bleed.passes_on(step.to) { onward[slot] = fed_by(without_bleed, suspects, step.to) }
   }
 
   at_risk = sounds.filter(sound => {
-    sound.has_own_path and not sound.is_fault and not clean.reaches(sound.from, sound.to)
+    sound.has_own_path and not sound.is_fault and not without_bleed.reaches(sound.from, sound.to)
   })
 
   var sources = List<Source>()
   for from, its in at_risk.group_by(sound => sound.from) {
-    var source = Source { first: fed_by(clean, suspects, from) }
+    var source = Source { first: fed_by(without_bleed, suspects, from) }
     for sound in its {
-      source.add_cost(delivering(clean, suspects, sound.to), sound.is_on_air)
+      source.add_cost(delivering(without_bleed, suspects, sound.to), sound.is_on_air)
     }
 
     sources.push(source)

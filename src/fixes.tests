@@ -267,9 +267,9 @@ test "a private source that must be on air has no fix, unless it's already off a
 
 // ## The limit
 
-test "only live connections on a fault's own paths count toward the limit of 30" {
-  // The team (0) leaks by 30 connections. Its way to the guest (2), and the microphone's (3) and
-  // the guest's ways on air, aren't faults.
+test "only live connections on a fault's paths count toward the limit of 30" {
+  // The team (0) leaks by 30 connections. Its paths to the guest (2), and the microphone's (3) and
+  // the guest's paths on air, aren't faults.
   kinds: List<Kind> = [:playback, :broadcast, :guest, :microphone]
   var links = List<(Int, Int)>()
   for link in [(0, 1), (0, 2), (2, 1), (3, 1)] { links.grow_by(30, link) }

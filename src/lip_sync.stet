@@ -32,20 +32,20 @@ pub spec fn Plan.lines_up(self) -> Bool {
     and (@delay_picture_ms == 0 or any voice in @voices { voice.delay_voice_ms == 0 })
 }
 
-// Whether these are just the voices that have a way of their own to the broadcast, each once, and
-// timed by the earliest such way.
+// Whether these are just the voices that have an own path to the broadcast, each once, and timed by
+// the earliest such path.
 pub spec fn are_voices_of(scene: Routing, broadcast: Int, voices: [Voice]) -> Bool {
   (every voice in voices { is_timed_right(scene, broadcast, voice) })
     and voices.all_distinct(voice => voice.point)
     and every point in scene.points {
-      if point.kind.is_voice and scene.reaches_alone(point.id, broadcast) {
+      if point.kind.is_voice and scene.has_own_path(point.id, broadcast) {
         voices.any(voice => voice.point == point.id)
       }
     }
 }
 
 pub spec fn is_timed_right(scene: Routing, broadcast: Int, voice: Voice) -> Bool {
-  scene.first_arrives_alone(voice.point, broadcast, voice.sound_ms)
+  scene.first_arrives_by_own_path(voice.point, broadcast, voice.sound_ms)
     and voice.is_doubled == scene.is_doubled(voice.point, broadcast)
     and any point in scene.points {
       point.id == voice.point
@@ -54,17 +54,17 @@ pub spec fn is_timed_right(scene: Routing, broadcast: Int, voice: Voice) -> Bool
     }
 }
 
-// Whether these are just the voices that reach the broadcast with no way of their own, each once.
+// Whether these are just the voices that reach the broadcast with no own path, each once.
 pub spec fn only_bleed_to(scene: Routing, broadcast: Int, ids: [Int]) -> Bool {
   (every id in ids {
     scene.reaches(id, broadcast)
-      and not scene.reaches_alone(id, broadcast)
+      and not scene.has_own_path(id, broadcast)
       and any point in scene.points { point.id == id and point.kind.is_voice }
   })
     and ids.all_distinct(id => id)
     and every point in scene.points {
       if point.kind.is_voice and scene.reaches(point.id, broadcast) {
-        scene.reaches_alone(point.id, broadcast) or ids.has(point.id)
+        scene.has_own_path(point.id, broadcast) or ids.has(point.id)
       }
     }
 }
@@ -89,69 +89,71 @@ pub fn plans(scene: Routing, heard: [Arrival]) -> List<Plan> {
   claim are_plans_for(scene, result)
 
   proof ids_are_distinct(scene)
-  alone = heard_alone(scene, heard)
+  own = own_arrivals(scene, heard)
   var found = List<Plan>()
   for at, point in scene.points {
     invariant every plan in found {
       any done in scene.points[..at] { done.id == plan.broadcast }
     }
 
-    if point.kind is :broadcast { found.push(plan_for(scene, heard, alone, point)) }
+    if point.kind is :broadcast { found.push(plan_for(scene, heard, own, point)) }
   }
 
   found
 }
 
-// Whether these say when each voice first gets to each broadcast by a way of its own, if it does.
-spec fn is_heard_alone(scene: Routing, arrivals: [Arrival]) -> Bool {
+// Whether these say when each voice first gets to each broadcast by an own path, if it does.
+spec fn are_own_arrivals(scene: Routing, arrivals: [Arrival]) -> Bool {
   (every arrival in arrivals {
-    scene.first_arrives_alone(arrival.from, arrival.to, arrival.delay_ms)
+    scene.first_arrives_by_own_path(arrival.from, arrival.to, arrival.delay_ms)
   })
     and every voice in scene.points {
       every broadcast in scene.points {
         if voice.kind.is_voice
             and broadcast.kind is :broadcast
-            and scene.reaches_alone(voice.id, broadcast.id) {
+            and scene.has_own_path(voice.id, broadcast.id) {
           arrivals.any(arrival => arrival.from == voice.id and arrival.to == broadcast.id)
         }
       }
     }
 }
 
-fn heard_alone(scene: Routing, heard: [Arrival]) -> List<Arrival> {
+fn own_arrivals(scene: Routing, heard: [Arrival]) -> List<Arrival> {
   proved require is_all_heard(scene, heard)
-  claim is_heard_alone(scene, result)
+  claim are_own_arrivals(scene, result)
 
-  clean = scene.without_bleed()
+  without_bleed = scene.without_bleed()
 
   // Most scenes have no bleed, and needn't be traced again.
-  if clean == scene {
+  if without_bleed == scene {
     prove every steps: List<Connection> {
       every from: Int {
-        every to: Int { scene.leads(steps, from, to) == clean.leads(steps, from, to) }
+        every to: Int {
+          scene.leads(steps, from, to) == without_bleed.leads(steps, from, to)
+        }
       }
     }
 
-    proof all_heard_is_alone(scene, scene, heard)
+    proof all_heard_are_own(scene, scene, heard)
     return copy heard
   }
 
-  arrivals.find_all(Tracer(clean))
+  arrivals.find_all(Tracer(without_bleed))
 }
 
-proof fn all_heard_is_alone(scene: Routing, clean: Routing, heard: [Arrival]) {
-  require clean.is_bleedless(scene), is_all_heard(clean, heard)
-  claim is_heard_alone(scene, heard)
+proof fn all_heard_are_own(scene: Routing, without_bleed: Routing, heard: [Arrival]) {
+  require without_bleed.is_without_bleed(scene), is_all_heard(without_bleed, heard)
+  claim are_own_arrivals(scene, heard)
 }
 
-fn plan_for(scene: Routing, heard: [Arrival], alone: [Arrival], broadcast: Point) -> Plan {
-  proved require is_all_heard(scene, heard) and is_heard_alone(scene, alone)
+fn plan_for(scene: Routing, heard: [Arrival], own: [Arrival], broadcast: Point) -> Plan {
+  proved require is_all_heard(scene, heard) and are_own_arrivals(scene, own)
   proved require scene.points.has(broadcast) and broadcast.kind is :broadcast
   claim result.broadcast == broadcast.id and result.lines_up()
   claim are_voices_of(scene, broadcast.id, result.voices)
   claim only_bleed_to(scene, broadcast.id, result.bleed_only)
 
-  var (voices, bleed_only) = voices_on(scene, heard, alone, broadcast)
+  var (voices, bleed_only) = voices_on(scene, heard, own, broadcast)
   latest_ms = voices.map(voice => voice.sound_ms - voice.picture_ms).max() else 0
   delay_picture_ms = max(latest_ms, 0)
   for edit voice in voices {
@@ -161,21 +163,20 @@ fn plan_for(scene: Routing, heard: [Arrival], alone: [Arrival], broadcast: Point
   Plan { broadcast: broadcast.id, delay_picture_ms, voices, bleed_only }
 }
 
-// Returns the voices that have a way of their own to the broadcast, and those that only bleed
-// there.
+// Returns the voices that have an own path to the broadcast, and those that only bleed there.
 fn voices_on(
   scene: Routing,
   heard: [Arrival],
-  alone: [Arrival],
+  own: [Arrival],
   broadcast: Point,
 ) -> (List<Voice>, List<Int>) {
-  proved require is_all_heard(scene, heard) and is_heard_alone(scene, alone)
+  proved require is_all_heard(scene, heard) and are_own_arrivals(scene, own)
   proved require scene.points.has(broadcast) and broadcast.kind is :broadcast
   claim are_voices_of(scene, broadcast.id, result.0)
   claim only_bleed_to(scene, broadcast.id, result.1)
 
   on_air = heard.filter(arrival => arrival.to == broadcast.id)
-  on_air_alone = alone.filter(arrival => arrival.to == broadcast.id)
+  own_on_air = own.filter(arrival => arrival.to == broadcast.id)
   proof ids_are_distinct(scene)
   var voices = List<Voice>(), bleed_only = List<Int>()
   for at, point in scene.points {
@@ -190,16 +191,16 @@ fn voices_on(
 
     if not point.kind.is_voice { continue }
     earliest = on_air.first_where(each => each.from == point.id)
-    own = on_air_alone.first_where(each => each.from == point.id)
+    own_arrival = own_on_air.first_where(each => each.from == point.id)
     prove (earliest is not none) == scene.reaches(point.id, broadcast.id)
-    prove (own is not none) == scene.reaches_alone(point.id, broadcast.id)
+    prove (own_arrival is not none) == scene.has_own_path(point.id, broadcast.id)
     arrival = earliest else continue
-    sound_ms = own?.delay_ms else {
+    sound_ms = own_arrival?.delay_ms else {
       bleed_only.push(point.id)
       continue
     }
 
-    prove scene.first_arrives_alone(point.id, broadcast.id, sound_ms)
+    prove scene.first_arrives_by_own_path(point.id, broadcast.id, sound_ms)
     prove arrival.is_doubled() == scene.is_doubled(point.id, broadcast.id)
     voices.push(Voice {
       point: point.id,

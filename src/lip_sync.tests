@@ -35,7 +35,7 @@ test "a muted voice doesn't hold the picture back" {
   expect delays(Routing { ..interview(100), muted: Set.of([0, 1]) }) == [(0, [])]
 }
 
-test "each broadcast has its own plan, and a doubled voice is marked" {
+test "each broadcast has its own plan, and says if a voice is doubled" {
   desk = rig([:microphone, :broadcast, :broadcast], [(0, 1, 10), (0, 2, 90), (0, 2, 70)])
   scene = Routing { ..desk, picture_delay_ms: 50 }
   expect delays(scene) == [(0, [40]), (20, [0])]

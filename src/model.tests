@@ -86,7 +86,7 @@ pub fn Model.findings(self, scene: SavedScene) -> Findings {
   })
 
   sample = Sample { kinds, private: [], links }
-  no_bleed = Sample { kinds, private: [], links: links.filter(link => link.to != mic) }
+  without_bleed = Sample { kinds, private: [], links: links.filter(link => link.to != mic) }
   var found = Findings {}
   for from, id in @points {
     heard = sample.times_heard(from, 2)
@@ -109,7 +109,7 @@ pub fn Model.findings(self, scene: SavedScene) -> Findings {
     if @private.has(from) { found.leaks.push((id, on_air_ms)) }
     if from != mic and from != guest { continue }
     own_picture_ms = if from == mic { @mic_picture_ms } else { none }
-    if no_bleed.times_heard(from, 1)[stream].first() is some(sound_ms) {
+    if without_bleed.times_heard(from, 1)[stream].first() is some(sound_ms) {
       found.voices.push((id, sound_ms, own_picture_ms else scene.picture_delay_ms))
     } else {
       found.bleed_only.push(id)

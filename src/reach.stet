@@ -39,7 +39,7 @@ pub fn Reach.new(routing: Routing) -> Reach {
 pub fn Reach.without_bleed(self) -> Reach {
   claim every from: Int {
     every to: Int {
-      result.routing.reaches(from, to) == @routing.reaches_alone(from, to)
+      result.routing.reaches(from, to) == @routing.has_own_path(from, to)
     }
   }
 

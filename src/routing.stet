@@ -70,19 +70,19 @@ pub proof fn needs_are_distinct(scene: Routing) {
 
 // The same scene, if no microphone picked up any other sound.
 pub fn Routing.without_bleed(self) -> Routing {
-  claim result.is_bleedless(self)
+  claim result.is_without_bleed(self)
 
   proof ids_are_distinct(self)
   microphones = @points.filter(point => point.kind is :microphone).map(point => point.id)
   bleeds = @connections.filter(each => microphones.has(each.to)).map(each => each.id)
   prove every id: Int { microphones.has(id) == @is_microphone(id) }
   prove every each in @connections { bleeds.has(each.id) == microphones.has(each.to) }
-  clean = Routing { ..self, muted: @muted.union(Set.of(bleeds)) }
+  without_bleed = Routing { ..self, muted: @muted.union(Set.of(bleeds)) }
   prove every step: Connection {
-    clean.carries(step) == (@carries(step) and not @is_microphone(step.to))
+    without_bleed.carries(step) == (@carries(step) and not @is_microphone(step.to))
   }
 
-  clean
+  without_bleed
 }
 
 pub fn Routing.muting(self, ids: [Int]) -> Routing {
@@ -159,38 +159,38 @@ pub spec fn Routing.first_arrives(self, from: Int, to: Int, delay_ms: Int) -> Bo
     }
 }
 
-// Whether sound can take these steps without bleeding into a microphone. No guest passes sound on,
-// so a delay that's added to another voice then adds nothing to them.
-pub spec fn Routing.leads_alone(self, steps: [Connection], from: Int, to: Int) -> Bool {
+// An *own path* enters no microphone, and any other path is *bleed*. No guest passes sound on, so a
+// delay that's added to another voice adds nothing to an own path.
+pub spec fn Routing.is_own_path(self, steps: [Connection], from: Int, to: Int) -> Bool {
   @leads(steps, from, to) and every step in steps { not @is_microphone(step.to) }
 }
 
-pub spec fn Routing.reaches_alone(self, from: Int, to: Int) -> Bool {
-  any steps: List<Connection> { @leads_alone(steps, from, to) }
+pub spec fn Routing.has_own_path(self, from: Int, to: Int) -> Bool {
+  any steps: List<Connection> { @is_own_path(steps, from, to) }
 }
 
-pub spec fn Routing.first_arrives_alone(self, from: Int, to: Int, delay_ms: Int) -> Bool {
+pub spec fn Routing.first_arrives_by_own_path(self, from: Int, to: Int, delay_ms: Int) -> Bool {
   (any steps: List<Connection> {
-    @leads_alone(steps, from, to) and total_delay(steps) == delay_ms
+    @is_own_path(steps, from, to) and total_delay(steps) == delay_ms
   })
     and every steps: List<Connection> {
-      if @leads_alone(steps, from, to) { total_delay(steps) >= delay_ms }
+      if @is_own_path(steps, from, to) { total_delay(steps) >= delay_ms }
     }
 }
 
-// Whether this has the scene's points, and just those of its ways that bleed into no microphone.
-pub spec fn Routing.is_bleedless(self, scene: Routing) -> Bool {
+// Whether this has the scene's points, and its own paths but no bleed.
+pub spec fn Routing.is_without_bleed(self, scene: Routing) -> Bool {
   @points == scene.points and every steps: List<Connection> {
     every from: Int {
       every to: Int {
-        @leads(steps, from, to) == scene.leads_alone(steps, from, to)
+        @leads(steps, from, to) == scene.is_own_path(steps, from, to)
       }
     }
   }
 }
 
-// Whether these are two different ways for sound to get there.
-pub spec fn Routing.are_two_ways(
+// Whether these are two different paths by which sound gets there.
+pub spec fn Routing.are_two_paths(
   self,
   a: [Connection],
   b: [Connection],
@@ -202,7 +202,7 @@ pub spec fn Routing.are_two_ways(
 
 pub spec fn Routing.is_doubled(self, from: Int, to: Int) -> Bool {
   any a: List<Connection> {
-    any b: List<Connection> { @are_two_ways(a, b, from, to) }
+    any b: List<Connection> { @are_two_paths(a, b, from, to) }
   }
 }
 
@@ -210,12 +210,12 @@ pub spec fn Routing.is_doubled(self, from: Int, to: Int) -> Bool {
 pub spec fn Routing.next_arrives(self, from: Int, to: Int, delay_ms: Int) -> Bool {
   (any a: List<Connection> {
     any b: List<Connection> {
-      @are_two_ways(a, b, from, to) and total_delay(a) <= delay_ms and total_delay(b) == delay_ms
+      @are_two_paths(a, b, from, to) and total_delay(a) <= delay_ms and total_delay(b) == delay_ms
     }
   })
     and every a: List<Connection> {
       every b: List<Connection> {
-        if @are_two_ways(a, b, from, to) {
+        if @are_two_paths(a, b, from, to) {
           total_delay(a) >= delay_ms or total_delay(b) >= delay_ms
         }
       }

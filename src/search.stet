@@ -194,8 +194,8 @@ fn Puzzle.has_needless(self, muted: SmallSet) -> Bool {
       }
     }
 
-    in_its_way = spread(@after, fault.first, live).intersection(spread(@before, fault.last, live))
-    needless = needless.without(in_its_way)
+    on_its_paths = spread(@after, fault.first, live).intersection(spread(@before, fault.last, live))
+    needless = needless.without(on_its_paths)
   }
 
   slot = needless.first() else return false
@@ -229,9 +229,12 @@ fn Puzzle.cost_of(self, muted: SmallSet) -> Cost? {
     cost.add_losses(source, carrying)
   }
 
-  clean = live.without(@own.bleeds)
+  without_bleed = live.without(@own.bleeds)
   for source in @own.sources {
-    cost.add_losses(source, spread(@own.onward, source.first, clean).intersection(clean))
+    cost.add_losses(
+      source,
+      spread(@own.onward, source.first, without_bleed).intersection(without_bleed),
+    )
   }
 
   cost
@@ -242,11 +245,11 @@ fn Puzzle.cost_of(self, muted: SmallSet) -> Cost? {
 fn Puzzle.next_to_decide(self, muted: SmallSet, kept: SmallSet) -> Slot? {
   claim if result is some(slot) { not kept.has(slot) }
 
-  @faults.filter_map(fault => @shortest_way(fault, muted, kept)).min()?.1
+  @faults.filter_map(fault => @shortest_path(fault, muted, kept)).min()?.1
 }
 
 // Returns the fewest undecided connections that a path of the fault takes, and the last of those.
-fn Puzzle.shortest_way(self, fault: Fault, muted: SmallSet, kept: SmallSet) -> (Int, Slot)? {
+fn Puzzle.shortest_path(self, fault: Fault, muted: SmallSet, kept: SmallSet) -> (Int, Slot)? {
   claim if result is some((_, slot)) { not kept.has(slot) }
 
   ends = spread(@before, fault.last, kept)

@@ -56,7 +56,7 @@ pub spec fn are_paths_from(routing: Routing, source: Int, paths: [Path]) -> Bool
     and is_in_order(paths)
 }
 
-// Whether these are the earliest paths to each point. A way to a point is only left out if `most`
+// Whether these are the earliest paths to each point. A path to a point is only left out if `most`
 // others get there as soon.
 pub spec fn is_trace(routing: Routing, source: Int, most: Int, paths: [Path]) -> Bool {
   are_paths_from(routing, source, paths) and every steps: List<Connection> {
@@ -73,7 +73,7 @@ pub spec fn arrives_by(paths: [Path], to: Int, delay_ms: Int) -> Bool {
   any path in paths { path.to == to and path.delay_ms <= delay_ms }
 }
 
-// Whether these include the quickest way to every point that the source's sound can reach.
+// Whether these include the quickest path to every point that the source's sound can reach.
 pub spec fn has_quickest(routing: Routing, source: Int, paths: [Path]) -> Bool {
   every steps: List<Connection> {
     every to: Int {

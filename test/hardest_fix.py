@@ -11,7 +11,7 @@ def pairs(found):
 
 
 def tangle(name, leaking):
-    """Ten leaks can each be cut in three places. All 59,049 ways tie, and each silences most of
+    """Ten leaks can each be cut in three places. All 59,049 choices tie, and each silences most of
     what 160 guests hear of each other. That's bleed where the leaking source is a microphone."""
     kinds = [kind for source in leaking for kind in (source, "mixer", "mixer", "broadcast")] + ["guest"] * 160
     links = [(4 * leak + n, 4 * leak + n + 1, 1) for leak in range(10) for n in range(3)]

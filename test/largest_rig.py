@@ -54,7 +54,7 @@ def crowd():
 
 
 def choir():
-    """100 microphones each have a way of their own to 99 broadcasts, and all bleed into each other."""
+    """100 microphones each have an own path to 99 broadcasts, and all bleed into each other."""
     links = [(mic, 100, 100 + mic) for mic in range(100)] + [(100, 101 + n, 1) for n in range(99)]
     links += [(n % 100, (n + 1) % 100, 0) for n in range(801)]
     rig = Rig("choir", ["microphone"] * 100 + ["mixer"] + ["broadcast"] * 99, links)

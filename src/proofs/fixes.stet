@@ -275,31 +275,31 @@ proof fn stays_in_set(
 }
 
 // ## One step further
-// `reaches` is about lists that code could hold, so a way can't always be made longer. But one that
-// takes no connection twice is no longer than the scene's own list.
+// `reaches` is about lists that code could hold, so a path can't always be made longer. But one
+// that takes no connection twice is no longer than the scene's own list.
 
 proof fn takes_step(scene: Routing, from: Int, step: Connection) {
   require scene.feeds(from, step), scene.carries(step)
   claim scene.reaches(from, step.to)
 
-  if from == step.from { has_short_way_on(scene, from, [], step) }
+  if from == step.from { has_short_path_on(scene, from, [], step) }
   prove every steps: List<Connection> {
     if scene.leads(steps, from, step.from) and not scene.is_guest(step.from) {
-      has_short_way(scene, from, step.to)
+      has_short_path(scene, from, step.to)
     }
   } by {
-    // However long this way is, there's a short one that goes on by the step.
-    has_short_way_on(scene, from, steps, step)
+    // However long this path is, there's a short one that goes on by the step.
+    has_short_path_on(scene, from, steps, step)
   }
 }
 
-spec fn has_short_way(scene: Routing, from: Int, to: Int) -> Bool {
+spec fn has_short_path(scene: Routing, from: Int, to: Int) -> Bool {
   any steps: List<Connection> {
     scene.leads(steps, from, to) and steps.all_distinct(step => step)
   }
 }
 
-proof fn has_short_way_on(scene: Routing, from: Int, steps: [Connection], step: Connection) {
+proof fn has_short_path_on(scene: Routing, from: Int, steps: [Connection], step: Connection) {
   require scene.carries(step)
   require if steps.size == 0 {
     from == step.from
@@ -307,31 +307,31 @@ proof fn has_short_way_on(scene: Routing, from: Int, steps: [Connection], step: 
     scene.leads(steps, from, step.from) and not scene.is_guest(step.from)
   }
 
-  claim has_short_way(scene, from, step.to)
+  claim has_short_path(scene, from, step.to)
   decreases steps.size
 
   if steps.size == 0 {
-    is_short_way(scene, from, step.to, [step])
+    is_short_path(scene, from, step.to, [step])
     return
   }
 
-  has_short_way_on(scene, from, steps[..steps.size - 1], steps[steps.size - 1])
+  has_short_path_on(scene, from, steps[..steps.size - 1], steps[steps.size - 1])
   prove every short: List<Connection> {
     if scene.leads(short, from, step.from) and short.all_distinct(each => each) {
-      has_short_way(scene, from, step.to)
+      has_short_path(scene, from, step.to)
     }
   } by {
     if short.find(step) is some(at) {
-      is_short_way(scene, from, step.to, short[..at + 1])
+      is_short_path(scene, from, step.to, short[..at + 1])
     } else {
-      is_short_way(scene, from, step.to, short + [step])
+      is_short_path(scene, from, step.to, short + [step])
     }
   }
 }
 
-proof fn is_short_way(scene: Routing, from: Int, to: Int, steps: [Connection]) {
+proof fn is_short_path(scene: Routing, from: Int, to: Int, steps: [Connection]) {
   require scene.leads(steps, from, to), steps.all_distinct(step => step)
-  claim has_short_way(scene, from, to)
+  claim has_short_path(scene, from, to)
 
   pigeonhole(steps, step => step, scene.connections)
 }

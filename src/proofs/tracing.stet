@@ -1,4 +1,4 @@
-// Why `Tracer.follow` finds the earliest paths, each once. Each way on from a path that it has
+// Why `Tracer.follow` finds the earliest paths, each once. Each next step of a path that it has
 // found is found too, or still in the queue, or crowded out by `most` paths that get there as soon.
 // So once the queue is empty, nothing else is missing.
 part of tracing
@@ -126,7 +126,8 @@ spec fn has_no_gap(routing: Routing, source: Int, most: Int, found: [Path], queu
   }
 }
 
-// Whether sound that took these steps to a point has been followed through each way out.
+// Whether sound that took these steps to a point has been followed through each connection
+// that leaves there.
 spec fn is_followed_on(
   routing: Routing,
   most: Int,
