@@ -172,13 +172,13 @@ fn list_paths(member: Member, request: http.Request, id: Int, ends: Ends) -> Pat
 data SeenFix is Json { fingerprint: Text, mute: List<Int> }
 
 fn show_fix(member: Member, request: http.Request, id: Int) -> Fix {
-  (scene, unmutable) =
-    db.snapshot(tx => (load_routing(member, edit tx, id), connections.unmutable(member, edit tx)))
-  fix_for(request, scene, unmutable)
+  (scene, cannot_mute) =
+    db.snapshot(tx => (load_routing(member, edit tx, id), connections.cannot_mute(member, edit tx)))
+  fix_for(request, scene, cannot_mute)
 }
 
-type Planned { scene_id: Int, unmutable: List<Int>, fix: Fix }
-  claim every id in @fix.mute { not @unmutable.has(id) }
+type Planned { scene_id: Int, cannot_mute: List<Int>, fix: Fix }
+  claim every id in @fix.mute { not @cannot_mute.has(id) }
 
 // The search runs before the change, so that it holds neither the rig's lock nor a connection.
 fn plan_fix(
@@ -194,15 +194,15 @@ fn plan_fix(
       and result.fix.mute == seen.mute
   }
 
-  (scene, unmutable) =
-    db.snapshot(tx => (load_routing(member, edit tx, id), connections.unmutable(member, edit tx)))
+  (scene, cannot_mute) =
+    db.snapshot(tx => (load_routing(member, edit tx, id), connections.cannot_mute(member, edit tx)))
   if fingerprint_of(scene) != seen.fingerprint { fail refused(:changed) }
-  fix = fix_for(request, scene, unmutable)
+  fix = fix_for(request, scene, cannot_mute)
   if fix.mute != seen.mute {
     fail error.conflict("Those aren't the mutes of the scene's fix.", code: "changed")
   }
 
-  Planned { scene_id: id, unmutable, fix }
+  Planned { scene_id: id, cannot_mute, fix }
 }
 
 // The scene may have changed during the search. If it has the same fingerprint, and the same
@@ -217,8 +217,8 @@ fn apply_fix(member: Member, edit tx: Tx, planned: Planned) -> Fix {
   }
 
   claim before scenes.add_mutes(_, _, _, mutes) {
-    any connections.unmutable(_, _) returned marked {
-      every id in mutes { not marked.has(id) }
+    any connections.cannot_mute(_, _) returned cannot_mute {
+      every id in mutes { not cannot_mute.has(id) }
     }
   }
 
@@ -226,7 +226,7 @@ fn apply_fix(member: Member, edit tx: Tx, planned: Planned) -> Fix {
 
   scene = load_routing(member, edit tx, planned.scene_id)
   if fingerprint_of(scene) != planned.fix.fingerprint { fail refused(:changed) }
-  if connections.unmutable(member, edit tx) != planned.unmutable { fail refused(:changed) }
+  if connections.cannot_mute(member, edit tx) != planned.cannot_mute { fail refused(:changed) }
   if not scenes.add_mutes(member, edit tx, planned.scene_id, planned.fix.mute) {
     panic("a fix only mutes its rig's connections")
   }
@@ -234,8 +234,8 @@ fn apply_fix(member: Member, edit tx: Tx, planned: Planned) -> Fix {
   planned.fix
 }
 
-fn fix_for(request: http.Request, scene: Routing, unmutable: [Int]) -> Fix {
-  request.compute(() => Fix.of(scene, unmutable) catch refusal { fail unfixed(refusal) })
+fn fix_for(request: http.Request, scene: Routing, cannot_mute: [Int]) -> Fix {
+  request.compute(() => Fix.of(scene, cannot_mute) catch refusal { fail unfixed(refusal) })
 }
 
 fn unfixed(refusal: fixes.Refusal) -> error.Error {

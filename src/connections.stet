@@ -18,33 +18,33 @@ pub fn add_routes(edit router: http.Router<Text>) {
   router.change("DELETE /rigs/:rig/connections/:id", remove)
 }
 
-// `can_mute` is false for one with no switch, such as the air between speakers and a microphone.
-// It's no part of a scene's routing, so it's in no report and no fingerprint.
-data MarkedConnection is Json { id: Int, from: Int, to: Int, delay_ms: Delay, can_mute: Bool }
+// `can_mute` is false for one with no mute button, such as the air between speakers and a
+// microphone. It's no part of a scene's routing, so it's in no report and no fingerprint.
+data RecordedConnection is Json { id: Int, from: Int, to: Int, delay_ms: Delay, can_mute: Bool }
 
-MarkedConnection is Row {
+RecordedConnection is Row {
   from as "from_id"
   to as "to_id"
 }
 
-fn list(member: Member, edit tx: Tx) -> List<MarkedConnection> {
-  tx.all<MarkedConnection>("select * from {member.connections()} order by id")
+fn list(member: Member, edit tx: Tx) -> List<RecordedConnection> {
+  tx.all<RecordedConnection>("select * from {member.connections()} order by id")
 }
 
 // Returns the ids of those that can't be muted.
-pub fn unmutable(member: Member, edit tx: Tx) -> List<Int> {
+pub fn cannot_mute(member: Member, edit tx: Tx) -> List<Int> {
   tx.all<Int>("select id from {member.connections()} where not can_mute order by id")
 }
 
 data NewConnection is Json { from: Int, to: Int, delay_ms: Delay, can_mute: Bool = true }
 
-fn add(member: Member, edit tx: Tx, new: NewConnection) -> Created<MarkedConnection> {
+fn add(member: Member, edit tx: Tx, new: NewConnection) -> Created<RecordedConnection> {
   for (field, id) in [("from", new.from), ("to", new.to)] {
     point = tx.one<Int>("select id from {member.points()} where id = {id}")
     _ = error.check_field(field, point, "isn't one of this rig's points")
   }
 
-  Created(row.required(tx.execute_one<MarkedConnection>("""
+  Created(row.required(tx.execute_one<RecordedConnection>("""
     insert into {member.connections()} (from_id, to_id, delay_ms, can_mute)
     values ({new.from}, {new.to}, {new.delay_ms}, {new.can_mute}) returning *
     """)))
@@ -54,7 +54,7 @@ data Changes { delay_ms: Delay?, can_mute: Bool? }
 Changes is Json { null_is_none = false }
 
 data Changed is Json {
-  connection: format.Flat<MarkedConnection>,
+  connection: format.Flat<RecordedConnection>,
   unmuted_in: List<Int>,  // The scenes that this request took a mute from.
 }
 
@@ -72,7 +72,7 @@ fn change(member: Member, edit tx: Tx, id: Int, new: Changes) -> Changed {
     )
   }
 
-  connection = error.found(tx.execute_one<MarkedConnection>("""
+  connection = error.found(tx.execute_one<RecordedConnection>("""
     update {member.connections()}
     set delay_ms = coalesce({new.delay_ms}, delay_ms), can_mute = coalesce({new.can_mute}, can_mute)
     where id = {id} returning *

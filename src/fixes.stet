@@ -73,11 +73,11 @@ spec fn is_left_as_bleed(scene: Routing, after: Routing, from: Int, to: Int) -> 
     and not after.has_own_path(from, to)
 }
 
-// `unmutable` has the ids of the connections that can't be muted.
-pub fn Fix.of(scene: Routing, unmutable: [Int]) -> Fix {
+// `cannot_mute` has the ids of the connections that can't be muted.
+pub fn Fix.of(scene: Routing, cannot_mute: [Int]) -> Fix {
   claim if succeeds { is_fixed_by(scene, scene.muting(result.mute)) }
   claim if succeeds {
-    every id in result.mute { not unmutable.has(id) }
+    every id in result.mute { not cannot_mute.has(id) }
   }
 
   claim if succeeds { result.fingerprint == fingerprint_of(scene) }
@@ -110,7 +110,7 @@ pub fn Fix.of(scene: Routing, unmutable: [Int]) -> Fix {
 
   claim if fails :no_fix {
     every after: Routing {
-      not (is_fixed_by(scene, after) and spares(scene, after, unmutable))
+      not (is_fixed_by(scene, after) and spares(scene, after, cannot_mute))
     }
   }
 
@@ -122,7 +122,7 @@ pub fn Fix.of(scene: Routing, unmutable: [Int]) -> Fix {
   sounds = sounds_in(now)
   suspects = find_suspects(now, sounds)
   if suspects.size > most_suspects { fail Refusal.too_tangled }
-  mute = choose_mutes(scene, sounds, suspects, unmutable) else fail Refusal.no_fix
+  mute = choose_mutes(scene, sounds, suspects, cannot_mute) else fail Refusal.no_fix
   after = Reach(scene.muting(mute))
   if not is_fixed(now, after) { panic("the search's mutes fix the scene") }
   Fix {
@@ -276,27 +276,27 @@ fn choose_mutes(
   scene: Routing,
   sounds: [Sound],
   suspects: [Connection],
-  unmutable: [Int],
+  cannot_mute: [Int],
 ) -> List<Int>? {
   proved require suspects.size <= 32 and every step in suspects { scene.carries(step) }
   proved require every sound in sounds { is_sound_of(scene, sound) }
   claim if result is some(mute) {
-    every id in mute { not unmutable.has(id) }
+    every id in mute { not cannot_mute.has(id) }
   }
 
   claim if result is none {
     every after: Routing {
-      not (is_fixed_by(scene, after) and spares(scene, after, unmutable))
+      not (is_fixed_by(scene, after) and spares(scene, after, cannot_mute))
     }
   }
 
   rest = Reach(scene.muting(suspects.map(step => step.id)))
-  puzzle = puzzle_of(scene, rest, sounds, suspects, unmutable)
+  puzzle = puzzle_of(scene, rest, sounds, suspects, cannot_mute)
   slots = puzzle.best_mutes() else {
     prove every after: Routing {
-      not (is_fixed_by(scene, after) and spares(scene, after, unmutable))
+      not (is_fixed_by(scene, after) and spares(scene, after, cannot_mute))
     } by {
-      fix_solves(scene, rest.routing, suspects, unmutable, puzzle, after)
+      fix_solves(scene, rest.routing, suspects, cannot_mute, puzzle, after)
     }
 
     return none
@@ -311,11 +311,11 @@ fn puzzle_of(
   rest: Reach,
   sounds: [Sound],
   suspects: [Connection],
-  unmutable: [Int],
+  cannot_mute: [Int],
 ) -> Puzzle {
   proved require suspects.size <= 32 and every sound in sounds { is_sound_of(scene, sound) }
   claim is_puzzle_of(scene, rest.routing, suspects, result)
-  claim are_slots_of(suspects, unmutable, result.unmutable)
+  claim are_slots_of(suspects, cannot_mute, result.cannot_mute)
 
   var after = [SmallSet.empty(); 32], onward = [SmallSet.empty(); 32]
   for slot, step in suspects {
@@ -341,8 +341,15 @@ fn puzzle_of(
     }
   }
 
-  marked = SmallSet.of_flags(suspects.map(step => unmutable.has(step.id)))
-  Puzzle(after, ending, onward, sources, own_paths(scene, rest, sounds, suspects), marked)
+  cannot_mute_slots = SmallSet.of_flags(suspects.map(step => cannot_mute.has(step.id)))
+  Puzzle(
+    after,
+    ending,
+    onward,
+    sources,
+    own_paths(scene, rest, sounds, suspects),
+    cannot_mute_slots,
+  )
 }
 
 // The sounds whose own paths all take a suspect, with the links between suspects that avoid bleed.

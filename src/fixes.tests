@@ -47,7 +47,7 @@ fn left_as_bleed(scene: Routing, own: [Pair], live: [Connection]) -> List<Pair> 
 }
 
 // Tries every set of live connections that can be muted, as the tickets word it.
-fn slow_fix(scene: Routing, unmutable: [Int]) -> Fix? {
+fn slow_fix(scene: Routing, cannot_mute: [Int]) -> Fix? {
   live = scene.connections.filter(step => not scene.muted.has(step.id))
   (heard, own) = (arrivals_with(scene, live), own_arrivals_with(scene, live))
   is_need = Set.of(scene.needs.map(need => (need.from, need.to, need.heard)))
@@ -58,10 +58,10 @@ fn slow_fix(scene: Routing, unmutable: [Int]) -> Fix? {
   })
 
   var candidates = List<(Int, Int, Int, List<Int>)>()
-  mutable = live.filter(step => not unmutable.has(step.id))
-  for choice in 0..(1 << mutable.size) {
+  can_mute = live.filter(step => not cannot_mute.has(step.id))
+  for choice in 0..(1 << can_mute.size) {
     var mute = List<Int>()
-    for at, step in mutable {
+    for at, step in can_mute {
       if (choice >> at) & 1 == 1 { mute.push(step.id) }
     }
 
@@ -125,12 +125,12 @@ fn random_scene(seed: u64) -> Routing {
 }
 
 // Returns the fix that both agree on.
-fn compare_with_model(scene: Routing, unmutable: [Int] = []) -> Fix? {
-  expected = slow_fix(scene, unmutable)
+fn compare_with_model(scene: Routing, cannot_mute: [Int] = []) -> Fix? {
+  expected = slow_fix(scene, cannot_mute)
   if expected is some(fix) {
-    expect Fix.of(scene, unmutable) == fix
+    expect Fix.of(scene, cannot_mute) == fix
   } else {
-    expect Fix.of(scene, unmutable) fails :no_fix
+    expect Fix.of(scene, cannot_mute) fails :no_fix
   }
 
   expected
@@ -156,21 +156,24 @@ test "that holds in 500 scenes, many of which take several mutes, silence a soun
   expect min(several, min(silencing, unfixable)) >= 40
 }
 
-type CableId = Int where 0 <= it < 11
+type ConnectionId = Int where 0 <= it < 11
 
-test "with marks, it's the best of the sets that can be muted" (seed: u64, marked: List<CableId>) {
-  _ = compare_with_model(random_scene(seed), marked.map(id => Int(id)))
+test "the fix is the best of the sets that can be muted" (
+  seed: u64,
+  cannot_mute: List<ConnectionId>,
+) {
+  _ = compare_with_model(random_scene(seed), cannot_mute.map(id => Int(id)))
 }
 
-test "that holds as each fix's own mutes are marked in turn, until there's no fix" {
+test "the fix is still the best as can_mute rules out each fix in turn, until there's none" {
   set_time_limit(120s)
   var replaced = 0
   for seed in 0..200 {
     scene = random_scene(u64(seed))
-    var unmutable = List<Int>()
-    while compare_with_model(scene, unmutable) is some(fix) and not fix.mute.is_empty() {
-      if not unmutable.is_empty() { replaced += 1 }
-      unmutable.push(fix.mute[seed % fix.mute.size])
+    var cannot_mute = List<Int>()
+    while compare_with_model(scene, cannot_mute) is some(fix) and not fix.mute.is_empty() {
+      if not cannot_mute.is_empty() { replaced += 1 }
+      cannot_mute.push(fix.mute[seed % fix.mute.size])
     }
   }
 
@@ -219,8 +222,11 @@ fn bleeding_scene(seed: u64) -> Routing {
   scene
 }
 
-test "with bleed, a lost own path counts as a silence does" (seed: u64, marked: List<CableId>) {
-  _ = compare_with_model(bleeding_scene(seed), marked.map(id => Int(id)))
+test "with bleed, a lost own path counts as a silence does" (
+  seed: u64,
+  cannot_mute: List<ConnectionId>,
+) {
+  _ = compare_with_model(bleeding_scene(seed), cannot_mute.map(id => Int(id)))
 }
 
 test "that holds in 400 scenes, whose fixes leave each kind of source as bleed at each listener" {
@@ -290,10 +296,10 @@ test "a loop that a leak can go round counts toward the limit, and isn't muted" 
 test "connections that can't be muted count toward the limit" {
   kinds: List<Kind> = [:playback, :mixer, :broadcast]
   links = List.filled(29, (0, 1)) + [(1, 2)]
-  marked = List.filled_by(29, id => id)
-  expect Fix.of(wired(kinds, links, private: [0]), marked).mute == [29]
-  expect Fix.of(wired(kinds, links, private: [0]), marked + [29]) fails :no_fix
+  cannot_mute = List.filled_by(29, id => id)
+  expect Fix.of(wired(kinds, links, private: [0]), cannot_mute).mute == [29]
+  expect Fix.of(wired(kinds, links, private: [0]), cannot_mute + [29]) fails :no_fix
   tangled = wired(kinds, links + [(1, 2)], private: [0])
-  expect Fix.of(tangled, marked) fails :too_tangled
-  expect Fix.of(tangled, marked + [29, 30]) fails :too_tangled
+  expect Fix.of(tangled, cannot_mute) fails :too_tangled
+  expect Fix.of(tangled, cannot_mute + [29, 30]) fails :too_tangled
 }

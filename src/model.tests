@@ -8,14 +8,14 @@ pub const mic = 0
 pub const guest = 2
 pub const stream = 5
 
-pub data Cable { id: Int, from: Place, to: Place, delay_ms: ShortDelay }
+pub data SavedConnection { id: Int, from: Place, to: Place, delay_ms: ShortDelay }
 
 // What the streamer looks at in one scene.
 pub data View {
   private: Set<Int>,
   mic_picture_ms: Int?,
   spare_point: Int?,
-  live: List<Cable>,
+  live: List<SavedConnection>,
   needs: Map<(Int, Int), Bool>,
   picture_delay_ms: Int,
 }
@@ -33,19 +33,19 @@ pub data Model {
   private: Set<Int> = Set(),
   mic_picture_ms: Int? = none,
   spare_point: Int? = none,  // The id of one more point, which is never connected.
-  cables: List<Cable> = [],
-  unmutable: Set<Int> = Set(),  // The ids of cables.
+  connections: List<SavedConnection> = [],
+  cannot_mute: Set<Int> = Set(),  // The ids of connections.
   scenes: List<SavedScene> = [],
 }
 
 // Returns the ids of the scenes that lose a mute, in rising order.
 pub fn Model.set_can_mute(edit self, id: Int, can_mute: Bool) -> List<Int> {
   if can_mute {
-    @unmutable.retain(each => each != id)
+    @cannot_mute.retain(each => each != id)
     return []
   }
 
-  @unmutable.add(id)
+  @cannot_mute.add(id)
   unmuted_in = @scenes.filter(scene => scene.muted.has(id)).map(scene => scene.id).sorted()
   for edit scene in @scenes { scene.muted.retain(each => each != id) }
   unmuted_in
@@ -56,7 +56,7 @@ pub fn Model.view(self, scene: SavedScene) -> View {
     private: @private,
     mic_picture_ms: @mic_picture_ms,
     spare_point: @spare_point,
-    live: @cables.filter(cable => not scene.muted.has(cable.id)),
+    live: @connections.filter(connection => not scene.muted.has(connection.id)),
     needs: scene.needs,
     picture_delay_ms: scene.picture_delay_ms,
   }
@@ -78,10 +78,10 @@ pub data Findings {
 
 pub fn Model.findings(self, scene: SavedScene) -> Findings {
   view = @view(scene)
-  links = view.live.map(cable => Link {
-    from: cable.from,
-    to: cable.to,
-    delay_ms: cable.delay_ms,
+  links = view.live.map(connection => Link {
+    from: connection.from,
+    to: connection.to,
+    delay_ms: connection.delay_ms,
     is_muted: false,
   })
 

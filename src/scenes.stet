@@ -91,15 +91,16 @@ fn unmute(member: Member, edit tx: Tx, id: Int, connection: Int) {
 }
 
 data Mute is Row { scene_id: Int, connection_id: Int }
-data Switch is Row { id: Int, can_mute: Bool }
+data CanMute is Row { id: Int, can_mute: Bool }
 
 // Returns false, and mutes nothing, if one of the connections isn't the rig's. Fails if one
 // can't be muted.
 pub fn add_mutes(member: Member, edit tx: Tx, scene_id: Int, wanted: [Int]) -> Bool {
-  known = tx.all<Switch>("select id, can_mute from {member.connections()} where id = any({wanted})")
+  known =
+    tx.all<CanMute>("select id, can_mute from {member.connections()} where id = any({wanted})")
   if known.size != Set.of(wanted).size { return false }
-  if known.first_where(each => not each.can_mute) is some(marked) {
-    fail error.conflict("Connection {marked.id} can't be muted.", code: "cannot_mute")
+  if known.first_where(each => not each.can_mute) is some(refused) {
+    fail error.conflict("Connection {refused.id} can't be muted.", code: "cannot_mute")
   }
 
   mutes = known.map(each => Mute { scene_id, connection_id: each.id })

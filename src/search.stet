@@ -39,7 +39,7 @@ pub type Puzzle {
   pub readonly onward: Links,
   pub readonly sources: List<Source>,
   own: OwnPaths,
-  pub readonly unmutable: SmallSet,
+  pub readonly cannot_mute: SmallSet,
 }
   claim every from in 0..32 {
     every to in 0..32 { @before[to].has(from) == @after[from].has(to) }
@@ -82,11 +82,11 @@ pub spec fn Puzzle.keeps_needs(self, live: SmallSet) -> Bool {
 }
 
 pub spec fn Puzzle.is_solved_by(self, live: SmallSet) -> Bool {
-  @unmutable.is_within(live) and @ends_faults(live) and @keeps_needs(live)
+  @cannot_mute.is_within(live) and @ends_faults(live) and @keeps_needs(live)
 }
 
 pub spec fn Puzzle.may_mute(self, slots: [Slot]) -> Bool {
-  every slot in slots { not @unmutable.has(slot) }
+  every slot in slots { not @cannot_mute.has(slot) }
 }
 
 pub fn Puzzle.new(
@@ -95,17 +95,17 @@ pub fn Puzzle.new(
   onward: Links,
   sources: List<Source>,
   own: OwnPaths,
-  unmutable: SmallSet,
+  cannot_mute: SmallSet,
 ) -> Puzzle {
   claim result.after == after and result.faults == faults
-  claim result.onward == onward and result.sources == sources and result.unmutable == unmutable
+  claim result.onward == onward and result.sources == sources and result.cannot_mute == cannot_mute
 
   var before = [SmallSet.empty(); 32]
   for to in 0..32 {
     before[to] = SmallSet.of_flags(after.map(links => links.has_any(SmallSet.of(to))))
   }
 
-  Puzzle { after, before, faults, onward, sources, own, unmutable }
+  Puzzle { after, before, faults, onward, sources, own, cannot_mute }
 }
 
 // Returns none if no set of mutes ends every fault and keeps every sound that's needed.
@@ -117,7 +117,7 @@ pub fn Puzzle.best_mutes(self) -> List<Slot>? {
   claim if result is some(mutes) { @may_mute(mutes) }
 
   var best: Cost? = none
-  @search(SmallSet.empty(), @unmutable, edit best)
+  @search(SmallSet.empty(), @cannot_mute, edit best)
   prove if best is none {
     every live: SmallSet { not @is_solved_by(live) }
   } by {
@@ -138,7 +138,7 @@ fn Cost.add_losses(edit self, source: Source, carrying: SmallSet) {
 
 // Tries the sets that have all of `muted` and none of `spared`.
 fn Puzzle.search(self, muted: SmallSet, spared: SmallSet, edit best: Cost?) {
-  proved require @unmutable.is_within(spared) and is_apart(muted, @unmutable)
+  proved require @cannot_mute.is_within(spared) and is_apart(muted, @cannot_mute)
   proved require if best is some(least) { @may_mute(least.mutes) }
   claim if best is some(least) { @may_mute(least.mutes) }
   claim if best is none { old best is none and @is_ruled_out(muted, spared) }

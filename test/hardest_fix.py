@@ -41,8 +41,8 @@ def tangle(name, leaking):
     ended = set(pairs(before["arrivals"])) - set(pairs(after["arrivals"])) - set(pairs(before["leaks"]))
     assert pairs(fix["silences"]) == sorted(ended) and len(ended) > 10_000
 
-    # Marking the fix's mutes undoes them, and the next lowest ids take their places.
-    rig.mark(fix["mute"] + rig.connections[30:])
+    # Setting can_mute to false undoes the fix's mutes, and the next lowest ids take their places.
+    rig.set_cannot_mute(fix["mute"] + rig.connections[30:])
     assert rig.get(scene + "/report") == before
     assert rig.fix("POST", scene, {"fingerprint": fix["fingerprint"], "mute": fix["mute"]}, 409)["code"] == "changed"
     mute = sorted(sorted(rig.connections[at:at + 3])[1] for at in range(0, 30, 3))

@@ -7,7 +7,7 @@ from rigs import DAY, POINTS, SCENES, Rig, start
 
 
 def ring():
-    """Every source goes all the way round, by any of five cables at each step."""
+    """Every source goes all the way round, by any of five connections at each step."""
     kinds = ["microphone"] * 100 + ["broadcast"] * 100
     rig = Rig("ring", kinds, [(at, (at + 1) % POINTS, DAY - n) for at in range(POINTS) for n in range(5)])
     scenes = rig.add_scenes(lambda at: [])
@@ -20,7 +20,7 @@ def ring():
     counts = [(each["status"], each["leaks"], each["doubled"]) for each in rig.summaries()]
     assert counts == [("blocked", 100, 10_000)] * SCENES
 
-    # With one cable at each step, the tenth path goes round ten times.
+    # With one connection at each step, the tenth path goes round ten times.
     spares = [id for at, id in enumerate(rig.connections) if at % 5]
     rig.call("DELETE", scenes[1], status=204)
     single = rig.call("POST", "/scenes", {"name": "single", "picture_delay_ms": 0, "muted": spares}, 201)
@@ -43,9 +43,9 @@ def crowd():
     assert collections.Counter(each["status"] for each in rig.summaries()) == {"approved": 1, "blocked": 99}
     assert sum(len(scene["muted"]) for scene in rig.get("/scenes")) == 1000 + 99 * 602
 
-    # Every scene mutes the last connection, until it's marked.
-    marked = rig.call("PATCH", f"/connections/{rig.connections[-1]}", {"can_mute": False})
-    assert marked["unmuted_in"] == [scene["id"] for scene in rig.get("/scenes")] and len(marked["unmuted_in"]) == SCENES
+    # Every scene mutes the last connection, until it can't be muted.
+    patched = rig.call("PATCH", f"/connections/{rig.connections[-1]}", {"can_mute": False})
+    assert patched["unmuted_in"] == [scene["id"] for scene in rig.get("/scenes")] and len(patched["unmuted_in"]) == SCENES
     assert sum(len(scene["muted"]) for scene in rig.get("/scenes")) == 999 + 99 * 601
     rig.call("DELETE", scenes[2], status=204)
     body = {"name": "silent", "picture_delay_ms": 0, "muted": rig.connections}

@@ -74,7 +74,7 @@ class Rig:
             path = f"{scene}/needs/{self.points[a]}/{self.points[b]}"
             self.call("PUT", path, {"heard": heard}, 204 if at < NEEDS else 409)
 
-    def mark(self, connections):
+    def set_cannot_mute(self, connections):
         with ThreadPoolExecutor(4) as pool:
             list(pool.map(lambda id: self.call("PATCH", f"/connections/{id}", {"can_mute": False}), connections))
 

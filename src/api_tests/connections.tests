@@ -13,12 +13,12 @@ test "a connection joins two of its own rig's points, with a delay in whole mill
     expect try_to_connect(ann, rig, desk, elsewhere, 5).text_at("field") == "to"
     expect try_to_connect(ann, rig, elsewhere, ears, 5).text_at("field") == "from"
 
-    cable = "{rig}/connections/{connect(ann, rig, desk, ears, 5)}"
+    connection = "{rig}/connections/{connect(ann, rig, desk, ears, 5)}"
     for delay in ["-1", "1.5", "86400001", "null"] {
-      expect ann.patch(cable, "\{\"delay_ms\":{delay}}").status() == 400
+      expect ann.patch(connection, "\{\"delay_ms\":{delay}}").status() == 400
     }
 
-    expect ann.patch(cable, `{"delay_ms":86400000}`).status() == 200
+    expect ann.patch(connection, `{"delay_ms":86400000}`).status() == 200
     expect ann.get("{rig}/connections").body
       == `[{"id":1,"from":1,"to":2,"delay_ms":86400000,"can_mute":true}]`
   })
@@ -29,12 +29,12 @@ test "a point can't be deleted while it's connected" {
     ann = add_account("ann")
     rig = add_rig(ann)
     (desk, ears) = (add_point(ann, rig, "Desk", "mixer"), add_point(ann, rig, "Ears", "headphones"))
-    cable = connect(ann, rig, desk, ears, 5)
+    connection = connect(ann, rig, desk, ears, 5)
     for id in [desk, ears] {
       expect ann.delete("{rig}/points/{id}").text_at("code") == "connected"
     }
 
-    expect ann.delete("{rig}/connections/{cable}").status() == 204
+    expect ann.delete("{rig}/connections/{connection}").status() == 204
     expect ann.delete("{rig}/points/{desk}").status() == 204
   })
 }

@@ -3,7 +3,7 @@
 import json
 import server/scenarios { TestClient, kill, start }
 import /src/main { with_server }
-import /src/model { Cable, Findings, Model, SavedScene }
+import /src/model { SavedConnection, Findings, Model, SavedScene }
 import /src/report { Report }
 import /src/samples { Place, ShortDelay }
 import ./calls { add_account, add_point, add_rig, approve, connect, refusal, set_need }
@@ -11,16 +11,16 @@ import ./calls { add_account, add_point, add_rig, approve, connect, refusal, set
 with main
 
 type SceneAt = Int where 0 <= it < 4
-type CableAt = Int where 0 <= it < 8  // This wraps round if there are fewer.
+type ConnectionAt = Int where 0 <= it < 8  // This wraps round if there are fewer.
 type SourceAt = Int where 0 <= it < 3
 type ListenerAt = Int where it is 2 | 4 | 5
 
 type Action =
   | connect(Place, Place, ShortDelay)
-  | disconnect(CableAt)
-  | set_delay(CableAt, ShortDelay)
-  | set_can_mute(CableAt, Bool)
-  | toggle_mute(SceneAt, CableAt)
+  | disconnect(ConnectionAt)
+  | set_delay(ConnectionAt, ShortDelay)
+  | set_can_mute(ConnectionAt, Bool)
+  | toggle_mute(SceneAt, ConnectionAt)
   | set_need(SceneAt, SourceAt, ListenerAt, Bool)
   | remove_need(SceneAt, SourceAt, ListenerAt)
   | toggle_private(SourceAt)
@@ -72,8 +72,8 @@ fn Mirror.add_scene(edit self, name: Str) {
 
 fn Mirror.scene(self, at: Int) -> Text { "{@rig}/scenes/{@model.scenes[at].id}" }
 
-fn Mirror.cable_at(self, at: Int) -> Int? {
-  if @model.cables.is_empty() { none } else { at % @model.cables.size }
+fn Mirror.connection_at(self, at: Int) -> Int? {
+  if @model.connections.is_empty() { none } else { at % @model.connections.size }
 }
 
 fn Mirror.patch(self, path: Str, field: Str, value: Str) {
@@ -82,7 +82,7 @@ fn Mirror.patch(self, path: Str, field: Str, value: Str) {
 
 // The reply has to own up to each mute that the change takes away. `unmuted_in` is the model's
 // list.
-fn Mirror.patch_cable(self, id: Int, field: Str, value: Str, unmuted_in: [Int]) {
+fn Mirror.patch_connection(self, id: Int, field: Str, value: Str, unmuted_in: [Int]) {
   reply = @client.patch("{@rig}/connections/{id}", "\{\"{field}\":{value}}")
   expect reply.status() == 200 and reply.json_at("unmuted_in") == json.encode(unmuted_in)
 }
@@ -92,25 +92,25 @@ fn Mirror.act(edit self, action: Action) {
   match action {
     :connect(from, to, delay_ms) => {
       id = connect(@client, @rig, @model.points[from], @model.points[to], delay_ms)
-      @model.cables.push(Cable { id, from, to, delay_ms })
+      @model.connections.push(SavedConnection { id, from, to, delay_ms })
     }
     :disconnect(at) => {
-      cable = @model.cables.remove(@cable_at(at) else return)
-      expect @client.delete("{@rig}/connections/{cable.id}").status() == 204
+      connection = @model.connections.remove(@connection_at(at) else return)
+      expect @client.delete("{@rig}/connections/{connection.id}").status() == 204
     }
     :set_delay(at, delay_ms) => {
-      place = @cable_at(at) else return
-      @model.cables[place].delay_ms = delay_ms
-      @patch_cable(@model.cables[place].id, "delay_ms", "{delay_ms}", unmuted_in: [])
+      place = @connection_at(at) else return
+      @model.connections[place].delay_ms = delay_ms
+      @patch_connection(@model.connections[place].id, "delay_ms", "{delay_ms}", unmuted_in: [])
     }
     :set_can_mute(at, can_mute) => {
-      id = @model.cables[@cable_at(at) else return].id
+      id = @model.connections[@connection_at(at) else return].id
       unmuted_in = @model.set_can_mute(id, can_mute)
-      @patch_cable(id, "can_mute", "{can_mute}", unmuted_in)
+      @patch_connection(id, "can_mute", "{can_mute}", unmuted_in)
     }
     :toggle_mute(scene, at) => {
-      id = @model.cables[@cable_at(at) else return].id
-      if @model.unmutable.has(id) {
+      id = @model.connections[@connection_at(at) else return].id
+      if @model.cannot_mute.has(id) {
         expect refusal(@client.put("{@scene(scene)}/mutes/{id}", "")) == (409, "cannot_mute")
         return
       }

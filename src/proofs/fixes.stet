@@ -104,24 +104,24 @@ proof fn fix_solves(
   scene: Routing,
   rest: Routing,
   suspects: [Connection],
-  unmutable: [Int],
+  cannot_mute: [Int],
   puzzle: Puzzle,
   after: Routing,
 ) {
   require suspects.size <= 32, every step in suspects { scene.carries(step) }
   require rest.is_muted_from(scene), is_puzzle_of(scene, rest, suspects, puzzle)
-  require are_slots_of(suspects, unmutable, puzzle.unmutable)
+  require are_slots_of(suspects, cannot_mute, puzzle.cannot_mute)
   require every id: Int {
     if rest.muted.has(id) {
       scene.muted.has(id) or any step in suspects { step.id == id }
     }
   }
 
-  claim if is_fixed_by(scene, after) and spares(scene, after, unmutable) {
+  claim if is_fixed_by(scene, after) and spares(scene, after, cannot_mute) {
     any live: SmallSet { puzzle.is_solved_by(live) }
   }
 
-  if not (is_fixed_by(scene, after) and spares(scene, after, unmutable)) { return }
+  if not (is_fixed_by(scene, after) and spares(scene, after, cannot_mute)) { return }
   routing.ids_are_distinct(scene)
   live = SmallSet.of_flags(suspects.map(step => after.carries(step)))
   prove every fault in puzzle.faults {
