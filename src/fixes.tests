@@ -1,5 +1,5 @@
 import random
-import ./routing { Delay, Kind }
+import ./routing { Delay, Kind, Need }
 import ./samples { rig }
 
 // Each link takes 10 ms.

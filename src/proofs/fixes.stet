@@ -2,91 +2,7 @@
 // a solution: a fault that's left in the puzzle is a real one, and a need that's cut there is lost.
 part of fixes
 
-// ## What the puzzle says of the scene
-
-// The links from the first `done` suspects.
-spec fn are_links_of(
-  rest: Routing,
-  suspects: [Connection],
-  done: Int,
-  after: Links,
-  onward: Links,
-) -> Bool {
-  every i in 0..32 {
-    every j in 0..32 {
-      if i < done
-          and i < suspects.size
-          and j < suspects.size
-          and not rest.is_guest(suspects[i].to) {
-        after[i].has(j) == (suspects[j].from == suspects[i].to)
-          and onward[i].has(j) == rest.feeds(suspects[i].to, suspects[j])
-      } else {
-        not after[i].has(j)
-      }
-    }
-  }
-}
-
-spec fn is_fault_from(scene: Routing, suspects: [Connection], from: Int, fault: Fault) -> Bool {
-  every i in 0..32 {
-    (if fault.first.has(i) { i < suspects.size and suspects[i].from == from })
-      and if fault.last.has(i) {
-        i < suspects.size and is_forbidden(scene, from, suspects[i].to)
-      }
-  }
-}
-
-spec fn is_needed_by(
-  scene: Routing,
-  rest: Routing,
-  suspects: [Connection],
-  from: Int,
-  to: Int,
-  last: SmallSet,
-) -> Bool {
-  (any need in scene.needs { need.from == from and need.to == to and need.heard })
-    and scene.reaches(from, to)
-    and not rest.reaches(from, to)
-    and every i in 0..suspects.size {
-      if rest.delivers(suspects[i], to) { last.has(i) }
-    }
-}
-
-spec fn is_source_at(
-  scene: Routing,
-  rest: Routing,
-  suspects: [Connection],
-  from: Int,
-  source: Source,
-) -> Bool {
-  (every i in 0..suspects.size {
-    if rest.feeds(from, suspects[i]) { source.first.has(i) }
-  })
-    and every last in source.needed {
-      any to: Int { is_needed_by(scene, rest, suspects, from, to, last) }
-    }
-}
-
-spec fn are_slots_of(suspects: [Connection], ids: [Int], slots: SmallSet) -> Bool {
-  every i in 0..32 {
-    slots.has(i) == (i < suspects.size and ids.has(suspects[i].id))
-  }
-}
-
-spec fn is_puzzle_of(
-  scene: Routing,
-  rest: Routing,
-  suspects: [Connection],
-  puzzle: Puzzle,
-) -> Bool {
-  are_links_of(rest, suspects, suspects.size, puzzle.after, puzzle.onward)
-    and (every fault in puzzle.faults {
-      any from: Int { is_fault_from(scene, suspects, from, fault) }
-    })
-    and every source in puzzle.sources {
-      any from: Int { is_source_at(scene, rest, suspects, from, source) }
-    }
-}
+// ## A fix is a solution
 
 // Whether `live` has the suspects that `after` carries, and `rest` carries all else that it does.
 spec fn is_split(after: Routing, rest: Routing, suspects: [Connection], live: SmallSet) -> Bool {
@@ -97,8 +13,6 @@ spec fn is_split(after: Routing, rest: Routing, suspects: [Connection], live: Sm
       if after.carries(step) { rest.carries(step) or suspects.has(step) }
     }
 }
-
-// ## A fix is a solution
 
 proof fn fix_solves(
   scene: Routing,
