@@ -19,13 +19,13 @@ pub fn puzzle_of(
   claim is_puzzle_of(scene, rest.routing, suspects, result)
   claim are_slots_of(suspects, cannot_mute, result.cannot_mute)
 
-  var after = [SmallSet.empty(); 32], onward = [SmallSet.empty(); 32]
+  var direct_links = [SmallSet.empty(); 32], any_links = [SmallSet.empty(); 32]
   for slot, step in suspects {
-    invariant are_links_of(rest.routing, suspects, slot, after, onward)
+    invariant are_links_of(rest.routing, suspects, slot, direct_links, any_links)
 
     if not rest.passes_on(step.to) { continue }
-    after[slot] = leaving(suspects, step.to)
-    onward[slot] = fed_by(rest, suspects, step.to)
+    direct_links[slot] = leaving(suspects, step.to)
+    any_links[slot] = fed_by(rest, suspects, step.to)
   }
 
   var ending = List<Fault>(), sources = List<Source>()
@@ -45,9 +45,9 @@ pub fn puzzle_of(
 
   cannot_mute_slots = SmallSet.of_flags(suspects.map(step => cannot_mute.has(step.id)))
   Puzzle(
-    after,
+    direct_links,
     ending,
-    onward,
+    any_links,
     sources,
     own_paths(scene, rest, sounds, suspects),
     cannot_mute_slots,
@@ -59,9 +59,9 @@ fn own_paths(scene: Routing, rest: Reach, sounds: [Sound], suspects: [Connection
   proved require suspects.size <= 32
 
   without_bleed = rest.without_bleed()
-  var onward = [SmallSet.empty(); 32]
+  var links = [SmallSet.empty(); 32]
   for slot, step in suspects {
-    if without_bleed.passes_on(step.to) { onward[slot] = fed_by(without_bleed, suspects, step.to) }
+    if without_bleed.passes_on(step.to) { links[slot] = fed_by(without_bleed, suspects, step.to) }
   }
 
   at_risk = sounds.filter(sound => {
@@ -80,7 +80,7 @@ fn own_paths(scene: Routing, rest: Reach, sounds: [Sound], suspects: [Connection
 
   microphones = scene.points.filter(point => point.kind is :microphone).map(point => point.id)
   bleeds = SmallSet.of_flags(suspects.map(step => microphones.has(step.to)))
-  OwnPaths { onward, sources, bleeds }
+  OwnPaths { links, sources, bleeds }
 }
 
 fn fault_from(scene: Routing, suspects: [Connection], from: Int, sounds: [Sound]) -> Fault {

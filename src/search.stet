@@ -28,21 +28,22 @@ pub fn Source.add_cost(edit self, last: SmallSet, is_on_air: Bool) {
 // A sound that has an own path costs the same whether it's silenced or left as bleed. So its cost
 // is only counted here, by paths that take none of `bleeds`, which enter a microphone. Bleed does
 // meet a need, so `needed` is only in the puzzle's other sources.
-pub data OwnPaths { onward: Links, sources: List<Source>, bleeds: SmallSet }
+pub data OwnPaths { links: Links, sources: List<Source>, bleeds: SmallSet }
 
-// A fault's paths only take connections that have slots, so it goes straight from one to the next.
-// Other sounds may go through the rest of the rig in between.
+// A fault's paths only take connections that have slots, so it goes straight from one to the next,
+// by `direct_links`. `back_links` has those in reverse. Other sounds may take any path through the
+// rest of the rig in between, by `any_links`.
 pub type Puzzle {
-  pub readonly after: Links,
-  before: Links,
+  pub readonly direct_links: Links,
+  back_links: Links,
   pub readonly faults: List<Fault>,
-  pub readonly onward: Links,
+  pub readonly any_links: Links,
   pub readonly sources: List<Source>,
   own: OwnPaths,
   pub readonly cannot_mute: SmallSet,
 }
   claim every from in 0..32 {
-    every to in 0..32 { @before[to].has(from) == @after[from].has(to) }
+    every to in 0..32 { @back_links[to].has(from) == @direct_links[from].has(to) }
   }
 
 // Whether sound that's anywhere in the set stays in it, if only the `live` connections pass it on.
@@ -72,12 +73,12 @@ pub spec fn is_cut(links: Links, first: SmallSet, last: SmallSet, live: SmallSet
 }
 
 pub spec fn Puzzle.ends_faults(self, live: SmallSet) -> Bool {
-  every fault in @faults { is_cut(@after, fault.first, fault.last, live) }
+  every fault in @faults { is_cut(@direct_links, fault.first, fault.last, live) }
 }
 
 pub spec fn Puzzle.keeps_needs(self, live: SmallSet) -> Bool {
   every source in @sources {
-    every last in source.needed { not is_cut(@onward, source.first, last, live) }
+    every last in source.needed { not is_cut(@any_links, source.first, last, live) }
   }
 }
 
@@ -90,22 +91,24 @@ pub spec fn Puzzle.may_mute(self, slots: [Slot]) -> Bool {
 }
 
 pub fn Puzzle.new(
-  after: Links,
+  direct_links: Links,
   faults: List<Fault>,
-  onward: Links,
+  any_links: Links,
   sources: List<Source>,
   own: OwnPaths,
   cannot_mute: SmallSet,
 ) -> Puzzle {
-  claim result.after == after and result.faults == faults
-  claim result.onward == onward and result.sources == sources and result.cannot_mute == cannot_mute
+  claim result.direct_links == direct_links and result.faults == faults
+  claim result.any_links == any_links
+    and result.sources == sources
+    and result.cannot_mute == cannot_mute
 
-  var before = [SmallSet.empty(); 32]
+  var back_links = [SmallSet.empty(); 32]
   for to in 0..32 {
-    before[to] = SmallSet.of_flags(after.map(links => links.has_any(SmallSet.of(to))))
+    back_links[to] = SmallSet.of_flags(direct_links.map(links => links.has_any(SmallSet.of(to))))
   }
 
-  Puzzle { after, before, faults, onward, sources, own, cannot_mute }
+  Puzzle { direct_links, back_links, faults, any_links, sources, own, cannot_mute }
 }
 
 // Returns none if no set of mutes ends every fault and keeps every sound that's needed.
@@ -173,7 +176,9 @@ fn Puzzle.has_fault(self, live: SmallSet) -> Bool {
     }
   }
 
-  @faults.any(fault => spread(@after, fault.first, live).intersection(live).has_any(fault.last))
+  @faults.any(
+    fault => spread(@direct_links, fault.first, live).intersection(live).has_any(fault.last)
+  )
 }
 
 // Whether one of the mutes could be undone without letting any more of a fault through.
@@ -194,7 +199,8 @@ fn Puzzle.has_needless(self, muted: SmallSet) -> Bool {
       }
     }
 
-    on_its_paths = spread(@after, fault.first, live).intersection(spread(@before, fault.last, live))
+    on_its_paths =
+      spread(@direct_links, fault.first, live).intersection(spread(@back_links, fault.last, live))
     needless = needless.without(on_its_paths)
   }
 
@@ -224,7 +230,7 @@ fn Puzzle.cost_of(self, muted: SmallSet) -> Cost? {
   mutes = muted.list()
   var cost = Cost { on_air: 0, elsewhere: 0, count: mutes.size, mutes }
   for source in @sources {
-    carrying = spread(@onward, source.first, live).intersection(live)
+    carrying = spread(@any_links, source.first, live).intersection(live)
     if source.needed.any(last => not carrying.has_any(last)) { return none }
     cost.add_losses(source, carrying)
   }
@@ -233,7 +239,7 @@ fn Puzzle.cost_of(self, muted: SmallSet) -> Cost? {
   for source in @own.sources {
     cost.add_losses(
       source,
-      spread(@own.onward, source.first, without_bleed).intersection(without_bleed),
+      spread(@own.links, source.first, without_bleed).intersection(without_bleed),
     )
   }
 
@@ -252,16 +258,16 @@ fn Puzzle.next_to_decide(self, muted: SmallSet, kept: SmallSet) -> Slot? {
 fn Puzzle.shortest_path(self, fault: Fault, muted: SmallSet, kept: SmallSet) -> (Int, Slot)? {
   claim if result is some((_, slot)) { not kept.has(slot) }
 
-  ends = spread(@before, fault.last, kept)
+  ends = spread(@back_links, fault.last, kept)
   var decided = muted.union(kept), start = fault.first, length = 1
   loop {
     invariant kept.is_within(decided)
 
-    reached = spread(@after, start, kept).without(decided)
+    reached = spread(@direct_links, start, kept).without(decided)
     if reached.is_empty() { return none }
     if reached.intersection(ends).first() is some(slot) { return (length, slot) }
     decided = decided.union(reached)
-    start = step(@after, reached)
+    start = step(@direct_links, reached)
     length += 1
   }
 }

@@ -41,7 +41,7 @@ proof fn fix_solves(
   prove every fault in puzzle.faults {
     every from: Int {
       if is_fault_from(scene, suspects, from, fault) {
-        is_cut(puzzle.after, fault.first, fault.last, live)
+        is_cut(puzzle.direct_links, fault.first, fault.last, live)
       }
     }
   } by {
@@ -55,7 +55,7 @@ proof fn fix_solves(
           every set: SmallSet {
             if is_source_at(scene, rest, suspects, from, source)
                 and is_needed_by(scene, rest, suspects, from, to, last) {
-              not traps(puzzle.onward, set, source.first, last, live)
+              not traps(puzzle.any_links, set, source.first, last, live)
             }
           }
         }
@@ -79,9 +79,9 @@ proof fn fault_is_cut(
   fault: Fault,
 ) {
   require is_fixed_by(scene, after), is_split(after, rest, suspects, live)
-  require are_links_of(rest, suspects, suspects.size, puzzle.after, puzzle.onward)
+  require are_links_of(rest, suspects, suspects.size, puzzle.direct_links, puzzle.any_links)
   require is_fault_from(scene, suspects, from, fault)
-  claim is_cut(puzzle.after, fault.first, fault.last, live)
+  claim is_cut(puzzle.direct_links, fault.first, fault.last, live)
 
   fed = SmallSet.of_flags(suspects.map(step => after.feeds(from, step)))
   prove every i in 0..suspects.size {
@@ -92,7 +92,7 @@ proof fn fault_is_cut(
     takes_step(after, from, suspects[i])
   }
 
-  prove traps(puzzle.after, fed, fault.first, fault.last, live)
+  prove traps(puzzle.direct_links, fed, fault.first, fault.last, live)
 }
 
 proof fn need_gets_out(
@@ -108,7 +108,7 @@ proof fn need_gets_out(
   last: SmallSet,
 ) {
   require is_split(after, rest, suspects, live), after.reaches(from, to), not rest.reaches(from, to)
-  require are_links_of(rest, suspects, suspects.size, puzzle.after, puzzle.onward)
+  require are_links_of(rest, suspects, suspects.size, puzzle.direct_links, puzzle.any_links)
   require every i in 0..suspects.size {
     if rest.feeds(from, suspects[i]) { first.has(i) }
   }
@@ -117,9 +117,9 @@ proof fn need_gets_out(
     if rest.delivers(suspects[i], to) { last.has(i) }
   }
 
-  claim not traps(puzzle.onward, set, first, last, live)
+  claim not traps(puzzle.any_links, set, first, last, live)
 
-  if not traps(puzzle.onward, set, first, last, live) { return }
+  if not traps(puzzle.any_links, set, first, last, live) { return }
   prove every steps: List<Connection> {
     if after.leads(steps, from, to) { comes_from(rest, suspects, live, set, from, to) }
   } by {
@@ -153,12 +153,12 @@ proof fn stays_in_set(
   steps: [Connection],
 ) {
   require is_split(after, rest, suspects, live), after.leads(steps, from, to)
-  require are_links_of(rest, suspects, suspects.size, puzzle.after, puzzle.onward)
+  require are_links_of(rest, suspects, suspects.size, puzzle.direct_links, puzzle.any_links)
   require every i in 0..suspects.size {
     if rest.feeds(from, suspects[i]) { set.has(i) }
   }
 
-  require search.is_closed(puzzle.onward, set, live)
+  require search.is_closed(puzzle.any_links, set, live)
   claim comes_from(rest, suspects, live, set, from, to)
   decreases steps.size
 

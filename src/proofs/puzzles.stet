@@ -6,8 +6,8 @@ pub spec fn are_links_of(
   rest: Routing,
   suspects: [Connection],
   done: Int,
-  after: Links,
-  onward: Links,
+  direct_links: Links,
+  any_links: Links,
 ) -> Bool {
   every i in 0..32 {
     every j in 0..32 {
@@ -15,10 +15,10 @@ pub spec fn are_links_of(
           and i < suspects.size
           and j < suspects.size
           and not rest.is_guest(suspects[i].to) {
-        after[i].has(j) == (suspects[j].from == suspects[i].to)
-          and onward[i].has(j) == rest.feeds(suspects[i].to, suspects[j])
+        direct_links[i].has(j) == (suspects[j].from == suspects[i].to)
+          and any_links[i].has(j) == rest.feeds(suspects[i].to, suspects[j])
       } else {
-        not after[i].has(j)
+        not direct_links[i].has(j)
       }
     }
   }
@@ -76,7 +76,7 @@ pub spec fn is_puzzle_of(
   suspects: [Connection],
   puzzle: Puzzle,
 ) -> Bool {
-  are_links_of(rest, suspects, suspects.size, puzzle.after, puzzle.onward)
+  are_links_of(rest, suspects, suspects.size, puzzle.direct_links, puzzle.any_links)
     and (every fault in puzzle.faults {
       any from: Int { is_fault_from(scene, suspects, from, fault) }
     })

@@ -36,10 +36,10 @@ proof fn none_is_solved(puzzle: Puzzle, size: Int) {
 // Whether the fault's sound doesn't get to this connection, or couldn't get out from there.
 spec fn Puzzle.is_aside(self, fault: Fault, slot: Int, live: SmallSet) -> Bool {
   (any set: SmallSet {
-    fault.first.is_within(set) and is_closed(@after, set, live) and not set.has(slot)
+    fault.first.is_within(set) and is_closed(@direct_links, set, live) and not set.has(slot)
   })
     or any set: SmallSet {
-      fault.last.is_within(set) and is_closed(@before, set, live) and not set.has(slot)
+      fault.last.is_within(set) and is_closed(@back_links, set, live) and not set.has(slot)
     }
 }
 
@@ -55,18 +55,18 @@ proof fn can_be_unmuted(puzzle: Puzzle, slot: Slot, live: SmallSet, fewer: Small
   prove every fault in puzzle.faults {
     every trap: SmallSet {
       every set: SmallSet {
-        if traps(puzzle.after, trap, fault.first, fault.last, fewer)
+        if traps(puzzle.direct_links, trap, fault.first, fault.last, fewer)
             and not set.has(slot)
-            and (fault.first.is_within(set) and is_closed(puzzle.after, set, live)
-              or fault.last.is_within(set) and is_closed(puzzle.before, set, live)) {
-          is_cut(puzzle.after, fault.first, fault.last, more)
+            and (fault.first.is_within(set) and is_closed(puzzle.direct_links, set, live)
+              or fault.last.is_within(set) and is_closed(puzzle.back_links, set, live)) {
+          is_cut(puzzle.direct_links, fault.first, fault.last, more)
         }
       }
     }
   } by {
-    prove traps(puzzle.after, trap.intersection(set), fault.first, fault.last, more)
+    prove traps(puzzle.direct_links, trap.intersection(set), fault.first, fault.last, more)
       or traps(
-        puzzle.after,
+        puzzle.direct_links,
         trap.union(set.intersection(live).complement()),
         fault.first,
         fault.last,
