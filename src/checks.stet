@@ -241,8 +241,10 @@ fn fix_for(request: http.Request, scene: Routing, cannot_mute: [Int]) -> Fix {
 fn unfixed(refusal: fixes.Refusal) -> error.Error {
   match refusal {
     :no_fix => error.conflict("No set of mutes would do, so rewire the rig.", code: "no_fix")
-    :too_tangled =>
-      error.conflict("Over 30 connections carry the scene's faults.", code: "too_tangled")
+    :too_tangled => error.conflict(
+      "Over {fixes.most_suspects} connections carry the scene's faults.",
+      code: "too_tangled",
+    )
   }
 }
 

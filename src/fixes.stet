@@ -13,11 +13,15 @@ import ./puzzles {
 import ./reach { Reach }
 import ./routing { Connection, Pair, Routing }
 import ./search { Fault, Puzzle, is_cut, traps }
-import ./small_set { SmallSet }
+import ./small_set { SmallSet, slot_count }
 import ./sounds { Sound, are_sounds_of, is_forbidden, is_sound_of, sounds_in }
 import ./tracing { Tracer }
 
-const most_suspects = 30
+// README.md gives this limit, which keeps the search quick. Each suspect needs a slot in a puzzle,
+// so it can't be raised past `slot_count`.
+pub const most_suspects = 30
+
+claim most_suspects <= slot_count
 
 pub data Fix is Json {
   fingerprint: Text,
@@ -112,6 +116,7 @@ pub fn Fix.of(scene: Routing, cannot_mute: [Int]) -> Fix {
     }
   }
 
+  // This has README.md's own number, so that it would notice a slip in `most_suspects`.
   claim if fails :too_tangled {
     scene.connections.count(step => is_suspect(scene, step)) > 30
   }
@@ -163,7 +168,7 @@ fn choose_mutes(
   suspects: [Connection],
   cannot_mute: [Int],
 ) -> List<Int>? {
-  proved require suspects.size <= 32 and every step in suspects { scene.carries(step) }
+  proved require suspects.size <= slot_count and every step in suspects { scene.carries(step) }
   proved require every sound in sounds { is_sound_of(scene, sound) }
   claim if result is some(mute) {
     every id in mute { not cannot_mute.has(id) }

@@ -4,7 +4,7 @@ part proofs/puzzles
 import ./reach { Reach }
 import ./routing { Connection, Routing }
 import ./search { Fault, Links, OwnPaths, Puzzle, Source }
-import ./small_set { SmallSet }
+import ./small_set { SmallSet, slot_count }
 import ./sounds { Sound, is_forbidden, is_sound_of }
 
 // `rest` is the scene without its suspects.
@@ -15,11 +15,11 @@ pub fn puzzle_of(
   suspects: [Connection],
   cannot_mute: [Int],
 ) -> Puzzle {
-  proved require suspects.size <= 32 and every sound in sounds { is_sound_of(scene, sound) }
+  proved require suspects.size <= slot_count and every sound in sounds { is_sound_of(scene, sound) }
   claim is_puzzle_of(scene, rest.routing, suspects, result)
   claim are_slots_of(suspects, cannot_mute, result.cannot_mute)
 
-  var direct_links = [SmallSet.empty(); 32], any_links = [SmallSet.empty(); 32]
+  var direct_links = [SmallSet.empty(); slot_count], any_links = [SmallSet.empty(); slot_count]
   for slot, step in suspects {
     invariant are_links_of(rest.routing, suspects, slot, direct_links, any_links)
 
@@ -56,10 +56,10 @@ pub fn puzzle_of(
 
 // The sounds whose own paths all take a suspect, with the links between suspects that avoid bleed.
 fn own_paths(scene: Routing, rest: Reach, sounds: [Sound], suspects: [Connection]) -> OwnPaths {
-  proved require suspects.size <= 32
+  proved require suspects.size <= slot_count
 
   without_bleed = rest.without_bleed()
-  var links = [SmallSet.empty(); 32]
+  var links = [SmallSet.empty(); slot_count]
   for slot, step in suspects {
     if without_bleed.passes_on(step.to) { links[slot] = fed_by(without_bleed, suspects, step.to) }
   }
@@ -84,7 +84,7 @@ fn own_paths(scene: Routing, rest: Reach, sounds: [Sound], suspects: [Connection
 }
 
 fn fault_from(scene: Routing, suspects: [Connection], from: Int, sounds: [Sound]) -> Fault {
-  proved require suspects.size <= 32
+  proved require suspects.size <= slot_count
     and every sound in sounds { sound.from == from and is_sound_of(scene, sound) }
   claim is_fault_from(scene, suspects, from, result)
 
@@ -99,7 +99,7 @@ fn source_at(
   from: Int,
   at_risk: [Sound],
 ) -> Source {
-  proved require suspects.size <= 32 and every sound in at_risk {
+  proved require suspects.size <= slot_count and every sound in at_risk {
     sound.from == from and is_sound_of(scene, sound) and not rest.routing.reaches(from, sound.to)
   }
 
@@ -116,8 +116,8 @@ fn source_at(
 }
 
 fn leaving(suspects: [Connection], point: Int) -> SmallSet {
-  proved require suspects.size <= 32
-  claim every n in 0..32 {
+  proved require suspects.size <= slot_count
+  claim every n in 0..slot_count {
     result.has(n) == (n < suspects.size and suspects[n].from == point)
   }
 
@@ -125,8 +125,8 @@ fn leaving(suspects: [Connection], point: Int) -> SmallSet {
 }
 
 fn fed_by(rest: Reach, suspects: [Connection], point: Int) -> SmallSet {
-  proved require suspects.size <= 32
-  claim every n in 0..32 {
+  proved require suspects.size <= slot_count
+  claim every n in 0..slot_count {
     result.has(n) == (n < suspects.size and rest.routing.feeds(point, suspects[n]))
   }
 
@@ -134,8 +134,8 @@ fn fed_by(rest: Reach, suspects: [Connection], point: Int) -> SmallSet {
 }
 
 fn delivering(rest: Reach, suspects: [Connection], point: Int) -> SmallSet {
-  proved require suspects.size <= 32
-  claim every n in 0..32 {
+  proved require suspects.size <= slot_count
+  claim every n in 0..slot_count {
     result.has(n) == (n < suspects.size and rest.routing.delivers(suspects[n], point))
   }
 

@@ -1,14 +1,14 @@
-// Finds the best connections to mute, among at most 32. Each has a slot, in order of id. The rest
-// of the rig is never muted, so it only appears in which of these lead to which.
+// Finds the best connections to mute, among those that have a slot, in order of id. The rest of
+// the rig is never muted, so it only appears in which of these lead to which.
 //
 // No quick way to find the best set is known, so this tries each set that has no needless mute,
 // apart from those that can't beat the best so far.
 part proofs/search
 
-import ./small_set { Slot, SmallSet }
+import ./small_set { Slot, SmallSet, slot_count }
 
 // For each connection, those that its sound can take next.
-pub type Links = [SmallSet; 32]
+pub type Links = [SmallSet; slot_count]
 
 // A sound that has to end. It goes in by any of `first`, and gets out by any of `last`.
 pub data Fault { first: SmallSet, last: SmallSet }
@@ -42,14 +42,14 @@ pub type Puzzle {
   own: OwnPaths,
   pub readonly cannot_mute: SmallSet,
 }
-  claim every from in 0..32 {
-    every to in 0..32 { @back_links[to].has(from) == @direct_links[from].has(to) }
+  claim every from in 0..slot_count {
+    every to in 0..slot_count { @back_links[to].has(from) == @direct_links[from].has(to) }
   }
 
 // Whether sound that's anywhere in the set stays in it, if only the `live` connections pass it on.
 pub spec fn is_closed(links: Links, set: SmallSet, live: SmallSet) -> Bool {
-  every from in 0..32 {
-    every to in 0..32 {
+  every from in 0..slot_count {
+    every to in 0..slot_count {
       if set.has(from) and live.has(from) and links[from].has(to) { set.has(to) }
     }
   }
@@ -65,7 +65,7 @@ pub spec fn traps(
 ) -> Bool {
   first.is_within(set)
     and is_closed(links, set, live)
-    and every slot in 0..32 { not (set.has(slot) and live.has(slot) and last.has(slot)) }
+    and every slot in 0..slot_count { not (set.has(slot) and live.has(slot) and last.has(slot)) }
 }
 
 pub spec fn is_cut(links: Links, first: SmallSet, last: SmallSet, live: SmallSet) -> Bool {
@@ -103,8 +103,8 @@ pub fn Puzzle.new(
     and result.sources == sources
     and result.cannot_mute == cannot_mute
 
-  var back_links = [SmallSet.empty(); 32]
-  for to in 0..32 {
+  var back_links = [SmallSet.empty(); slot_count]
+  for to in 0..slot_count {
     back_links[to] = SmallSet.of_flags(direct_links.map(links => links.has_any(SmallSet.of(to))))
   }
 
@@ -163,7 +163,7 @@ fn Puzzle.search(self, muted: SmallSet, spared: SmallSet, edit best: Cost?) {
       return
     }
 
-    // allow(may-not-terminate): each call mutes one more of the 32 slots.
+    // allow(may-not-terminate): each call mutes one more of the slots.
     @search(muted.union(SmallSet.of(slot)), kept, edit best)
     kept = kept.union(SmallSet.of(slot))
   }
@@ -193,7 +193,7 @@ fn Puzzle.has_needless(self, muted: SmallSet) -> Bool {
   var needless = muted
   for at, fault in @faults {
     invariant needless.is_within(muted)
-    invariant every slot in 0..32 {
+    invariant every slot in 0..slot_count {
       if needless.has(slot) {
         every done in @faults[..at] { @is_aside(done, slot, live) }
       }
@@ -295,15 +295,15 @@ fn spread(links: Links, start: SmallSet, live: SmallSet) -> SmallSet {
 }
 
 fn step(links: Links, from: SmallSet) -> SmallSet {
-  claim every to in 0..32 {
-    result.has(to) == any slot in 0..32 { from.has(slot) and links[slot].has(to) }
+  claim every to in 0..slot_count {
+    result.has(to) == any slot in 0..slot_count { from.has(slot) and links[slot].has(to) }
   }
 
   var rest = from, reached = SmallSet.empty()
   while not rest.is_empty() {
     invariant rest.is_within(from)
-    invariant every to in 0..32 {
-      reached.has(to) == any slot in 0..32 {
+    invariant every to in 0..slot_count {
+      reached.has(to) == any slot in 0..slot_count {
         from.has(slot) and not rest.has(slot) and links[slot].has(to)
       }
     }

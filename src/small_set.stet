@@ -1,7 +1,10 @@
-// A set of numbers below 32, in one word, so that a search can try many of them quickly.
+// A set of small numbers, in one word, so that a search can try many of them quickly.
 // Without `inline`, a development build takes 19 s for the hardest fix, in place of about 3 s.
 
-pub type Slot = Int where 0 <= it < 32
+// A slot is one bit of the word.
+pub const slot_count = 32
+
+pub type Slot = Int where 0 <= it < slot_count
 
 pub type SmallSet { word: u32 }
 
@@ -11,15 +14,15 @@ pub spec fn SmallSet.has(self, slot: Int) -> Bool {
 }
 
 pub spec fn SmallSet.is_within(self, other: SmallSet) -> Bool {
-  every slot in 0..32 {
+  every slot in 0..slot_count {
     if @has(slot) { other.has(slot) }
   }
 }
 
 pub spec fn SmallSet.size(self) -> Int {
-  claim 0 <= result <= 32
+  claim 0 <= result <= slot_count
 
-  range_list(0, 32).count(slot => @has(slot))
+  range_list(0, slot_count).count(slot => @has(slot))
 }
 
 pub proof fn more_is_larger(set: SmallSet, more: SmallSet, added: Slot) {
@@ -28,20 +31,20 @@ pub proof fn more_is_larger(set: SmallSet, more: SmallSet, added: Slot) {
 }
 
 pub inline fn SmallSet.empty() -> SmallSet {
-  claim every n in 0..32 { not result.has(n) }
+  claim every n in 0..slot_count { not result.has(n) }
 
   SmallSet { word: 0 }
 }
 
 pub inline fn SmallSet.of(slot: Slot) -> SmallSet {
-  claim every n in 0..32 { result.has(n) == (n == slot) }
+  claim every n in 0..slot_count { result.has(n) == (n == slot) }
 
   SmallSet { word: u32(1) << slot }
 }
 
 pub fn SmallSet.of_flags(flags: [Bool]) -> SmallSet {
-  require flags.size <= 32
-  claim every n in 0..32 { result.has(n) == (n < flags.size and flags[n]) }
+  require flags.size <= slot_count
+  claim every n in 0..slot_count { result.has(n) == (n < flags.size and flags[n]) }
 
   var set = SmallSet.empty()
   for slot, flag in flags {
@@ -52,7 +55,7 @@ pub fn SmallSet.of_flags(flags: [Bool]) -> SmallSet {
 }
 
 pub inline fn SmallSet.is_empty(self) -> Bool {
-  claim result == every n in 0..32 { not @has(n) }
+  claim result == every n in 0..slot_count { not @has(n) }
 
   @word == 0
 }
@@ -61,7 +64,7 @@ pub inline fn SmallSet.first(self) -> Slot? {
   claim if result is some(slot) {
     @has(slot)
   } else {
-    every n in 0..32 { not @has(n) }
+    every n in 0..slot_count { not @has(n) }
   }
 
   Slot.of(@word.trailing_zeros())
@@ -71,10 +74,10 @@ pub inline fn SmallSet.pop_first(edit self) -> Slot? {
   claim if result is some(slot) {
     (old self).has(slot)
   } else {
-    every n in 0..32 { not (old self).has(n) }
+    every n in 0..slot_count { not (old self).has(n) }
   }
 
-  claim every n in 0..32 { @has(n) == ((old self).has(n) and result != n) }
+  claim every n in 0..slot_count { @has(n) == ((old self).has(n) and result != n) }
 
   slot = try @first()
   @word &= @word - 1
@@ -95,31 +98,31 @@ pub fn SmallSet.list(self) -> List<Slot> {
 }
 
 pub inline fn SmallSet.union(self, other: SmallSet) -> SmallSet {
-  claim every n in 0..32 { result.has(n) == (@has(n) or other.has(n)) }
+  claim every n in 0..slot_count { result.has(n) == (@has(n) or other.has(n)) }
 
   SmallSet { word: @word | other.word }
 }
 
 pub inline fn SmallSet.intersection(self, other: SmallSet) -> SmallSet {
-  claim every n in 0..32 { result.has(n) == (@has(n) and other.has(n)) }
+  claim every n in 0..slot_count { result.has(n) == (@has(n) and other.has(n)) }
 
   SmallSet { word: @word & other.word }
 }
 
 pub inline fn SmallSet.complement(self) -> SmallSet {
-  claim every n in 0..32 { result.has(n) == not @has(n) }
+  claim every n in 0..slot_count { result.has(n) == not @has(n) }
 
   SmallSet { word: ~@word }
 }
 
 pub inline fn SmallSet.without(self, other: SmallSet) -> SmallSet {
-  claim every n in 0..32 { result.has(n) == (@has(n) and not other.has(n)) }
+  claim every n in 0..slot_count { result.has(n) == (@has(n) and not other.has(n)) }
 
   @intersection(other.complement())
 }
 
 pub inline fn SmallSet.has_any(self, other: SmallSet) -> Bool {
-  claim result == any n in 0..32 { @has(n) and other.has(n) }
+  claim result == any n in 0..slot_count { @has(n) and other.has(n) }
 
   not @intersection(other).is_empty()
 }

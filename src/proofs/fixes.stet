@@ -6,7 +6,7 @@ part of fixes
 
 // Whether `live` has the suspects that `after` carries, and `rest` carries all else that it does.
 spec fn is_split(after: Routing, rest: Routing, suspects: [Connection], live: SmallSet) -> Bool {
-  suspects.size <= 32
+  suspects.size <= slot_count
     and after.points == rest.points
     and (every i in 0..suspects.size { live.has(i) == after.carries(suspects[i]) })
     and every step in after.connections {
@@ -22,7 +22,7 @@ proof fn fix_solves(
   puzzle: Puzzle,
   after: Routing,
 ) {
-  require suspects.size <= 32, every step in suspects { scene.carries(step) }
+  require suspects.size <= slot_count, every step in suspects { scene.carries(step) }
   require rest.is_muted_from(scene), is_puzzle_of(scene, rest, suspects, puzzle)
   require are_slots_of(suspects, cannot_mute, puzzle.cannot_mute)
   require every id: Int {

@@ -9,8 +9,8 @@ pub spec fn are_links_of(
   direct_links: Links,
   any_links: Links,
 ) -> Bool {
-  every i in 0..32 {
-    every j in 0..32 {
+  every i in 0..slot_count {
+    every j in 0..slot_count {
       if i < done
           and i < suspects.size
           and j < suspects.size
@@ -25,7 +25,7 @@ pub spec fn are_links_of(
 }
 
 pub spec fn is_fault_from(scene: Routing, suspects: [Connection], from: Int, fault: Fault) -> Bool {
-  every i in 0..32 {
+  every i in 0..slot_count {
     (if fault.first.has(i) { i < suspects.size and suspects[i].from == from })
       and if fault.last.has(i) {
         i < suspects.size and is_forbidden(scene, from, suspects[i].to)
@@ -65,7 +65,7 @@ pub spec fn is_source_at(
 }
 
 pub spec fn are_slots_of(suspects: [Connection], ids: [Int], slots: SmallSet) -> Bool {
-  every i in 0..32 {
+  every i in 0..slot_count {
     slots.has(i) == (i < suspects.size and ids.has(suspects[i].id))
   }
 }

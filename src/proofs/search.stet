@@ -9,7 +9,7 @@ spec fn Puzzle.is_fullest(self, live: SmallSet) -> Bool {
 }
 
 spec fn is_apart(a: SmallSet, b: SmallSet) -> Bool {
-  every slot in 0..32 { not (a.has(slot) and b.has(slot)) }
+  every slot in 0..slot_count { not (a.has(slot) and b.has(slot)) }
 }
 
 spec fn fits(live: SmallSet, muted: SmallSet, kept: SmallSet) -> Bool {
@@ -28,9 +28,9 @@ proof fn none_is_solved(puzzle: Puzzle, size: Int) {
     if live.size() >= size { not puzzle.is_solved_by(live) }
   }
 
-  decreases 33 - size
+  decreases slot_count + 1 - size
 
-  if size <= 32 { none_is_solved(puzzle, size + 1) }
+  if size <= slot_count { none_is_solved(puzzle, size + 1) }
 }
 
 // Whether the fault's sound doesn't get to this connection, or couldn't get out from there.
