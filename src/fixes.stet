@@ -8,7 +8,7 @@ import server/row_ids
 import ./approval { fingerprint_of }
 import ./faults
 import ./puzzles {
-  are_links_of, are_slots_of, is_fault_from, is_needed_by, is_puzzle_of, is_source_at, puzzle_of,
+  are_slots_of, has_links_of, is_fault_from, is_needed_by, is_puzzle_of, is_source_at, puzzle_of,
 }
 import ./reach { Reach }
 import ./routing { Connection, Pair, Routing }

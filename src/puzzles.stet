@@ -1,9 +1,10 @@
 // Turns a scene into a puzzle for search.stet, in which each suspect has a slot.
 part proofs/puzzles
 
+import arrays
 import ./reach { Reach }
 import ./routing { Connection, Routing }
-import ./search { Fault, Links, OwnPaths, Puzzle, Source }
+import ./search { AnyPaths, Fault, Links, OwnPaths, Puzzle, Stakes }
 import ./small_set { SmallSet, slot_count }
 import ./sounds { Sound, is_forbidden, is_sound_of }
 
@@ -19,69 +20,37 @@ pub fn puzzle_of(
   claim is_puzzle_of(scene, rest.routing, suspects, result)
   claim are_slots_of(suspects, cannot_mute, result.cannot_mute)
 
-  var direct_links = [SmallSet.empty(); slot_count], any_links = [SmallSet.empty(); slot_count]
-  for slot, step in suspects {
-    invariant are_links_of(rest.routing, suspects, slot, direct_links, any_links)
-
-    if not rest.passes_on(step.to) { continue }
-    direct_links[slot] = leaving(suspects, step.to)
-    any_links[slot] = fed_by(rest, suspects, step.to)
-  }
-
-  var ending = List<Fault>(), sources = List<Source>()
+  // An own path takes no bleed, whether that's in the rest of the rig or one of the suspects.
+  without_bleed = rest.without_bleed()
+  bleeds = entering_microphones(scene, suspects)
+  var faults = List<Fault>(), any_paths = List<AnyPaths>(), own_paths = List<OwnPaths>()
   for point in scene.points {
     its = sounds.filter(sound => sound.from == point.id)
-    if its.any(sound => sound.is_fault) { ending.push(fault_from(scene, suspects, point.id, its)) }
+    if its.any(sound => sound.is_fault) { faults.push(fault_from(scene, suspects, point.id, its)) }
+    needed = needed_from(scene, rest, suspects, point.id, its)
+    (own, bleed) = stakes_in(rest, without_bleed, suspects, its)
+    if not needed.is_empty() or not bleed.is_empty() {
+      any_paths.push(AnyPaths { first: fed_by(rest, suspects, point.id), needed, stakes: bleed })
+    }
 
-    // `own_paths` has the cost of a sound with an own path, so that's only here if it's needed.
-    at_risk = its.filter(sound => {
-      (sound.is_needed or not sound.has_own_path) and not rest.reaches(sound.from, sound.to)
-    })
-
-    if not at_risk.is_empty() {
-      sources.push(source_at(scene, rest, suspects, point.id, at_risk))
+    if not own.is_empty() {
+      first = fed_by(without_bleed, suspects, point.id).without(bleeds)
+      own_paths.push(OwnPaths { first, stakes: own })
     }
   }
 
-  cannot_mute_slots = SmallSet.of_flags(suspects.map(step => cannot_mute.has(step.id)))
   Puzzle(
-    direct_links,
-    ending,
-    any_links,
-    sources,
-    own_paths(scene, rest, sounds, suspects),
-    cannot_mute_slots,
+    direct_links(rest, suspects),
+    faults,
+    links_through(rest, suspects),
+    any_paths,
+    arrays.map(links_through(without_bleed, suspects), next => next.without(bleeds)),
+    own_paths,
+    SmallSet.of_flags(suspects.map(step => cannot_mute.has(step.id))),
   )
 }
 
-// The sounds whose own paths all take a suspect, with the links between suspects that avoid bleed.
-fn own_paths(scene: Routing, rest: Reach, sounds: [Sound], suspects: [Connection]) -> OwnPaths {
-  proved require suspects.size <= slot_count
-
-  without_bleed = rest.without_bleed()
-  var links = [SmallSet.empty(); slot_count]
-  for slot, step in suspects {
-    if without_bleed.passes_on(step.to) { links[slot] = fed_by(without_bleed, suspects, step.to) }
-  }
-
-  at_risk = sounds.filter(sound => {
-    sound.has_own_path and not sound.is_fault and not without_bleed.reaches(sound.from, sound.to)
-  })
-
-  var sources = List<Source>()
-  for from, its in at_risk.group_by(sound => sound.from) {
-    var source = Source { first: fed_by(without_bleed, suspects, from) }
-    for sound in its {
-      source.add_cost(delivering(without_bleed, suspects, sound.to), sound.is_on_air)
-    }
-
-    sources.push(source)
-  }
-
-  microphones = scene.points.filter(point => point.kind is :microphone).map(point => point.id)
-  bleeds = SmallSet.of_flags(suspects.map(step => microphones.has(step.to)))
-  OwnPaths { links, sources, bleeds }
-}
+// ## One source's sounds
 
 fn fault_from(scene: Routing, suspects: [Connection], from: Int, sounds: [Sound]) -> Fault {
   proved require suspects.size <= slot_count
@@ -92,27 +61,88 @@ fn fault_from(scene: Routing, suspects: [Connection], from: Int, sounds: [Sound]
   Fault { first: leaving(suspects, from), last: SmallSet.of_flags(ends) }
 }
 
-fn source_at(
+// The sounds that must be heard, apart from those that the rest of the rig carries anyway.
+fn needed_from(
   scene: Routing,
   rest: Reach,
   suspects: [Connection],
   from: Int,
-  at_risk: [Sound],
-) -> Source {
-  proved require suspects.size <= slot_count and every sound in at_risk {
-    sound.from == from and is_sound_of(scene, sound) and not rest.routing.reaches(from, sound.to)
+  sounds: [Sound],
+) -> List<SmallSet> {
+  proved require suspects.size <= slot_count
+    and every sound in sounds { sound.from == from and is_sound_of(scene, sound) }
+  claim are_needed_from(scene, rest.routing, suspects, from, result)
+
+  at_risk = sounds.filter(sound => sound.is_needed and not rest.reaches(from, sound.to))
+  at_risk.map(sound => delivering(rest, suspects, sound.to))
+}
+
+// Returns the stakes among the sounds that have an own path, and among those that are only bleed.
+// Each sound is counted once, here, and a fault isn't counted, since it has to end anyway.
+fn stakes_in(
+  rest: Reach,
+  without_bleed: Reach,
+  suspects: [Connection],
+  sounds: [Sound],
+) -> (Stakes, Stakes) {
+  proved require suspects.size <= slot_count
+
+  var own = Stakes {}, bleed = Stakes {}
+  for sound in sounds {
+    if sound.is_fault { continue }
+    if sound.has_own_path {
+      add_if_at_risk(edit own, without_bleed, suspects, sound)
+    } else {
+      add_if_at_risk(edit bleed, rest, suspects, sound)
+    }
   }
 
-  claim is_source_at(scene, rest.routing, suspects, from, result)
+  (own, bleed)
+}
 
-  var source = Source { first: fed_by(rest, suspects, from) }
-  for sound in at_risk {
-    last = delivering(rest, suspects, sound.to)
-    if sound.is_needed { source.needed.push(last) }
-    if not sound.is_fault and not sound.has_own_path { source.add_cost(last, sound.is_on_air) }
+fn add_if_at_risk(edit stakes: Stakes, rest: Reach, suspects: [Connection], sound: Sound) {
+  proved require suspects.size <= slot_count
+
+  if rest.reaches(sound.from, sound.to) { return }
+  last = delivering(rest, suspects, sound.to)
+  if sound.is_on_air { stakes.on_air.push(last) } else { stakes.elsewhere.push(last) }
+}
+
+// ## How the suspects are joined
+
+fn direct_links(rest: Reach, suspects: [Connection]) -> Links {
+  proved require suspects.size <= slot_count
+  claim are_direct_links(rest.routing, suspects, suspects.size, result)
+
+  var links = [SmallSet.empty(); slot_count]
+  for slot, step in suspects {
+    invariant are_direct_links(rest.routing, suspects, slot, links)
+
+    if rest.passes_on(step.to) { links[slot] = leaving(suspects, step.to) }
   }
 
-  source
+  links
+}
+
+fn links_through(rest: Reach, suspects: [Connection]) -> Links {
+  proved require suspects.size <= slot_count
+  claim are_links_through(rest.routing, suspects, suspects.size, result)
+
+  var links = [SmallSet.empty(); slot_count]
+  for slot, step in suspects {
+    invariant are_links_through(rest.routing, suspects, slot, links)
+
+    if rest.passes_on(step.to) { links[slot] = fed_by(rest, suspects, step.to) }
+  }
+
+  links
+}
+
+fn entering_microphones(scene: Routing, suspects: [Connection]) -> SmallSet {
+  proved require suspects.size <= slot_count
+
+  microphones = scene.points.filter(point => point.kind is :microphone).map(point => point.id)
+  SmallSet.of_flags(suspects.map(step => microphones.has(step.to)))
 }
 
 fn leaving(suspects: [Connection], point: Int) -> SmallSet {

@@ -13,33 +13,30 @@ pub type Links = [SmallSet; slot_count]
 // A sound that has to end. It goes in by any of `first`, and gets out by any of `last`.
 pub data Fault { first: SmallSet, last: SmallSet }
 
-// One source's sounds that muting might end. Each is given by the connections that it gets out by.
-pub data Source {
-  first: SmallSet,
-  needed: List<SmallSet> = [],
-  on_air: List<SmallSet> = [],  // These two lists leave out the faults, which have to end anyway.
-  elsewhere: List<SmallSet> = [],
-}
+// The sounds that a fix is charged for losing, each given by the connections that it gets out by.
+pub data Stakes { on_air: List<SmallSet> = [], elsewhere: List<SmallSet> = [] }
 
-pub fn Source.add_cost(edit self, last: SmallSet, is_on_air: Bool) {
-  if is_on_air { @on_air.push(last) } else { @elsewhere.push(last) }
-}
+pub fn Stakes.is_empty(self) -> Bool { @on_air.is_empty() and @elsewhere.is_empty() }
 
-// A sound that has an own path costs the same whether it's silenced or left as bleed. So its cost
-// is only counted here, by paths that take none of `bleeds`, which enter a microphone. Bleed does
-// meet a need, so `needed` is only in the puzzle's other sources.
-pub data OwnPaths { links: Links, sources: List<Source>, bleeds: SmallSet }
+// One source's own paths, which go in by any of `first`. Its stakes are lost with their last own
+// path, whether they're then silenced or left as bleed.
+pub data OwnPaths { first: SmallSet, stakes: Stakes }
+
+// All of one source's paths, including bleed. Any of them keeps a sound that's `needed`, or one of
+// these stakes. The two are together so that the search follows the source just once for both.
+pub data AnyPaths { first: SmallSet, needed: List<SmallSet>, stakes: Stakes }
 
 // A fault's paths only take connections that have slots, so it goes straight from one to the next,
-// by `direct_links`. `back_links` has those in reverse. Other sounds may take any path through the
-// rest of the rig in between, by `any_links`.
+// by `direct_links`. `back_links` has those in reverse. Other sounds may go through the rest of the
+// rig in between, by `any_links`, or by `own_links` if they enter no microphone.
 pub type Puzzle {
   pub readonly direct_links: Links,
   back_links: Links,
   pub readonly faults: List<Fault>,
   pub readonly any_links: Links,
-  pub readonly sources: List<Source>,
-  own: OwnPaths,
+  pub readonly any_paths: List<AnyPaths>,
+  own_links: Links,
+  own_paths: List<OwnPaths>,
   pub readonly cannot_mute: SmallSet,
 }
   claim every from in 0..slot_count {
@@ -77,7 +74,7 @@ pub spec fn Puzzle.ends_faults(self, live: SmallSet) -> Bool {
 }
 
 pub spec fn Puzzle.keeps_needs(self, live: SmallSet) -> Bool {
-  every source in @sources {
+  every source in @any_paths {
     every last in source.needed { not is_cut(@any_links, source.first, last, live) }
   }
 }
@@ -94,13 +91,14 @@ pub fn Puzzle.new(
   direct_links: Links,
   faults: List<Fault>,
   any_links: Links,
-  sources: List<Source>,
-  own: OwnPaths,
+  any_paths: List<AnyPaths>,
+  own_links: Links,
+  own_paths: List<OwnPaths>,
   cannot_mute: SmallSet,
 ) -> Puzzle {
   claim result.direct_links == direct_links and result.faults == faults
   claim result.any_links == any_links
-    and result.sources == sources
+    and result.any_paths == any_paths
     and result.cannot_mute == cannot_mute
 
   var back_links = [SmallSet.empty(); slot_count]
@@ -108,7 +106,16 @@ pub fn Puzzle.new(
     back_links[to] = SmallSet.of_flags(direct_links.map(links => links.has_any(SmallSet.of(to))))
   }
 
-  Puzzle { direct_links, back_links, faults, any_links, sources, own, cannot_mute }
+  Puzzle {
+    direct_links,
+    back_links,
+    faults,
+    any_links,
+    any_paths,
+    own_links,
+    own_paths,
+    cannot_mute,
+  }
 }
 
 // Returns none if no set of mutes ends every fault and keeps every sound that's needed.
@@ -134,9 +141,9 @@ pub fn Puzzle.best_mutes(self) -> List<Slot>? {
 data Cost is Ordered { on_air: Int, elsewhere: Int, count: Int, mutes: List<Slot> }
 
 // `carrying` has the live connections that the source's sound gets to.
-fn Cost.add_losses(edit self, source: Source, carrying: SmallSet) {
-  @on_air += source.on_air.count(last => not carrying.has_any(last))
-  @elsewhere += source.elsewhere.count(last => not carrying.has_any(last))
+fn Cost.add_losses(edit self, stakes: Stakes, carrying: SmallSet) {
+  @on_air += stakes.on_air.count(last => not carrying.has_any(last))
+  @elsewhere += stakes.elsewhere.count(last => not carrying.has_any(last))
 }
 
 // Tries the sets that have all of `muted` and none of `spared`.
@@ -229,18 +236,14 @@ fn Puzzle.cost_of(self, muted: SmallSet) -> Cost? {
   live = muted.complement()
   mutes = muted.list()
   var cost = Cost { on_air: 0, elsewhere: 0, count: mutes.size, mutes }
-  for source in @sources {
+  for source in @any_paths {
     carrying = spread(@any_links, source.first, live).intersection(live)
     if source.needed.any(last => not carrying.has_any(last)) { return none }
-    cost.add_losses(source, carrying)
+    cost.add_losses(source.stakes, carrying)
   }
 
-  without_bleed = live.without(@own.bleeds)
-  for source in @own.sources {
-    cost.add_losses(
-      source,
-      spread(@own.links, source.first, without_bleed).intersection(without_bleed),
-    )
+  for source in @own_paths {
+    cost.add_losses(source.stakes, spread(@own_links, source.first, live).intersection(live))
   }
 
   cost

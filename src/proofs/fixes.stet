@@ -48,7 +48,7 @@ proof fn fix_solves(
     fault_is_cut(scene, rest, suspects, puzzle, after, live, from, fault)
   }
 
-  prove every source in puzzle.sources {
+  prove every source in puzzle.any_paths {
     every last in source.needed {
       every from: Int {
         every to: Int {
@@ -79,7 +79,7 @@ proof fn fault_is_cut(
   fault: Fault,
 ) {
   require is_fixed_by(scene, after), is_split(after, rest, suspects, live)
-  require are_links_of(rest, suspects, suspects.size, puzzle.direct_links, puzzle.any_links)
+  require has_links_of(rest, suspects, puzzle)
   require is_fault_from(scene, suspects, from, fault)
   claim is_cut(puzzle.direct_links, fault.first, fault.last, live)
 
@@ -108,7 +108,7 @@ proof fn need_gets_out(
   last: SmallSet,
 ) {
   require is_split(after, rest, suspects, live), after.reaches(from, to), not rest.reaches(from, to)
-  require are_links_of(rest, suspects, suspects.size, puzzle.direct_links, puzzle.any_links)
+  require has_links_of(rest, suspects, puzzle)
   require every i in 0..suspects.size {
     if rest.feeds(from, suspects[i]) { first.has(i) }
   }
@@ -153,7 +153,7 @@ proof fn stays_in_set(
   steps: [Connection],
 ) {
   require is_split(after, rest, suspects, live), after.leads(steps, from, to)
-  require are_links_of(rest, suspects, suspects.size, puzzle.direct_links, puzzle.any_links)
+  require has_links_of(rest, suspects, puzzle)
   require every i in 0..suspects.size {
     if rest.feeds(from, suspects[i]) { set.has(i) }
   }

@@ -1,27 +1,43 @@
 // What a puzzle says of its scene. proofs/fixes.stet uses these to show that `no_fix` is true.
 part of puzzles
 
-// The links from the first `done` suspects.
-pub spec fn are_links_of(
+// These two are about the links from the first `done` suspects.
+pub spec fn are_direct_links(
   rest: Routing,
   suspects: [Connection],
   done: Int,
-  direct_links: Links,
-  any_links: Links,
+  links: Links,
 ) -> Bool {
   every i in 0..slot_count {
     every j in 0..slot_count {
-      if i < done
-          and i < suspects.size
-          and j < suspects.size
-          and not rest.is_guest(suspects[i].to) {
-        direct_links[i].has(j) == (suspects[j].from == suspects[i].to)
-          and any_links[i].has(j) == rest.feeds(suspects[i].to, suspects[j])
-      } else {
-        not direct_links[i].has(j)
+      links[i].has(j)
+        == (may_link(rest, suspects, done, i, j) and suspects[j].from == suspects[i].to)
+    }
+  }
+}
+
+pub spec fn are_links_through(
+  rest: Routing,
+  suspects: [Connection],
+  done: Int,
+  links: Links,
+) -> Bool {
+  every i in 0..slot_count {
+    every j in 0..slot_count {
+      if may_link(rest, suspects, done, i, j) {
+        links[i].has(j) == rest.feeds(suspects[i].to, suspects[j])
       }
     }
   }
+}
+
+pub spec fn may_link(rest: Routing, suspects: [Connection], done: Int, i: Int, j: Int) -> Bool {
+  0 <= i < min(done, suspects.size) and 0 <= j < suspects.size and not rest.is_guest(suspects[i].to)
+}
+
+pub spec fn has_links_of(rest: Routing, suspects: [Connection], puzzle: Puzzle) -> Bool {
+  are_direct_links(rest, suspects, suspects.size, puzzle.direct_links)
+    and are_links_through(rest, suspects, suspects.size, puzzle.any_links)
 }
 
 pub spec fn is_fault_from(scene: Routing, suspects: [Connection], from: Int, fault: Fault) -> Bool {
@@ -49,19 +65,28 @@ pub spec fn is_needed_by(
     }
 }
 
+pub spec fn are_needed_from(
+  scene: Routing,
+  rest: Routing,
+  suspects: [Connection],
+  from: Int,
+  needed: [SmallSet],
+) -> Bool {
+  every last in needed {
+    any to: Int { is_needed_by(scene, rest, suspects, from, to, last) }
+  }
+}
+
 pub spec fn is_source_at(
   scene: Routing,
   rest: Routing,
   suspects: [Connection],
   from: Int,
-  source: Source,
+  source: AnyPaths,
 ) -> Bool {
   (every i in 0..suspects.size {
     if rest.feeds(from, suspects[i]) { source.first.has(i) }
-  })
-    and every last in source.needed {
-      any to: Int { is_needed_by(scene, rest, suspects, from, to, last) }
-    }
+  }) and are_needed_from(scene, rest, suspects, from, source.needed)
 }
 
 pub spec fn are_slots_of(suspects: [Connection], ids: [Int], slots: SmallSet) -> Bool {
@@ -76,11 +101,11 @@ pub spec fn is_puzzle_of(
   suspects: [Connection],
   puzzle: Puzzle,
 ) -> Bool {
-  are_links_of(rest, suspects, suspects.size, puzzle.direct_links, puzzle.any_links)
+  has_links_of(rest, suspects, puzzle)
     and (every fault in puzzle.faults {
       any from: Int { is_fault_from(scene, suspects, from, fault) }
     })
-    and every source in puzzle.sources {
+    and every source in puzzle.any_paths {
       any from: Int { is_source_at(scene, rest, suspects, from, source) }
     }
 }
