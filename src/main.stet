@@ -14,7 +14,10 @@ import ./accounts
 import ./approval
 import ./database
 import ./rigs
-import ./checks
+import ./loading
+import ./report_routes
+import ./fix_routes
+import ./approval_routes
 import ./scenes
 import ./connections
 import ./points
@@ -23,7 +26,7 @@ import ./needs
 // Whichever route saves an approval, it's for that scene's own routing, which was loaded in the
 // same transaction and has no leak, no echo and no unmet need.
 claim before access.Streamer.save_approval(_, _, scene_id, granted) inside db.change {
-  any checks.load_routing(_, _, id) returned scene {
+  any loading.load_routing(_, _, id) returned scene {
     id == scene_id and scene.is_clear() and granted.fingerprint == approval.fingerprint_of(scene)
   }
 }
@@ -35,7 +38,9 @@ fn add_routes(edit router: http.Router<Text>) {
   connections.add_routes(edit router)
   scenes.add_routes(edit router)
   needs.add_routes(edit router)
-  checks.add_routes(edit router)
+  report_routes.add_routes(edit router)
+  fix_routes.add_routes(edit router)
+  approval_routes.add_routes(edit router)
   router.health("/healthz", () => true)
 }
 

@@ -1,0 +1,103 @@
+// The routes that show a scene's fix, and make its mutes.
+import error
+import json { Json }
+import server/db { Tx }
+import server/http
+import server/verbs { Verbs }
+import ./access { Member }
+import ./approval { fingerprint_of }
+import ./approval_routes { refused }
+import ./connections
+import ./fixes { Fix }
+import ./loading { load_routing }
+import ./routing { Routing }
+import ./scenes
+
+pub fn add_routes(edit router: http.Router<Text>) {
+  // A fix can have a large reply, so it has the CPU limit of a scene's report, for the same reason.
+  router.with(http.Options { cpu: 30s }, long => {
+    long.read("GET /rigs/:rig/scenes/:id/fix", show_fix)
+    long.change_after("POST /rigs/:rig/scenes/:id/fix", plan_fix, apply_fix)
+  })
+}
+
+// The fix that the caller looked at. Its fingerprint alone won't do, since that leaves out which
+// connections can be muted.
+data SeenFix is Json { fingerprint: Text, mute: List<Int> }
+
+fn show_fix(member: Member, request: http.Request, id: Int) -> Fix {
+  (scene, cannot_mute) =
+    db.snapshot(tx => (load_routing(member, edit tx, id), connections.cannot_mute(member, edit tx)))
+  fix_for(request, scene, cannot_mute)
+}
+
+type Planned { scene_id: Int, cannot_mute: List<Int>, fix: Fix }
+  claim every id in @fix.mute { not @cannot_mute.has(id) }
+
+// The search runs before the change, so that it holds neither the rig's lock nor a connection.
+fn plan_fix(
+  member: Member,
+  _: http.CallKey,
+  request: http.Request,
+  id: Int,
+  seen: SeenFix,
+) -> Planned {
+  claim if succeeds {
+    result.scene_id == id
+      and result.fix.fingerprint == seen.fingerprint
+      and result.fix.mute == seen.mute
+  }
+
+  (scene, cannot_mute) =
+    db.snapshot(tx => (load_routing(member, edit tx, id), connections.cannot_mute(member, edit tx)))
+  if fingerprint_of(scene) != seen.fingerprint { fail refused(:changed) }
+  fix = fix_for(request, scene, cannot_mute)
+  if fix.mute != seen.mute {
+    fail error.conflict("Those aren't the mutes of the scene's fix.", code: "changed")
+  }
+
+  Planned { scene_id: id, cannot_mute, fix }
+}
+
+// The scene may have changed during the search. If it has the same fingerprint, and the same
+// connections can be muted, it has the same fix.
+fn apply_fix(member: Member, edit tx: Tx, planned: Planned) -> Fix {
+  claim before scenes.add_mutes(_, _, scene_id, mutes) {
+    scene_id == planned.scene_id
+      and mutes == planned.fix.mute
+      and any load_routing(_, _, id) returned scene {
+        id == scene_id and fingerprint_of(scene) == planned.fix.fingerprint
+      }
+  }
+
+  claim before scenes.add_mutes(_, _, _, mutes) {
+    any connections.cannot_mute(_, _) returned cannot_mute {
+      every id in mutes { not cannot_mute.has(id) }
+    }
+  }
+
+  claim if succeeds { (scenes.add_mutes returned true) and result == planned.fix }
+
+  scene = load_routing(member, edit tx, planned.scene_id)
+  if fingerprint_of(scene) != planned.fix.fingerprint { fail refused(:changed) }
+  if connections.cannot_mute(member, edit tx) != planned.cannot_mute { fail refused(:changed) }
+  if not scenes.add_mutes(member, edit tx, planned.scene_id, planned.fix.mute) {
+    panic("a fix only mutes its rig's connections")
+  }
+
+  planned.fix
+}
+
+fn fix_for(request: http.Request, scene: Routing, cannot_mute: [Int]) -> Fix {
+  request.compute(() => Fix.of(scene, cannot_mute) catch refusal { fail unfixed(refusal) })
+}
+
+fn unfixed(refusal: fixes.Refusal) -> error.Error {
+  match refusal {
+    :no_fix => error.conflict("No set of mutes would do, so rewire the rig.", code: "no_fix")
+    :too_tangled => error.conflict(
+      "Over {fixes.most_suspects} connections carry the scene's faults.",
+      code: "too_tangled",
+    )
+  }
+}
