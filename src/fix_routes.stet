@@ -21,18 +21,31 @@ pub fn add_routes(edit router: http.Router<Text>) {
   })
 }
 
-// The fix that the caller looked at. Its fingerprint alone won't do, since that leaves out which
-// connections can be muted.
-data SeenFix is Json { fingerprint: Text, mute: List<Int> }
+// All that a fix depends on. A routing, and so its fingerprint, leaves out `can_mute`.
+data SceneToFix { routing: Routing, cannot_mute: List<Int> }
 
-fn show_fix(member: Member, request: http.Request, id: Int) -> Fix {
-  (scene, cannot_mute) =
-    db.snapshot(tx => (load_routing(member, edit tx, id), connections.cannot_mute(member, edit tx)))
-  fix_for(request, scene, cannot_mute)
+fn load_scene_to_fix(member: Member, edit tx: Tx, id: Int) -> SceneToFix {
+  SceneToFix {
+    routing: load_routing(member, edit tx, id),
+    cannot_mute: connections.cannot_mute(member, edit tx),
+  }
 }
 
-type Planned { scene_id: Int, cannot_mute: List<Int>, fix: Fix }
-  claim every id in @fix.mute { not @cannot_mute.has(id) }
+fn SceneToFix.find_fix(self, request: http.Request) -> Fix {
+  request.compute(() => Fix.of(@routing, @cannot_mute) catch refusal { fail unfixed(refusal) })
+}
+
+fn show_fix(member: Member, request: http.Request, id: Int) -> Fix {
+  scene = db.snapshot(tx => load_scene_to_fix(member, edit tx, id))
+  scene.find_fix(request)
+}
+
+// The fix that the caller looked at. Its fingerprint won't do by itself, since that leaves out
+// which connections can be muted.
+data SeenFix is Json { fingerprint: Text, mute: List<Int> }
+
+type Planned { scene_id: Int, scene: SceneToFix, fix: Fix }
+  claim every id in @fix.mute { not @scene.cannot_mute.has(id) }
 
 // The search runs before the change, so that it holds neither the rig's lock nor a connection.
 fn plan_fix(
@@ -48,15 +61,14 @@ fn plan_fix(
       and result.fix.mute == seen.mute
   }
 
-  (scene, cannot_mute) =
-    db.snapshot(tx => (load_routing(member, edit tx, id), connections.cannot_mute(member, edit tx)))
-  if fingerprint_of(scene) != seen.fingerprint { fail refused(:changed) }
-  fix = fix_for(request, scene, cannot_mute)
+  scene = db.snapshot(tx => load_scene_to_fix(member, edit tx, id))
+  if fingerprint_of(scene.routing) != seen.fingerprint { fail refused(:changed) }
+  fix = scene.find_fix(request)
   if fix.mute != seen.mute {
     fail error.conflict("Those aren't the mutes of the scene's fix.", code: "changed")
   }
 
-  Planned { scene_id: id, cannot_mute, fix }
+  Planned { scene_id: id, scene, fix }
 }
 
 // The scene may have changed during the search. If it has the same fingerprint, and the same
@@ -78,18 +90,17 @@ fn apply_fix(member: Member, edit tx: Tx, planned: Planned) -> Fix {
 
   claim if succeeds { (scenes.add_mutes returned true) and result == planned.fix }
 
-  scene = load_routing(member, edit tx, planned.scene_id)
-  if fingerprint_of(scene) != planned.fix.fingerprint { fail refused(:changed) }
-  if connections.cannot_mute(member, edit tx) != planned.cannot_mute { fail refused(:changed) }
+  now = load_scene_to_fix(member, edit tx, planned.scene_id)
+  if fingerprint_of(now.routing) != planned.fix.fingerprint
+      or now.cannot_mute != planned.scene.cannot_mute {
+    fail refused(:changed)
+  }
+
   if not scenes.add_mutes(member, edit tx, planned.scene_id, planned.fix.mute) {
     panic("a fix only mutes its rig's connections")
   }
 
   planned.fix
-}
-
-fn fix_for(request: http.Request, scene: Routing, cannot_mute: [Int]) -> Fix {
-  request.compute(() => Fix.of(scene, cannot_mute) catch refusal { fail unfixed(refusal) })
 }
 
 fn unfixed(refusal: fixes.Refusal) -> error.Error {
