@@ -32,7 +32,7 @@ fn approve(streamer: Streamer, edit tx: Tx, id: Int, seen: Seen) {
   streamer.save_approval(edit tx, id, granted)
 }
 
-pub fn refused(refusal: Refusal) -> error.Error {
+fn refused(refusal: Refusal) -> error.Error {
   match refusal {
     :leak => error.conflict("A private source reaches the broadcast.", code: "leak")
     :echo => error.conflict("A guest's voice returns to that guest.", code: "echo")

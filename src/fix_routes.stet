@@ -6,7 +6,6 @@ import server/http
 import server/verbs { Verbs }
 import ./access { Member }
 import ./approval { fingerprint_of }
-import ./approval_routes { refused }
 import ./connections
 import ./fixes { Fix }
 import ./loading { load_routing }
@@ -62,12 +61,9 @@ fn plan_fix(
   }
 
   scene = db.snapshot(tx => load_scene_to_fix(member, edit tx, id))
-  if fingerprint_of(scene.routing) != seen.fingerprint { fail refused(:changed) }
+  if fingerprint_of(scene.routing) != seen.fingerprint { fail changed(:scene) }
   fix = scene.find_fix(request)
-  if fix.mute != seen.mute {
-    fail error.conflict("Those aren't the mutes of the scene's fix.", code: "changed")
-  }
-
+  if fix.mute != seen.mute { fail changed(:mutes) }
   Planned { scene_id: id, scene, fix }
 }
 
@@ -93,7 +89,7 @@ fn apply_fix(member: Member, edit tx: Tx, planned: Planned) -> Fix {
   now = load_scene_to_fix(member, edit tx, planned.scene_id)
   if fingerprint_of(now.routing) != planned.fix.fingerprint
       or now.cannot_mute != planned.scene.cannot_mute {
-    fail refused(:changed)
+    fail changed(:scene)
   }
 
   if not scenes.add_mutes(member, edit tx, planned.scene_id, planned.fix.mute) {
@@ -101,6 +97,19 @@ fn apply_fix(member: Member, edit tx: Tx, planned: Planned) -> Fix {
   }
 
   planned.fix
+}
+
+// ## Refusals
+
+// What differs from the fix that was posted. A change to `can_mute` during the search counts as one
+// to the scene.
+type Difference = scene | mutes
+
+fn changed(difference: Difference) -> error.Error {
+  match difference {
+    :scene => error.conflict("The scene has changed since that report.", code: "changed")
+    :mutes => error.conflict("Those aren't the mutes of the scene's fix.", code: "changed")
+  }
 }
 
 fn unfixed(refusal: fixes.Refusal) -> error.Error {
