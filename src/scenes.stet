@@ -56,10 +56,10 @@ fn add(member: Member, edit tx: Tx, new: NewScene) -> Created<Scene> {
     insert into {member.scenes()} (name, picture_delay_ms)
     values ({new.name}, {new.picture_delay_ms}) returning id
     """))
-  if not add_mutes(member, edit tx, id, new.muted) {
-    fail error.with_field(error.bad_request("Only this rig's connections can be muted."), "muted")
-  }
-
+  unknown =
+    error.with_field(error.bad_request("Only this rig's connections can be muted."), "muted")
+  check_can_mute(member, edit tx, new.muted, if_unknown: unknown)
+  add_mutes(member, edit tx, id, new.muted)
   Created(find(member, edit tx, id))
 }
 
@@ -81,7 +81,8 @@ fn remove(member: Member, edit tx: Tx, id: Int) {
 
 fn mute(member: Member, edit tx: Tx, id: Int, connection: Int) {
   _ = find(member, edit tx, id)
-  if not add_mutes(member, edit tx, id, [connection]) { fail error.not_found() }
+  check_can_mute(member, edit tx, [connection], if_unknown: error.not_found())
+  add_mutes(member, edit tx, id, [connection])
 }
 
 fn unmute(member: Member, edit tx: Tx, id: Int, connection: Int) {
@@ -90,20 +91,23 @@ fn unmute(member: Member, edit tx: Tx, id: Int, connection: Int) {
   )
 }
 
-data Mute is Row { scene_id: Int, connection_id: Int }
 data CanMute is Row { id: Int, can_mute: Bool }
 
-// Returns false, and mutes nothing, if one of the connections isn't the rig's. Fails if one
-// can't be muted.
-pub fn add_mutes(member: Member, edit tx: Tx, scene_id: Int, wanted: [Int]) -> Bool {
-  known =
-    tx.all<CanMute>("select id, can_mute from {member.connections()} where id = any({wanted})")
-  if known.size != Set.of(wanted).size { return false }
+// Fails with `if_unknown` if one of the connections isn't the rig's, or else with `cannot_mute` if
+// one can't be muted.
+fn check_can_mute(member: Member, edit tx: Tx, ids: [Int], take if_unknown: error.Error) {
+  known = tx.all<CanMute>("select id, can_mute from {member.connections()} where id = any({ids})")
+  if known.size != Set.of(ids).size { fail if_unknown }
   if known.first_where(each => not each.can_mute) is some(refused) {
     fail error.conflict("Connection {refused.id} can't be muted.", code: "cannot_mute")
   }
+}
 
-  mutes = known.map(each => Mute { scene_id, connection_id: each.id })
+data Mute is Row { scene_id: Int, connection_id: Int }
+
+// The caller has to know that these are the rig's connections, and can be muted. A foreign key
+// refuses any other, but not in words that would help.
+pub fn add_mutes(member: Member, edit tx: Tx, scene_id: Int, ids: [Int]) {
+  mutes = Set.of(ids).keys().map(id => Mute { scene_id, connection_id: id })
   _ = tx.insert_all_new_and_count(member.mutes(), "rig_id, scene_id, connection_id", mutes)
-  true
 }
