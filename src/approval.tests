@@ -22,7 +22,7 @@ test "a routing's fingerprint is the same in every release" {
 // This is the SHA-256 of:
 //   [[[{"id":0,"kind":"microphone","is_private":false},
 //   {"id":1,"kind":"broadcast","is_private":false}],[],0],[{"from":0,"to":1,"heard":false}]]
-test "so is the fingerprint of a routing with needs" {
+test "the fingerprint of a routing with needs is the same in every release" {
   var scene = rig([:microphone, :broadcast], [])
   scene.needs = [Need { from: 0, to: 1, heard: false }]
   expect fingerprint_of(scene) == "ccd74a2e996b8462fe1fb53c8fef3c9ae73bf37b2d5bee9c8d96e242e615e2c2"

@@ -46,7 +46,8 @@ fn left_as_bleed(scene: Routing, own: [Pair], live: [Connection]) -> List<Pair> 
   own.filter(pair => left.has(pair) and not left_own.has(pair))
 }
 
-// Tries every set of live connections that can be muted, as the tickets word it.
+// Tries every set of live connections that can be muted, and takes the first by the order that
+// README.md gives under "A scene's fix".
 fn slow_fix(scene: Routing, cannot_mute: [Int]) -> Fix? {
   live = scene.connections.filter(step => not scene.muted.has(step.id))
   (heard, own) = (arrivals_with(scene, live), own_arrivals_with(scene, live))
@@ -140,7 +141,7 @@ test "the fix is the best of all sets of mutes" (seed: u64) {
   _ = compare_with_model(random_scene(seed))
 }
 
-test "that holds in 500 scenes, many of which take several mutes, silence a sound or have no fix" {
+test "the fix is the best in 500 scenes, many of which take several mutes, silence or have no fix" {
   set_time_limit(120s)
   var several = 0, silencing = 0, unfixable = 0
   for seed in 0..500 {
@@ -229,7 +230,7 @@ test "with bleed, a lost own path counts as a silence does" (
   _ = compare_with_model(bleeding_scene(seed), cannot_mute.map(id => Int(id)))
 }
 
-test "that holds in 400 scenes, whose fixes leave each kind of source as bleed at each listener" {
+test "the fix is the best in 400 scenes, which leave each kind of source as bleed at each listener" {
   set_time_limit(120s)
   var left = Set<(Kind, Kind)>()
   for seed in 0..400 {

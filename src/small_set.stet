@@ -1,5 +1,6 @@
 // A set of small numbers, in one word, so that a search can try many of them quickly.
-// Without `inline`, a development build takes 19 s for the hardest fix, in place of about 3 s.
+// Without `inline`, a development build takes several times as long for the hardest fix. README.md
+// says how long that takes today.
 
 // A slot is one bit of the word.
 pub const slot_count = 32

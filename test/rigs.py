@@ -12,7 +12,7 @@ PORT = int(os.environ["PORT"])
 ADMIN = "the-admin-token-for-tests"
 POINTS, CONNECTIONS, SCENES, NEEDS, DAY = 200, 1000, 100, 200, 86_400_000
 
-# A fix has to come within 5 s. This runs on a development build, which takes over three times as long.
+# README.md's limit for a fix is 5 s. This runs on a development build, which takes over three times as long.
 FIX_SECONDS = 3 * 5
 
 
