@@ -1,45 +1,62 @@
 # Stream Audio Paths
 
-An HTTP service that checks a streamer's audio routing, scene by scene. It follows every source to the headphones, guests and audience. It reports leaks, echoes, loops and doubled voices, and works out the delays that line up each voice with the picture. It finds the mutes that fix a scene. It won't approve a scene in which a private source reaches the broadcast, a guest hears their own voice come back, or one of the scene's needs is unmet.
+This HTTP service checks a streamer's audio routing before they go live. The streamer and their helpers record what's connected to what, and what each scene mutes. The service then follows every source to the headphones, the guests and the audience.
+
+For each scene, it reports private sound that *leaks* to a broadcast, guests who hear an *echo* of their own voice, feedback loops and doubled voices. It works out the delays that line up each voice with the picture. You can also set *needs*, which say who must hear what, and who must not. A scene with a leak, an echo or an unmet need can't be approved, and the service can find the mutes that *fix* it.
+
+The service only knows what's recorded. It doesn't listen to the real sound.
 
 ## Running it
-It keeps its data in Postgres 14 or later. This builds it and serves it at http://127.0.0.1:8080, on a development database:
+You need Stet, and Postgres 14 or later. These commands make up a token for the admin, and serve at http://127.0.0.1:8080 on a development database, which keeps its data between runs:
 
     export ADMIN_TOKEN=$(openssl rand -hex 16)
+    echo "export ADMIN_TOKEN=$ADMIN_TOKEN"
     stet run
 
-`stet release` writes a build to out/, which takes `DATABASE_URL`, `ADMIN_TOKEN`, and optionally `HOST`, `PORT` and `HOSTS` (the names that it answers to). Several copies can share one database. Outside a container, also set `STET_MEMORY`, as in `STET_MEMORY=1G`, or a flood of requests can use the whole machine's memory.
-
-`GET /healthz` only shows that the server is up, so it gets 200 even while the database is down. Don't run a build from before scenes had needs on today's database, since it will start, and can approve a scene whose needs are unmet.
-
-## A first check
-In a shell with the same `ADMIN_TOKEN`, on a new database, so that the ids count from 1:
+## Checking and fixing a first scene
+Leave the server running, open a second bash shell, and paste the `export` line that was printed above. Then run this, which needs curl, openssl and Python 3. It makes a new account each time, so it also works on a database that's been used.
 
 ```sh
-call() { curl -s -X "$1" "127.0.0.1:8080$2" -H "Authorization: Bearer $TOKEN" ${3:+--json "$3"}; }
+call() { curl -sS -w '\n' -X "$1" "127.0.0.1:${PORT:-8080}$2" -H "Authorization: Bearer $TOKEN" ${3:+--json "$3"}; }
 field() { python3 -c "import json, sys; print(json.load(sys.stdin)['$1'])"; }
+add() { call POST "$1" "$2" | field id; }
 
+# The admin adds an account for the streamer, who adds a rig.
 TOKEN=$ADMIN_TOKEN
-TOKEN=$(call POST /accounts '{"handle": "ann"}' | field token)
-RIG=/rigs/$(call POST /rigs '{"name": "Studio"}' | field id)
+TOKEN=$(call POST /accounts "{\"handle\": \"ann-$(openssl rand -hex 4)\"}" | field token)
+RIG=/rigs/$(add /rigs '{"name": "Studio"}')
 
-call POST $RIG/points '{"name": "Mic", "kind": "microphone", "is_private": false}'
-call POST $RIG/points '{"name": "Team call", "kind": "playback", "is_private": true}'
-call POST $RIG/points '{"name": "Desk", "kind": "mixer"}'
-call POST $RIG/points '{"name": "Stream", "kind": "broadcast"}'
-call POST $RIG/connections '{"from": 1, "to": 3, "delay_ms": 5}'
-call POST $RIG/connections '{"from": 2, "to": 3, "delay_ms": 2}'
-call POST $RIG/connections '{"from": 3, "to": 4, "delay_ms": 30}'
-call POST $RIG/scenes '{"name": "Live", "picture_delay_ms": 120}'
+# A microphone and a private team call both go through a desk to the stream.
+MIC=$(add $RIG/points '{"name": "Mic", "kind": "microphone", "is_private": false}')
+TEAM=$(add $RIG/points '{"name": "Team call", "kind": "playback", "is_private": true}')
+DESK=$(add $RIG/points '{"name": "Desk", "kind": "mixer"}')
+STREAM=$(add $RIG/points '{"name": "Stream", "kind": "broadcast"}')
+call POST $RIG/connections "{\"from\": $MIC, \"to\": $DESK, \"delay_ms\": 5}"
+call POST $RIG/connections "{\"from\": $TEAM, \"to\": $DESK, \"delay_ms\": 2}"
+call POST $RIG/connections "{\"from\": $DESK, \"to\": $STREAM, \"delay_ms\": 30}"
+SCENE=$RIG/scenes/$(add $RIG/scenes '{"name": "Live", "picture_delay_ms": 120}')
 
-call GET $RIG/scenes/1/report   # blocked: the team call leaks through connections 2 and 3
-call PUT $RIG/scenes/1/mutes/2
-call GET $RIG/scenes/1/report   # ready: delay the mic by 85 ms
+# The scene is blocked, because the team call leaks.
+call GET $SCENE/report | field status
 
-SEEN=$(call GET $RIG/scenes/1/report | field fingerprint)
-call PUT $RIG/scenes/1/approval "{\"fingerprint\": \"$SEEN\"}"
-call GET $RIG/report            # approved
+# The stream must hear the microphone, so no fix may take that off air.
+call PUT $SCENE/needs/$MIC/$STREAM '{"heard": true}'
+
+# The fix mutes the connection from the team call. Posting it makes that mute.
+FIX=$(call GET $SCENE/fix)
+call POST $SCENE/fix "{\"fingerprint\": \"$(echo "$FIX" | field fingerprint)\", \"mute\": $(echo "$FIX" | field mute)}"
+
+# The scene is now ready. Its report says to delay the microphone by 85 ms, to meet the picture.
+REPORT=$(call GET $SCENE/report)
+echo "$REPORT" | field status
+echo "$REPORT" | field lip_sync
+
+# The streamer approves the routing in that report, by sending its fingerprint.
+call PUT $SCENE/approval "{\"fingerprint\": \"$(echo "$REPORT" | field fingerprint)\"}"
+call GET $SCENE/report | field status
 ```
+
+The status goes from `blocked` to `ready`, and then to `approved`.
 
 ## Describing a rig
 A *rig* is one streamer's whole setup. It has *points*, joined by one-way *connections* that each have a `delay_ms`. A *scene* mutes some of the connections, and has a `picture_delay_ms`, which is how long its picture takes to reach the broadcast.
@@ -88,6 +105,8 @@ Bo's voice now enters a microphone, so a lip-sync plan lists him as `bleed_only`
 | `doubled` | The arrivals that come by more than one path |
 | `lip_sync` | For each broadcast, the `delay_picture_ms` to add to all of its pictures, the `delay_voice_ms` to add to each voice before it's mixed, and the voices that are `bleed_only` |
 | `clashing_voices` | The id of each voice to which two plans give different `delay_voice_ms`, in rising order |
+
+A loop or a doubled voice is reported, but doesn't stop an approval.
 
 A path has its `from` and `to` points, its `steps`, which are connections, and its `delay_ms`.
 
@@ -140,6 +159,11 @@ Send a token as `Authorization: Bearer …`. A rig's streamer and helpers may ca
 | `PUT`, `DELETE /rigs/:rig/scenes/:id/approval` | `fingerprint`. The streamer only. A refusal is a 409 whose `code` is the first that applies of `leak`, `echo`, `unwanted`, `missing` and `changed` |
 | `GET /rigs/:rig/report` | Every scene's status and how many faults it has, in pages of 20 |
 | `GET /healthz` | Anyone |
+
+## Deploying it
+`stet release` writes a build to out/, which takes `DATABASE_URL`, `ADMIN_TOKEN`, and optionally `HOST`, `PORT` and `HOSTS` (the names that it answers to). Several copies can share one database. Outside a container, also set `STET_MEMORY`, as in `STET_MEMORY=1G`, or a flood of requests can use the whole machine's memory.
+
+`GET /healthz` only shows that the server is up, so it gets 200 even while the database is down. Don't run a build from before scenes had needs on today's database, since it will start, and can approve a scene whose needs are unmet.
 
 ## Limits
 - A streamer can have 50 rigs, and so can the admin. A rig can have 20 helpers, 200 points, 1,000 connections and 100 scenes, and a scene can have 200 needs. One more gets 409.
