@@ -174,44 +174,34 @@ Send a token as `Authorization: Bearer …`. A rig's streamer and helpers may ca
 - There's no rate limit, and no limit on the idempotency keys that are kept for a day.
 
 ## What's proved, and what's tested
-The *checker* is the code that works out reports, paths and fixes, and decides on approvals. These are proved for any points, connections, mutes and needs that it's given:
-- A scene is reported as blocked, and can't be approved, exactly when a private source can reach a broadcast, a guest's voice can return to that guest, or a need is unmet. Any other scene can be approved with its current fingerprint, and with no other. A refusal gives the true reason, and the first that applies.
-- A scene that isn't blocked is `ready` if it has no approval, `approved` if its fingerprint is the one that was approved, and otherwise `lapsed`.
-- A scene's fingerprint changes exactly when its points, live connections, needs or picture delays do, barring a collision of SHA-256. So muting a connection changes it, but changing one that's already muted doesn't. Names aren't part of it.
-- Every path that's shown is real, uses no muted connection, and has a delay that's the exact sum of its steps.
-- The leaks are just the private sources that are on air, and the echoes just the guests who hear themselves. Each is listed once, by its earliest path.
-- The `unwanted` are just the pairs that must not be heard but are, each by its earliest path, and the `missing` just those that must be heard but aren't. Each is listed once.
-- Every point on a loop is on one that's listed. No loop is listed twice, and none passes a guest.
-- There's one arrival for each source and each listener who can hear it, with the delay of its quickest path, and there are no others.
-- An arrival has an `again_ms`, and is among the `doubled`, exactly when it has two different paths. `again_ms` is the delay of the second quickest. A voice's `is_doubled` is true in just the same case.
-- The paths between two points are all different, and earliest first. One is only left out if ten are listed and none of those is later, and `has_more` is true exactly then.
-- There's one lip-sync plan for each broadcast and no other, and each voice that reaches it is either timed by its own path or listed as `bleed_only`, once.
-- With one plan's delays, each voice's own path meets its picture at that broadcast. No delay is negative, and the picture waits no longer than it has to. A doubled voice's other paths may come early or late.
-- The `clashing_voices` are just those that two plans delay differently, each once and in rising order. Any other voice's own path meets its picture at every broadcast where it has one, whichever plan its delay is taken from.
-- A fix is refused as `no_fix` only if no set of the connections that can be muted would end every leak, echo and unwanted sound and keep each must-hear need that's met. It's refused as `too_tangled` only if more than 30 live connections lie on those faults' paths.
-- A fix never mutes a connection that it's told can't be muted.
-- A fix's `silences` are just the arrivals that its mutes end, other than the faults, and its `fingerprint` is the scene's. Its `bleed_only` has just the arrivals that lose their last own path and are still heard. So apart from the faults, no arrival loses its last own path without being listed.
+A streamer relies on these promises:
 
-These are proved for any rows that the database returns:
-- A scene's routing is built from the mutes, needs and picture delay that were read for it. In a rig's report, its status never comes from another scene's approval.
-- An approval is only saved for the scene and the fingerprint that the streamer sent. In the same transaction, that scene was read and found to have that fingerprint, and no leak, echo or unmet need.
-- A posted fix only goes ahead with the scene, the fingerprint and the very list of mutes that were sent.
-- A fix is only applied if, in the same transaction, the scene still has the fix's fingerprint and each connection that the fix mutes can still be muted. Saving its mutes is only tested.
+1. **A scene with a leak, an echo or an unmet need is never approved.** It's proved that an approval is only saved for a scene that was read in the same transaction, and had none of those. It's also proved that a report says `blocked` in exactly those cases.
+2. **An approval only counts for the routing that you looked at.** It's proved that an approval is only saved with the fingerprint that you sent, and that a scene is only `approved` while it has that fingerprint. It's also proved that the fingerprint changes exactly when the points, live connections, needs or picture delays do, barring a collision of SHA-256.
+3. **Every path that's shown is real.** It's proved that it takes no muted connection, and that its delay is the exact sum of its steps.
+4. **A lip-sync plan lines up the voices.** It's proved that its delays add up so that each voice's own path meets its picture, at every broadcast unless that voice clashes. That they still do once they're really added to the rig is only tested.
+5. **A fix ends every leak, echo and unwanted sound, and keeps each must-hear need that's met.** This is checked on every call, by tracing the scene again with the fix's mutes. It's proved that a fix lists every other sound that it silences or leaves as bleed. That it's the best fix is only tested.
+6. **Posting a fix makes just the mutes that you sent.** It's proved that it only goes ahead with that very list, and only if the scene still has the fingerprint that you sent. Saving the mutes is only tested.
+7. **A connection that can't be muted is live in every scene.** The database checks this on every write, and it's proved that a fix never mutes one.
+8. **Only your crew can reach your rig, and only you can approve its scenes.** This is only tested, on every route of a rig.
 
-The proofs don't see what a SQL statement does, or how a route turns its answer into a reply. They cover calls that return, and not one that runs out of time or memory. So these are only tested:
-- That the rows which are read, including `can_mute`, are the ones saved for that scene, and that the routes for reports, paths and fixes hand them to the checker unchanged. Generated changes to a rig go to both the server and a plain model, and every scene's report and summary is compared after each. The fix's routes are tested by examples.
-- That a plan's voices are heard with the picture once its delays are really added to the rig. That's tried with one plan, and with three at once, where just the clashing voices miss their pictures.
-- That a fix is the best one by the order above, and that the search ends. Generated scenes of up to 11 connections are compared with a model that tries every set of mutes, with and without bleed and connections that can't be muted.
-- That setting `can_mute` to `false` deletes a connection's mutes and lists just those scenes in `unmuted_in`, that muting it then gets `cannot_mute`, and that `can_mute` otherwise changes no report, path or fingerprint.
-- That posting a fix as it was shown succeeds, and saves all of its mutes and no others, in the scene that was named.
-- That a guest on speakers who's recorded as above has the leak and the echoes found.
-- The counts in a rig's report, the order of the lists of pairs, and the JSON of the replies.
-- That fingerprints stay the same from one release to the next. Three known ones are pinned.
-- Retries, a restart and callers who race.
-- That only a rig's crew can reach it and only its streamer can approve, on every route of a rig.
-- That another streamer gets the same replies whether or not a rig's names, privacy, mutes and approval have changed. That leaves out how long a reply takes, and gaps in ids (NOTES.md).
-- Rigs at the quotas, through the built server. The hardest that we tried by hand, a ring of 199 microphones, takes about 0.4 s for one scene's report, and 7 s for a page of the rig's. The hardest fix that we could build, with 30 connections to choose from, takes about 1 s, or 4.5 s in a development build such as `stet run`'s.
+A proof here holds for any rows that the database returns, in any call that returns. It doesn't see what a SQL statement does, or how an answer becomes JSON. **So each promise also rests on reading the right rows and replying with what was worked out, which is only tested.** For reports, generated changes go to both the server and a plain model, and the two are compared after each. The routes for paths and fixes are tested by examples.
 
-These are checked as it runs. Before a fix is shown or applied, the scene is traced again with its mutes. It's proved that the fix is only given if nothing then leaks, echoes or is unwanted, and each must-hear need that was met still is. The database checks the quotas, that no scene mutes a connection that can't be muted, and that connections, mutes, needs and approvals stay within their rig. The checker refuses points, connections or needs that aren't in order of id, which the proofs rely on.
+### Also proved
+- A scene that isn't blocked can be approved with its current fingerprint, and a refusal gives the first reason that applies. A scene's status never comes from another scene's approval.
+- A report's leaks, echoes, unwanted and missing sounds, arrivals, doubled sounds and clashing voices are just those that are described above, with none left out or listed twice. Its loops pass through every point that's on one.
+- The paths between two points are the earliest ten, or all of them if there are fewer, and `has_more` is true exactly when one is left out.
+- Each broadcast has one plan, in which each voice that reaches it is either timed or `bleed_only`. No delay is negative, and the picture waits no longer than it has to.
+- The answer is `no_fix` only if no set of mutes would do, and `too_tangled` only if more than 30 live connections lie on the faults' paths.
 
-The service only knows what's recorded: it doesn't listen to the real sound.
+### Also checked as it runs
+The database checks the quotas, and that connections, mutes, needs and approvals stay within their rig. The server checks that it has read points, connections and needs in order of id, which the proofs rely on.
+
+### Also only tested
+- The search for a fix ends, and finds the best one. Generated scenes of up to 11 connections are compared with a model that tries every set of mutes.
+- Setting `can_mute` to `false` deletes a connection's mutes and lists those scenes, and `can_mute` otherwise changes no report.
+- A guest on speakers who's recorded as above has the leak and the echoes found.
+- The counts in a rig's report and the order of the lists of pairs are right, and three known fingerprints are the same in every release.
+- Retries, a restart and callers who race get the right answers.
+- What's in your rig changes no reply to another streamer. That leaves out how long a reply takes, and gaps in ids (NOTES.md).
+- Rigs at the quotas work, through the built server. The hardest that we tried by hand, a ring of 199 microphones, takes about 0.4 s for one scene's report, and 7 s for a page of the rig's. The hardest fix that we could build takes about 1 s, or 4 s in a development build such as `stet run`'s.
