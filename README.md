@@ -192,7 +192,7 @@ A proof here holds for any rows that the database returns, in any call that retu
 - A report's leaks, echoes, unwanted and missing sounds, arrivals, doubled sounds and clashing voices are just those that are described above, with none left out or listed twice. Its loops pass through every point that's on one.
 - The paths between two points are the earliest ten, or all of them if there are fewer, and `has_more` is true exactly when one is left out.
 - Each broadcast has one plan, in which each voice that reaches it is either timed or `bleed_only`. No delay is negative, and the picture waits no longer than it has to.
-- The answer is `no_fix` only if no set of mutes would do, and `too_tangled` only if more than 30 live connections lie on the faults' paths.
+- The answer is `no_fix` only if no set of the connections that can be muted would do, and `too_tangled` only if more than 30 live connections lie on the faults' paths.
 
 ### Also checked as it runs
 The database checks the quotas, and that connections, mutes, needs and approvals stay within their rig. The server checks that it has read points, connections and needs in order of id, which the proofs rely on.

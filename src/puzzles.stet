@@ -112,12 +112,10 @@ fn add_if_at_risk(edit stakes: Stakes, rest: Reach, suspects: [Connection], soun
 
 fn direct_links(rest: Reach, suspects: [Connection]) -> Links {
   proved require suspects.size <= slot_count
-  claim are_direct_links(rest.routing, suspects, suspects.size, result)
+  claim are_direct_links(rest.routing, suspects, result)
 
   var links = [SmallSet.empty(); slot_count]
   for slot, step in suspects {
-    invariant are_direct_links(rest.routing, suspects, slot, links)
-
     if rest.passes_on(step.to) { links[slot] = leaving(suspects, step.to) }
   }
 
@@ -126,12 +124,10 @@ fn direct_links(rest: Reach, suspects: [Connection]) -> Links {
 
 fn links_through(rest: Reach, suspects: [Connection]) -> Links {
   proved require suspects.size <= slot_count
-  claim are_links_through(rest.routing, suspects, suspects.size, result)
+  claim are_links_through(rest.routing, suspects, result)
 
   var links = [SmallSet.empty(); slot_count]
   for slot, step in suspects {
-    invariant are_links_through(rest.routing, suspects, slot, links)
-
     if rest.passes_on(step.to) { links[slot] = fed_by(rest, suspects, step.to) }
   }
 

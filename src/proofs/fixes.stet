@@ -165,7 +165,6 @@ proof fn stays_in_set(
   step = steps[steps.size - 1]
   prove after.carries(step) and step.to == to
   if steps.size > 1 {
-    prove not rest.is_guest(step.from)
     stays_in_set(rest, suspects, puzzle, after, live, set, from, step.from, steps[..steps.size - 1])
   }
 

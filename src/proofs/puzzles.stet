@@ -1,43 +1,32 @@
 // What a puzzle says of its scene. proofs/fixes.stet uses these to show that `no_fix` is true.
 part of puzzles
 
-// These two are about the links from the first `done` suspects.
-pub spec fn are_direct_links(
-  rest: Routing,
-  suspects: [Connection],
-  done: Int,
-  links: Links,
-) -> Bool {
+// Whether both slots have a suspect, and the first one's sound is passed on from where it ends.
+pub spec fn may_link(rest: Routing, suspects: [Connection], i: Int, j: Int) -> Bool {
+  0 <= i < suspects.size and 0 <= j < suspects.size and not rest.is_guest(suspects[i].to)
+}
+
+pub spec fn are_direct_links(rest: Routing, suspects: [Connection], links: Links) -> Bool {
   every i in 0..slot_count {
     every j in 0..slot_count {
-      links[i].has(j)
-        == (may_link(rest, suspects, done, i, j) and suspects[j].from == suspects[i].to)
+      links[i].has(j) == (may_link(rest, suspects, i, j) and suspects[j].from == suspects[i].to)
     }
   }
 }
 
-pub spec fn are_links_through(
-  rest: Routing,
-  suspects: [Connection],
-  done: Int,
-  links: Links,
-) -> Bool {
+pub spec fn are_links_through(rest: Routing, suspects: [Connection], links: Links) -> Bool {
   every i in 0..slot_count {
     every j in 0..slot_count {
-      if may_link(rest, suspects, done, i, j) {
+      if may_link(rest, suspects, i, j) {
         links[i].has(j) == rest.feeds(suspects[i].to, suspects[j])
       }
     }
   }
 }
 
-pub spec fn may_link(rest: Routing, suspects: [Connection], done: Int, i: Int, j: Int) -> Bool {
-  0 <= i < min(done, suspects.size) and 0 <= j < suspects.size and not rest.is_guest(suspects[i].to)
-}
-
 pub spec fn has_links_of(rest: Routing, suspects: [Connection], puzzle: Puzzle) -> Bool {
-  are_direct_links(rest, suspects, suspects.size, puzzle.direct_links)
-    and are_links_through(rest, suspects, suspects.size, puzzle.any_links)
+  are_direct_links(rest, suspects, puzzle.direct_links)
+    and are_links_through(rest, suspects, puzzle.any_links)
 }
 
 pub spec fn is_fault_from(scene: Routing, suspects: [Connection], from: Int, fault: Fault) -> Bool {
