@@ -1,7 +1,6 @@
 // Turns a scene into a puzzle for search.stet, in which each suspect has a slot.
 part proofs/puzzles
 
-import arrays
 import ./reach { Reach }
 import ./routing { Connection, Routing }
 import ./search { AnyPaths, Fault, Links, OwnPaths, Puzzle, Stakes }
@@ -23,6 +22,9 @@ pub fn puzzle_of(
   // An own path takes no bleed, whether that's in the rest of the rig or one of the suspects.
   without_bleed = rest.without_bleed()
   bleeds = entering_microphones(scene, suspects)
+  var own_links = links_through(without_bleed, suspects)
+  for edit next in own_links { next = next.without(bleeds) }
+
   var faults = List<Fault>(), any_paths = List<AnyPaths>(), own_paths = List<OwnPaths>()
   for point in scene.points {
     its = sounds.filter(sound => sound.from == point.id)
@@ -44,7 +46,7 @@ pub fn puzzle_of(
     faults,
     links_through(rest, suspects),
     any_paths,
-    arrays.map(links_through(without_bleed, suspects), next => next.without(bleeds)),
+    own_links,
     own_paths,
     SmallSet.of_flags(suspects.map(step => cannot_mute.has(step.id))),
   )
